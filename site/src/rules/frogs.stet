@@ -1,0 +1,66 @@
+// The twelve frogs, and who is holding down whom.
+import ./pond { Spot }
+
+pub table Side | title: Str {
+  green        | "Green"
+  orange       | "Orange"
+}
+
+pub fn Side.rival(self) -> Side {
+  if self == :green { :orange } else { :green }
+}
+
+// The frogs start on an arc round the log, and each side is the mirror image of the other. No two
+// names begin with the same letter, since that's what a frog wears on its back.
+pub table Name | title: Str | side: Side | start: Spot {
+  basil        | "Basil"    | :green     | Spot { x: 85, y: 478 }
+  clover       | "Clover"   | :green     | Spot { x: 208, y: 583 }
+  dill         | "Dill"     | :green     | Spot { x: 359, y: 646 }
+  fern         | "Fern"     | :green     | Spot { x: 521, y: 658 }
+  kale         | "Kale"     | :green     | Spot { x: 679, y: 620 }
+  sage         | "Sage"     | :green     | Spot { x: 818, y: 535 }
+  amber        | "Amber"    | :orange    | Spot { x: 142, y: 535 }
+  ginger       | "Ginger"   | :orange    | Spot { x: 281, y: 620 }
+  mango        | "Mango"    | :orange    | Spot { x: 439, y: 658 }
+  peach        | "Peach"    | :orange    | Spot { x: 601, y: 646 }
+  rusty        | "Rusty"    | :orange    | Spot { x: 752, y: 583 }
+  tango        | "Tango"    | :orange    | Spot { x: 875, y: 478 }
+}
+
+claim every side: Side { Name.all.count(name => name.side == side) == 6 }
+
+// A frog on the log is home. It's out of the water, where it can neither pin nor be pinned.
+pub type Place = water(Spot) | log
+
+// Where two frogs overlap, the one with the higher `layer` is on top.
+pub data Frog { key name: Name, place: Place, layer: Int }
+
+pub fn Frog.is_home(self) -> Bool { @place is :log }
+
+pub fn Frog.spot(self) -> Spot? {
+  if @place is :water(spot) { spot } else { none }
+}
+
+pub fn Frog.overlaps(self, other: Frog) -> Bool {
+  :water(here) = @place else return false
+  :water(there) = other.place else return false
+  here.overlaps(there)
+}
+
+// Whether this frog overlaps the other from above. It holds a friend down as firmly as a rival.
+pub fn Frog.holds(self, other: Frog) -> Bool { @layer > other.layer and @overlaps(other) }
+
+pub fn Frog.is_pinned(self, frogs: [Frog]) -> Bool { frogs.any(other => other.holds(self)) }
+
+// Whether the frog could hop, if it were its side's turn.
+pub fn Frog.is_free(self, frogs: [Frog]) -> Bool { not @is_home() and not @is_pinned(frogs) }
+
+// In a chain of any length in which each frog holds down the next, the last never holds the first.
+pub proof fn layers_have_no_cycle(chain: [Frog]) {
+  require chain.size > 0
+  require every i in 1..chain.size { chain[i - 1].holds(chain[i]) }
+  claim chain[chain.size - 1].layer <= chain[0].layer
+  claim not chain[chain.size - 1].holds(chain[0])
+
+  if chain.size > 1 { layers_have_no_cycle(chain[1..]) }
+}

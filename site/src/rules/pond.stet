@@ -1,0 +1,34 @@
+// The pond's measurements. x runs to the right and y runs down, as they do in the picture.
+
+pub const width = 960
+pub const height = 800
+pub const frog_radius = 36
+
+// A frog's middle never comes nearer than this to the picture's edge, so it stays off the bank.
+pub const margin = 64
+
+// The log is everything within `log_radius` of a level line, so it has round ends.
+pub const log_x = 480
+pub const log_y = 140
+pub const log_half_length = 100
+pub const log_radius = 38
+
+pub type Across = Int where margin <= it <= width - margin
+pub type Down = Int where margin <= it <= height - margin
+
+// Where a frog's middle rests. These are whole numbers, so whether two frogs overlap is exact.
+pub data Spot { x: Across, y: Down }
+
+// Whether frogs at these two spots overlap. Rims that only touch don't.
+pub fn Spot.overlaps(self, other: Spot) -> Bool {
+  across = Int(@x) - other.x
+  down = Int(@y) - other.y
+  across * across + down * down < 4 * frog_radius * frog_radius
+}
+
+pub proof fn overlapping_is_mutual(a: Spot, b: Spot) { claim a.overlaps(b) == b.overlaps(a) }
+
+expect Spot { x: 100, y: 100 }.overlaps(Spot { x: 171, y: 100 })
+expect not Spot { x: 100, y: 100 }.overlaps(Spot { x: 172, y: 100 })
+expect Spot { x: 100, y: 100 }.overlaps(Spot { x: 150, y: 150 })
+expect not Spot { x: 100, y: 100 }.overlaps(Spot { x: 151, y: 151 })
