@@ -1,0 +1,37 @@
+// Positions that several files' tests share.
+import ./frogs { Name, Place }
+import ./game { Game }
+import ./pond { Across, Down, Spot }
+
+pub fn at(x: Across, y: Down) -> Place { :water(Spot { x, y }) }
+
+// The game after these hops, with a pass wherever one is due. The first frog's side begins.
+pub fn played(hops: [(Name, Place)]) -> Game {
+  var game = Game(hops[0].0.side)
+  for (name, to) in hops {
+    _ = game.pass()
+    if not game.hop(name, to) { panic("{name.title} may not hop") }
+  }
+
+  game
+}
+
+// All twelve frogs are in one pile with Tango on top, and it's Green's turn.
+pub fn tower() -> Game {
+  played(List.filled_by(12, i => (Name.all[i / 2 + i % 2 * 6], at(480, 400))))
+}
+
+// The frogs go straight to the log in turn, starting with Basil, until this many are there.
+pub fn with_home(count: Size) -> Game {
+  played(List.filled_by(count, i => (Name.all[i / 2 + i % 2 * 6], Place.log)))
+}
+
+// Sage and Tango hop on the spot until the game has had this many turns.
+pub fn idle_until(take game: Game, turns: Int) -> Game {
+  while game.turns_taken < turns {
+    name: Name = if game.turn() == :green { :sage } else { :tango }
+    if not game.hop(name, :water(name.start)) { panic("{name.title} may not hop") }
+  }
+
+  game
+}
