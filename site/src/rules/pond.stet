@@ -1,4 +1,5 @@
 // The pond's measurements. x runs to the right and y runs down, as they do in the picture.
+import ./vector { Vector }
 
 pub const width = 960
 pub const height = 800
@@ -18,6 +19,28 @@ pub type Down = Int where margin <= it <= height - margin
 
 // Where a frog's middle rests. These are whole numbers, so whether two frogs overlap is exact.
 pub data Spot { x: Across, y: Down }
+
+pub fn Spot.point(self) -> Vector { Vector { x: F64(@x), y: F64(@y) } }
+
+pub fn nearest_spot(point: Vector) -> Spot {
+  Spot {
+    x: point.x.round().to_int_clamped(margin, width - margin),
+    y: point.y.round().to_int_clamped(margin, height - margin),
+  }
+}
+
+// The nearest point on the line down the middle of the log.
+pub fn log_core(point: Vector) -> Vector {
+  x = point.x.clamp(F64(log_x - log_half_length), F64(log_x + log_half_length))
+  Vector { x, y: F64(log_y) }
+}
+
+// How far a point is from the log's bark. It's negative for a point on the log.
+pub fn distance_to_log(point: Vector) -> F64 {
+  (point - log_core(point)).length() - F64(log_radius)
+}
+
+pub fn is_on_log(point: Vector) -> Bool { distance_to_log(point) <= 0.0 }
 
 // Whether frogs at these two spots overlap. Rims that only touch don't.
 pub fn Spot.overlaps(self, other: Spot) -> Bool {

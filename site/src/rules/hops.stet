@@ -1,0 +1,103 @@
+// What a press does to a frog: it flies, lands, and slides to a stop. There's no luck in it.
+import ./frogs { Frog, Name, Place }
+import ./game { Game }
+import ./pond
+import ./vector { Vector }
+
+// How near the rim's edge the frog is pressed. The very edge throws it up, and further in shoots it
+// forward. The distances are for a press at full strength, with a slide over open water.
+pub table Bite | title: Str | flight: F64 | slide: F64 | height: F64 {
+  edge         | "Lob"      | 180.0       | 16.0       | 1.0
+  middle       | "Leap"     | 190.0       | 60.0       | 0.6
+  inner        | "Skim"     | 110.0       | 170.0      | 0.2
+}
+
+// Where round the rim the frog is pressed, in degrees clockwise from the bottom. It goes the
+// opposite way, so this is its bearing too.
+pub type Angle = Int where -180 <= it <= 180
+pub type Strength = Int where 1 <= it <= 100
+
+pub data Press { angle: Angle, bite: Bite, strength: Strength }
+
+pub fn nearest_angle(degrees: F64) -> Angle {
+  ((degrees + 180.0).floor_mod(360.0) - 180.0).round().to_int_clamped(-180, 180)
+}
+
+pub fn nearest_strength(percent: F64) -> Strength { percent.round().to_int_clamped(1, 100) }
+
+pub data Hop {
+  name: Name,
+  start: Vector,
+  // The top of the flight, where a lob at full strength is 1.
+  height: F64,
+  // The frog touches down at the first of these points and stops at the last.
+  slide: List<Vector>,
+  end: Place,
+}
+
+pub fn Hop.touchdown(self) -> Vector { @slide[0] }
+pub fn Hop.stop(self) -> Vector { @slide[@slide.size - 1] }
+
+const step_length = 2.0
+
+// A frog's back slows a slide this many times as much as water or wet bark does.
+const back_grip = 3.0
+
+// The share of its slide that a frog keeps when it bounces off something.
+const bounce = 0.5
+
+// The hop that a press would give. It's none if the frog isn't in the water.
+pub fn trace(game: Game, name: Name, press: Press) -> Hop? {
+  start = (try game.frog(name).spot()).point()
+  heading = Vector.toward(F64(press.angle))
+  force = F64(press.strength) / 100.0
+
+  // A frog that's thrown at the bank drops into the water beside it.
+  touchdown = pond.nearest_spot(start + heading * (press.bite.flight * force)).point()
+  others = game.frogs.filter(frog => frog.name != name).filter_map(frog => frog.spot())
+  slide = slide_from(Slider { at: touchdown, heading, run: press.bite.slide * force }, others)
+
+  stop = pond.nearest_spot(slide[slide.size - 1])
+  end: Place = if pond.is_on_log(stop.point()) { :log } else { :water(stop) }
+  Hop { name, start, height: press.bite.height * force, slide, end }
+}
+
+// `run` is how much further the frog would go over open water.
+type Slider { at: Vector, heading: Vector, run: F64 }
+
+fn slide_from(take slider: Slider, others: [pond.Spot]) -> List<Vector> {
+  var path: List<Vector> = [slider.at]
+  while slider.run > 0.0 {
+    if slider.obstacle() is some(outward) { slider.bounce_off(outward) }
+    here = pond.nearest_spot(slider.at)
+    is_on_frog = not pond.is_on_log(slider.at) and others.any(other => other.overlaps(here))
+    slider.advance(if is_on_frog { back_grip } else { 1.0 })
+    path.push(slider.at)
+  }
+
+  path
+}
+
+fn Slider.advance(edit self, grip: F64) {
+  @at += @heading * min(step_length, @run / grip)
+  @run -= step_length * grip
+}
+
+// If the frog is running into the log or a bank, this is the direction straight out from it.
+fn Slider.obstacle(self) -> Vector? {
+  near = F64(pond.margin)
+  if @at.x <= near and @heading.x < 0.0 { return Vector { x: 1.0 } }
+  if @at.y <= near and @heading.y < 0.0 { return Vector { y: 1.0 } }
+  if @at.x >= F64(pond.width) - near and @heading.x > 0.0 { return Vector { x: -1.0 } }
+  if @at.y >= F64(pond.height) - near and @heading.y > 0.0 { return Vector { y: -1.0 } }
+
+  // The log stands out of the water, so a frog can slide off it but never onto it.
+  if not (0.0 < pond.distance_to_log(@at) < F64(pond.frog_radius)) { return none }
+  outward = Vector.toward((@at - pond.log_core(@at)).bearing())
+  if @heading.along(outward) < 0.0 { outward } else { none }
+}
+
+fn Slider.bounce_off(edit self, outward: Vector) {
+  @heading -= outward * (2.0 * @heading.along(outward))
+  @run *= bounce
+}

@@ -1,0 +1,68 @@
+import ./examples { at, played }
+import ./pond { Spot }
+
+// Where Basil ends up after a press, from a place with nobody near.
+fn end_of(from: Place, angle: Angle, bite: Bite, strength: Strength) -> Place? {
+  trace(played([(:basil, from)]), :basil, Press { angle, bite, strength })?.end
+}
+
+test "a frog goes away from where it's pressed, as far as it's pressed hard" {
+  expect end_of(at(200, 400), 0, :middle, 100) == at(200, 150)
+  expect end_of(at(200, 400), 90, :middle, 100) == at(450, 400)
+  expect end_of(at(200, 400), -90, :middle, 40) == at(100, 400)
+  expect end_of(at(200, 200), 180, :middle, 20) == at(200, 250)
+}
+
+test "a lob is nearly all flight, and a skim is mostly slide" {
+  game = played([(:basil, at(200, 300))])
+  lob = trace(game, :basil, Press { angle: 90, bite: :edge, strength: 100 }) else panic("no hop")
+  skim = trace(game, :basil, Press { angle: 90, bite: :inner, strength: 100 }) else panic("no hop")
+  expect (lob.touchdown().x, lob.stop().x) == (380.0, 396.0)
+  expect (skim.touchdown().x, skim.stop().x) == (310.0, 480.0)
+  expect lob.height > skim.height
+}
+
+test "a frog that stops on the log is home, and one that slides over it isn't" {
+  expect end_of(at(480, 320), 0, :edge, 100) == Place.log
+  expect end_of(at(480, 320), 0, :middle, 100) == at(480, 70)
+}
+
+test "a skim bounces off the log with half of its slide" {
+  // It lands at 290, meets the log at 212, and comes back by half of the 92 that are left.
+  expect end_of(at(480, 400), 0, :inner, 100) == at(480, 258)
+}
+
+test "a frog bounces off the bank" {
+  expect end_of(at(100, 300), -90, :middle, 100) == at(94, 300)
+}
+
+test "a frog's back cuts a slide short" {
+  // Basil lands at 310 and reaches Amber at 330, where the 150 that are left become 50.
+  game = played([(:basil, at(200, 300)), (:amber, at(400, 300))])
+  expect trace(game, :basil, Press { angle: 90, bite: :inner, strength: 100 })?.end == at(380, 300)
+}
+
+test "a frog on the log has no hop" { expect end_of(:log, 0, :edge, 50) is none }
+
+test "a frog never goes further than its press allows, and rests where its slide stops" (
+  from: Spot,
+  press: Press,
+) {
+  hop = trace(played([(:basil, :water(from))]), :basil, press) else panic("no hop")
+  reach = (press.bite.flight + press.bite.slide) * F64(press.strength) / 100.0
+  expect (hop.stop() - hop.start).length() <= reach + 1.0
+  match hop.end {
+    :water(spot) => expect (spot.point() - hop.stop()).length() < 3.0
+    :log => expect pond.distance_to_log(hop.stop()) < 1.0
+  }
+}
+
+test "a frog that lands clear of the log never slides onto it" (angle: Angle, strength: Strength) {
+  for from in [at(480, 330), at(230, 140), at(700, 250)] {
+    press = Press { angle, bite: :inner, strength }
+    hop = trace(played([(:basil, from)]), :basil, press) else panic("no hop")
+    if pond.distance_to_log(hop.touchdown()) > 1.0 { expect hop.end is not :log }
+  }
+}
+
+expect [nearest_angle(190.0), nearest_angle(-190.0), nearest_angle(12.4)] == [-170, 170, 12]
