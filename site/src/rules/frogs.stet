@@ -10,21 +10,21 @@ pub fn Side.rival(self) -> Side {
   if self == :green { :orange } else { :green }
 }
 
-// The frogs start on an arc round the log, and each side is the mirror image of the other. No two
+// The frogs start in two camps, each the mirror image of the other. No two
 // names begin with the same letter, since that's what a frog wears on its back.
 pub table Name | title: Str | side: Side | start: Spot {
-  basil        | "Basil"    | :green     | Spot { x: 85, y: 478 }
-  clover       | "Clover"   | :green     | Spot { x: 208, y: 583 }
-  dill         | "Dill"     | :green     | Spot { x: 359, y: 646 }
-  fern         | "Fern"     | :green     | Spot { x: 521, y: 658 }
-  kale         | "Kale"     | :green     | Spot { x: 679, y: 620 }
-  sage         | "Sage"     | :green     | Spot { x: 818, y: 535 }
-  amber        | "Amber"    | :orange    | Spot { x: 142, y: 535 }
-  ginger       | "Ginger"   | :orange    | Spot { x: 281, y: 620 }
-  mango        | "Mango"    | :orange    | Spot { x: 439, y: 658 }
-  peach        | "Peach"    | :orange    | Spot { x: 601, y: 646 }
-  rusty        | "Rusty"    | :orange    | Spot { x: 752, y: 583 }
-  tango        | "Tango"    | :orange    | Spot { x: 875, y: 478 }
+  basil        | "Basil"    | :green     | Spot { x: 99, y: 578 }
+  clover       | "Clover"   | :green     | Spot { x: 172, y: 534 }
+  dill         | "Dill"     | :green     | Spot { x: 181, y: 637 }
+  fern         | "Fern"     | :green     | Spot { x: 253, y: 586 }
+  kale         | "Kale"     | :green     | Spot { x: 272, y: 681 }
+  sage         | "Sage"     | :green     | Spot { x: 342, y: 621 }
+  amber        | "Amber"    | :orange    | Spot { x: 618, y: 621 }
+  ginger       | "Ginger"   | :orange    | Spot { x: 688, y: 681 }
+  mango        | "Mango"    | :orange    | Spot { x: 707, y: 586 }
+  peach        | "Peach"    | :orange    | Spot { x: 779, y: 637 }
+  rusty        | "Rusty"    | :orange    | Spot { x: 788, y: 534 }
+  tango        | "Tango"    | :orange    | Spot { x: 861, y: 578 }
 }
 
 claim every side: Side { Name.all.count(name => name.side == side) == 6 }

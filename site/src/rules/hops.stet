@@ -65,7 +65,8 @@ pub fn trace(game: Game, name: Name, press: Press) -> Hop? {
 // `run` is how much further the frog would go over open water.
 type Slider { at: Vector, heading: Vector, run: F64 }
 
-fn slide_from(take slider: Slider, others: [pond.Spot]) -> List<Vector> {
+fn slide_from(landing: Slider, others: [pond.Spot]) -> List<Vector> {
+  var slider = landing
   var path: List<Vector> = [slider.at]
   while slider.run > 0.0 {
     if slider.obstacle() is some(outward) { slider.bounce_off(outward) }

@@ -1,0 +1,117 @@
+// How the page plays. It tries out likely presses, and then makes the best with a shaky hand.
+import random { Rng }
+import ./frogs { Frog, Name, Side }
+import ./game { Game }
+import ./hops { Bite, Press }
+import ./pond
+import ./vector { Vector }
+
+// The errors are the usual ones in a press: in degrees, and as a share of its strength. `spite` is
+// how much the page cares about spoiling its rival's chances, where 1 is as much as about its own.
+pub table Skill | title: Str  | angle_error: F64 | strength_error: F64 | spite: F64 {
+  tadpole       | "Tadpole"   | 12.0             | 0.24                | 0.15
+  treefrog      | "Tree frog" | 6.0              | 0.12                | 0.6
+  bullfrog      | "Bullfrog"  | 2.0              | 0.04                | 1.0
+}
+
+pub data Move { name: Name, press: Press }
+
+// The page's move for the side whose turn it is. It's none if that side has no hop to make.
+pub fn choose(game: Game, skill: Skill, edit rng: Rng) -> Move? {
+  var moves = candidates(game)
+
+  // Of moves that look equally good, any may be chosen, so that games differ.
+  rng.shuffle(edit moves)
+  best = try moves.max_by(move => promise(game, move, skill))
+  Move { ..best, press: shaken(best.press, skill, rng.normal(), rng.normal()) }
+}
+
+fn candidates(game: Game) -> List<Move> {
+  var moves = List<Move>()
+  for frog in game.frogs {
+    if not game.may_hop(frog.name) { continue }
+    from = (frog.spot() else continue).point()
+    for target in targets(game, from) {
+      for bite in Bite.all {
+        moves.push(Move { name: frog.name, press: aimed(target - from, bite) })
+      }
+    }
+  }
+
+  moves
+}
+
+// No hop goes far enough to overlap a frog that's further off than this.
+const longest_reach = 340.0
+
+// The log, each rival in reach, and the gap between any two rivals that one frog could cover.
+fn targets(game: Game, from: Vector) -> List<Vector> {
+  rivals = game.frogs
+    .filter(frog => frog.name.side != game.turn())
+    .filter_map(frog => frog.spot()?.point())
+    .filter(point => (point - from).length() < longest_reach)
+
+  var found: List<Vector> = [pond.log_core(from), Vector { x: F64(pond.log_x), y: F64(pond.log_y) }]
+  for i, rival in rivals {
+    found.push(rival)
+    for other in rivals[..i] {
+      if (other - rival).length() < F64(4 * pond.frog_radius) {
+        found.push(rival.part_way(other, 0.5))
+      }
+    }
+  }
+
+  found
+}
+
+// The press that would carry a frog this far over open water, or as near to that as it can.
+pub fn aimed(offset: Vector, bite: Bite) -> Press {
+  strength = hops.nearest_strength(100.0 * offset.length() / (bite.flight + bite.slide))
+  Press { angle: hops.nearest_angle(offset.bearing()), bite, strength }
+}
+
+// `turn` and `push` say how many of the usual errors the press is off by.
+fn shaken(press: Press, skill: Skill, turn: F64, push: F64) -> Press {
+  Press {
+    angle: hops.nearest_angle(F64(press.angle) + turn * skill.angle_error),
+    bite: press.bite,
+    strength: hops.nearest_strength(F64(press.strength) * (1.0 + push * skill.strength_error)),
+  }
+}
+
+const slips = [(0.0, 0.0), (-1.0, -1.0), (-1.0, 1.0), (1.0, -1.0), (1.0, 1.0)]
+
+// The page knows that its hand shakes, so it judges a move by its near misses too.
+fn promise(game: Game, move: Move, skill: Skill) -> F64 {
+  var total = 0.0
+  for (turn, push) in slips {
+    hop = hops.trace(game, move.name, shaken(move.press, skill, turn, push)) else continue
+    var after = copy game
+    _ = after.hop(move.name, hop.end)
+    total += prospects(after, game.turn()) - skill.spite * prospects(after, game.turn().rival())
+  }
+
+  total
+}
+
+// A guess at a side's final score. It spends the turns that are left on the nearest frogs first.
+fn prospects(game: Game, side: Side) -> F64 {
+  var total = F64(game.score(side)) - 0.05 * F64(game.pinned_count(side))
+  var turns = F64(game.turns_left(side))
+  swimmers = game.frogs.filter(frog => frog.name.side == side)
+  for cost in swimmers.filter_map(frog => turns_to_log(game, frog)).sorted() {
+    if turns < 1.0 { break }
+    total += 0.8 * min(turns / cost, 1.0).powi(2) - 0.03 * cost
+    turns -= cost
+  }
+
+  total
+}
+
+// About how many turns a frog needs to get home, counting misses and its wait to be let go.
+fn turns_to_log(game: Game, frog: Frog) -> F64? {
+  distance = pond.distance_to_log((try frog.spot()).point())
+  holders = game.frogs.filter(other => other.holds(frog))
+  delay = holders.sum(holder => if holder.name.side == frog.name.side { 0.3 } else { 1.5 })
+  1.1 + max(distance - 110.0, 0.0) / 200.0 + delay
+}
