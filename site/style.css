@@ -18,3 +18,5 @@ body { background: var(--night); color: var(--cream) }
 /* The sides differ in lightness and in markings too, for people who can't tell these hues apart. */
 .side-green { --skin: #b2e65a; --shade: #7db638; --outline: #2b5216; --ink: #c2f070 }
 .side-orange { --skin: #f8843a; --shade: #d2561c; --outline: #5e2208; --ink: #ffab70 }
+
+.panel { padding: 12px; border-radius: 16px; background: var(--panel) }

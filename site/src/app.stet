@@ -1,10 +1,14 @@
-// Frogs Sitting on Frogs. The rules are in rules/ and the drawings are in views/.
-import ./rules/game { Game }
+// Frogs Sitting on Frogs. The rules are in rules/, what the page remembers is in state/, and what
+// it draws is in views/.
 import ./views/board { Board }
+import ./views/controls { Controls }
 
 view Page() {
   <main class="dark">
     <header><h1>"Frogs Sitting on Frogs"</h1></header>
-    <div class="stage"><Board game={Game(:green)}/></div>
+    <div class="stage"><Board/></div>
+    <div class="beside">
+      <Controls/>
+    </div>
   </main>
 }

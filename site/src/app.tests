@@ -1,4 +1,5 @@
-import test_tabs { css, open_tab }
+import test_tabs { css, open_tab, wait }
+import ./steps { hop, line_up, position }
 
 with test_tabs
 
@@ -6,5 +7,35 @@ test "the pond opens with six frogs a side, each in its place" {
   tab = open_tab("/")
   expect tab.count(css(".board .frog.side-green")) == 6
   expect tab.count(css(".board .frog.side-orange")) == 6
-  expect tab.attribute(css("#fern"), "transform") == "translate(253 586)"
+  expect position(tab, "fern") == "253 586"
+}
+
+test "the controls hop a frog, and then it's the other side's turn" {
+  tab = open_tab("/")
+  line_up(tab, "Fern", "Leap", -20, 80)
+  expect tab.texts(css(".reading")) == ["20° left", "80%"]
+  hop(tab, "Fern", "Leap", 0, 80)
+  expect position(tab, "fern") == "253 386"
+  expect tab.is_enabled("Amber") and not tab.is_visible("Fern")
+}
+
+test "a second press of Hop does nothing while the frog is in the air" {
+  tab = open_tab("/")
+  tab.focus(css("#hop"))
+  tab.press("enter")
+  wait(200ms)
+  tab.press("enter")
+  expect tab.count(css(".hopping")) == 1 and tab.is_disabled("Strength")
+  wait(3s)
+  expect tab.is_enabled("Amber") and tab.is_focused(css("#hop"))
+}
+
+test "a frog that's landed on is drawn underneath, and can't be chosen until the top one leaves" {
+  tab = open_tab("/")
+  hop(tab, "Sage", "Leap", 90, 100)
+  expect tab.texts(css(".floating")).last() == "S" and tab.texts(css(".board .squashed")) == ["A"]
+  expect tab.is_disabled("Amber, pinned")
+  hop(tab, "Tango", "Lob", 0, 50)
+  hop(tab, "Sage", "Lob", 0, 100)
+  expect tab.is_enabled("Amber") and tab.count(css(".board .squashed")) == 0
 }

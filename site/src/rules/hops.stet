@@ -18,6 +18,7 @@ pub type Angle = Int where -180 <= it <= 180
 pub type Strength = Int where 1 <= it <= 100
 
 pub data Press { angle: Angle, bite: Bite, strength: Strength }
+pub data Move { name: Name, press: Press }
 
 pub fn nearest_angle(degrees: F64) -> Angle {
   ((degrees + 180.0).floor_mod(360.0) - 180.0).round().to_int_clamped(-180, 180)

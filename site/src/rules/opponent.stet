@@ -1,8 +1,8 @@
 // How the page plays. It tries out likely presses, and then makes the best with a shaky hand.
 import random { Rng }
-import ./frogs { Frog, Name, Side }
+import ./frogs { Frog, Side }
 import ./game { Game }
-import ./hops { Bite, Press }
+import ./hops { Bite, Move, Press }
 import ./pond
 import ./vector { Vector }
 
@@ -13,8 +13,6 @@ pub table Skill | title: Str  | angle_error: F64 | strength_error: F64 | spite: 
   treefrog      | "Tree frog" | 6.0              | 0.12                | 0.6
   bullfrog      | "Bullfrog"  | 2.0              | 0.04                | 1.0
 }
-
-pub data Move { name: Name, press: Press }
 
 // The page's move for the side whose turn it is. It's none if that side has no hop to make.
 pub fn choose(game: Game, skill: Skill, edit rng: Rng) -> Move? {

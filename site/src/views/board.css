@@ -1,2 +1,7 @@
 .board { display: block; width: 100%; height: auto; border-radius: 20px; user-select: none }
 .shadow { fill: #04262e; opacity: 0.35 }
+
+.ripple { fill: none; stroke: #e6fff8; stroke-width: 3; opacity: 0; animation: ripple 0.5s ease-out }
+.ripple.late { animation-delay: 0.12s }
+@keyframes ripple { from { opacity: 0.8 } to { scale: 2.1 } }
+@media (prefers-reduced-motion: reduce) { .ripple { animation: none } }

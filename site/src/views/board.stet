@@ -1,30 +1,82 @@
 // The pond from above.
 import ../rules/frogs { Frog }
-import ../rules/game { Game }
+import ../rules/hops { Hop }
+import ../rules/motion
 import ../rules/pond
-import ../rules/vector { Vector }
+import ../state/play
 import ./frog_art { FrogFromAbove }
 import ./scenery
 
-pub view Board(game: Game) {
+pub view Board() {
+  // What's drawn later covers what's drawn earlier, so the picture has the same layers as the
+  // rules.
+  live resting = play.shown.frogs
+    .filter(frog => frog.name != play.flight?.hop.name)
+    .sorted_by(frog => frog.layer)
+
   <svg class="board" viewBox="0 0 {pond.width} {pond.height}" role="img" aria-label="The pond">
     <scenery.Water/>
     <scenery.Trunk/>
-    // What's drawn later covers what's drawn earlier, so the picture has the same layers as the
-    // rules.
-    for frog in game.frogs.sorted_by(frog => frog.layer) {
-      if frog.spot() is some(spot) { <Swimmer game={game} frog={frog} at={spot.point()}/> }
+    for frog in @resting {
+      if frog.is_home() { <SeatedFrog frog={frog}/> }
     }
+    for frog in @resting {
+      if not frog.is_home() { <FloatingFrog frog={frog}/> }
+    }
+    if play.flight is some(flight) { <HoppingFrog hop={flight.hop}/> }
   </svg>
 }
 
-view Swimmer(game: Game, frog: Frog, at: Vector) {
-  <g id={frog.name.name} transform="translate({at.x} {at.y})">
+view SeatedFrog(frog: Frog) {
+  live at = motion.resting_point(play.shown, frog)
+
+  <g
+    id={frog.name.name}
+    class="seated"
+    transform="translate({@at.x} {@at.y}) scale({motion.seated_size})"
+  >
+    <FrogFromAbove name={frog.name} facing={180.0}/>
+  </g>
+}
+
+view FloatingFrog(frog: Frog) {
+  live at = motion.resting_point(play.shown, frog)
+
+  <g id={frog.name.name} class="floating" transform="translate({@at.x} {@at.y})">
     <circle class="shadow" cx="2" cy="5" r={pond.frog_radius}/>
     <FrogFromAbove
       name={frog.name}
-      pose={if frog.is_pinned(game.frogs) { :squashed } else { :sitting }}
-      facing={(pond.log_core(at) - at).bearing()}
+      pose={if frog.is_pinned(play.shown.frogs) { :squashed } else { :sitting }}
+      facing={(pond.log_core(@at) - @at).bearing()}
     />
+  </g>
+}
+
+// Height shows as a larger frog that has drawn away from its shadow.
+view HoppingFrog(hop: Hop) {
+  live rest = motion.resting_point(play.current, play.current.frog(hop.name))
+  live frame = motion.frame_at(hop, @rest, play.flight_elapsed)
+  live has_landed = play.flight_elapsed >= motion.flight_seconds(hop)
+
+  if @has_landed and not pond.is_on_log(hop.touchdown()) {
+    <g transform="translate({hop.touchdown().x} {hop.touchdown().y})">
+      <circle class="ripple" r={pond.frog_radius}/>
+      <circle class="ripple late" r={pond.frog_radius}/>
+    </g>
+  }
+  <g class="hopping" transform="translate({@frame.at.x} {@frame.at.y}) scale({@frame.size})">
+    <circle
+      class="shadow"
+      cx={2.0 + 20.0 * @frame.lift}
+      cy={5.0 + 30.0 * @frame.lift}
+      r={pond.frog_radius}
+    />
+    <g transform="translate(0 {-36.0 * @frame.lift}) scale({1.0 + 0.7 * @frame.lift})">
+      <FrogFromAbove
+        name={hop.name}
+        pose={if @has_landed { :sitting } else { :leaping }}
+        facing={(hop.touchdown() - hop.start).bearing()}
+      />
+    </g>
   </g>
 }

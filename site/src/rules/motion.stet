@@ -1,0 +1,70 @@
+// Where to draw a frog at each moment of its hop, and where it sits once it's home.
+import ./frogs { Frog, Side }
+import ./game { Game }
+import ./hops { Hop }
+import ./pond
+import ./vector { Vector }
+
+// Frogs on the log are drawn at this size, so that all twelve fit.
+pub const seated_size = 0.5
+
+// Each side fills its own half of the log in two rows, from the end toward the middle.
+fn seat(side: Side, arrival: Int) -> Vector {
+  from_middle = 102.0 - 40.0 * F64(arrival / 2)
+  Vector {
+    x: F64(pond.log_x) + (if side == :green { -from_middle } else { from_middle }),
+    y: F64(pond.log_y) + (if arrival % 2 == 0 { -18.0 } else { 19.0 }),
+  }
+}
+
+pub fn resting_point(game: Game, frog: Frog) -> Vector {
+  if frog.spot() is some(spot) { return spot.point() }
+  side = frog.name.side
+  seat(
+    side,
+    game.frogs.count(
+      other => other.name.side == side and other.is_home() and other.layer < frog.layer
+    ),
+  )
+}
+
+// `lift` is the height above the water, on the scale of `Hop.height`.
+pub data Frame { at: Vector, lift: F64 = 0.0, size: F64 = 1.0 }
+
+pub fn flight_seconds(hop: Hop) -> F64 { 0.28 + 0.5 * hop.height }
+fn slide_seconds(hop: Hop) -> F64 { 0.1 + 0.075 * F64(hop.slide.size).sqrt() }
+
+fn seating_seconds(hop: Hop) -> F64 {
+  if hop.end is :log { 0.45 } else { 0.0 }
+}
+
+pub fn seconds(hop: Hop) -> F64 {
+  flight_seconds(hop) + slide_seconds(hop) + seating_seconds(hop)
+}
+
+// The frog when it has made `share` of its flight.
+pub fn in_flight(hop: Hop, share: F64) -> Frame {
+  Frame {
+    at: hop.start.part_way(hop.touchdown(), share),
+    lift: hop.height * 4.0 * share * (1.0 - share),
+  }
+}
+
+// `rest` is where the frog is drawn once the hop is over.
+pub fn frame_at(hop: Hop, rest: Vector, elapsed: F64) -> Frame {
+  if elapsed < flight_seconds(hop) { return in_flight(hop, elapsed / flight_seconds(hop)) }
+
+  sliding = elapsed - flight_seconds(hop)
+  if sliding < slide_seconds(hop) {
+    last = hop.slide.size - 1
+    step = ease_out(sliding / slide_seconds(hop)) * F64(last)
+    return Frame { at: hop.slide[step.round().to_int_clamped(0, last)] }
+  }
+
+  if hop.end is not :log { return Frame { at: rest } }
+  share = ease_out(min((sliding - slide_seconds(hop)) / seating_seconds(hop), 1.0))
+  Frame { at: hop.stop().part_way(rest, share), size: 1.0 - (1.0 - seated_size) * share }
+}
+
+// Steady friction gives this curve.
+fn ease_out(share: F64) -> F64 { 1.0 - (1.0 - share) * (1.0 - share) }

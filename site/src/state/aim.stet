@@ -1,0 +1,61 @@
+// The hop that a person is lining up.
+import ../rules/frogs { Name }
+import ../rules/game { Game }
+import ../rules/hops { Angle, Bite, Move, Press, Strength }
+import ../rules/pond
+import ./play
+
+const first_strength = 70
+
+// This lasts from turn to turn, and the rest of the aim starts afresh.
+pub var bite = Bite.middle
+
+data Line { name: Name, angle: Angle, strength: Strength }
+
+var chosen: Line? = none
+
+live line: Line? = if not play.awaits_person { none } else { @chosen else suggestion(play.current) }
+
+// It's none while no person can hop.
+pub live move: Move? = @line.map(it => Move {
+  name: it.name,
+  press: Press { angle: it.angle, bite: @bite, strength: it.strength },
+})
+
+task forget_after_each_turn {
+  restart on play.current
+
+  @chosen = none
+}
+
+// The frog that's nearest to the log, of those that may hop.
+fn suggestion(game: Game) -> Line? {
+  name = try Name.all.filter(name => game.may_hop(name)).min_by(name => distance_to_log(game, name))
+  toward_log(game, name)
+}
+
+fn distance_to_log(game: Game, name: Name) -> F64 {
+  pond.distance_to_log((game.frog(name).spot() else return 0.0).point())
+}
+
+fn toward_log(game: Game, name: Name) -> Line? {
+  from = (try game.frog(name).spot()).point()
+  Line {
+    name,
+    angle: hops.nearest_angle((pond.log_core(from) - from).bearing()),
+    strength: first_strength,
+  }
+}
+
+pub fn pick(name: Name) {
+  if not play.awaits_person or not play.current.may_hop(name) or @line?.name == name { return }
+  @chosen = toward_log(play.current, name)
+}
+
+pub fn set_bite(to: Bite) { @bite = to }
+
+pub fn set_angle(angle: Angle) { @chosen = @line.map(it => Line { ..it, angle }) }
+
+pub fn set_strength(strength: Strength) { @chosen = @line.map(it => Line { ..it, strength }) }
+
+pub fn release() { play.snap(@move else return) }

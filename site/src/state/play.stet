@@ -1,0 +1,40 @@
+// The game that's being played, and the hop that's in the air.
+import ../rules/game { Game }
+import ../rules/hops { Hop, Move }
+import ../rules/motion
+
+pub var current = Game(:green)
+
+// A hop counts as soon as it's made, but the page shows the game as it was until the frog stops.
+pub data Flight { before: Game, hop: Hop }
+
+pub var flight: Flight? = none
+pub var flight_elapsed = 0.0
+
+pub live shown = @flight?.before else @current
+pub live awaits_person = @flight is none and not @current.is_over() and not @current.must_pass()
+
+pub fn snap(move: Move) {
+  if @flight is not none { return }
+  before = copy @current
+  hop = hops.trace(before, move.name, move.press) else return
+  if not @current.hop(move.name, hop.end) { return }
+  @flight = Flight { before, hop }
+  @flight_elapsed = 0.0
+}
+
+task fly {
+  run while @flight is not none
+
+  seconds = motion.seconds((@flight else return).hop)
+  var last_frame = await Window.next_frame()
+  while @flight_elapsed < seconds {
+    now = await Window.next_frame()
+
+    // A hidden tab gets no frames, so a long gap counts as a short one.
+    @flight_elapsed += min(now - last_frame, 250.0) / 1000.0
+    last_frame = now
+  }
+
+  @flight = none
+}

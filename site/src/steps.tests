@@ -1,0 +1,23 @@
+// Steps and readings that the page tests share.
+import test_tabs { BrowserTab, css, wait }
+
+// Sets up a hop with the buttons and sliders.
+pub fn line_up(tab: BrowserTab, frog: Str, bite: Str, angle: Int, strength: Int) {
+  tab.click(frog)
+  tab.click(bite)
+  tab.type("Direction", "{angle}")
+  tab.type("Strength", "{strength}")
+}
+
+// Makes a hop, and waits for the frog to stop.
+pub fn hop(tab: BrowserTab, frog: Str, bite: Str, angle: Int, strength: Int) {
+  line_up(tab, frog, bite, angle, strength)
+  tab.click("Hop, {frog}!")
+  wait(1800ms)
+}
+
+// Where a frog is drawn, as in "253 586".
+pub fn position(tab: BrowserTab, frog: Str) -> Text {
+  transform = tab.attribute(css("#{frog}"), "transform") else panic("the frog has no transform")
+  (transform.strip_prefix("translate(") else panic("the transform has another form")).cut(')').0
+}

@@ -1,0 +1,26 @@
+section { display: grid; gap: 10px }
+
+.frogs { display: grid; grid-template-columns: repeat(6, minmax(0, 56px)); justify-content: space-between; gap: 4px }
+.frogs button { padding: 2px; border: 2px solid transparent; border-radius: 50% }
+.frogs button:disabled { opacity: 0.6 }
+.perch { fill: #8a5a35 }
+svg { display: block; width: 100%; height: auto }
+
+.bites { display: grid; grid-template-columns: repeat(3, 1fr); gap: 6px }
+.bites button { display: grid; justify-items: center; padding: 6px 4px 3px; border: 2px solid var(--panel-line); border-radius: 10px }
+.bites svg { width: 84px }
+.bites span { font-size: 0.85rem; text-align: center }
+.bites small { color: var(--faded); font-size: 0.72rem; white-space: nowrap }
+.arc, .slide { fill: none; stroke-width: 9; stroke-linecap: round }
+.arc { stroke: var(--cream); stroke-dasharray: 0 17 }
+.slide { stroke: #62d3d6 }
+
+.frogs [aria-pressed="true"], .bites [aria-pressed="true"] { border-color: var(--ink); background: #ffffff14 }
+
+.sliders { display: grid; grid-template-columns: auto 1fr 4.9em; align-items: center; gap: 2px 10px; font-size: 0.875rem }
+.sliders input { width: 100%; min-width: 0; accent-color: var(--skin) }
+.reading { color: var(--faded); text-align: right; white-space: nowrap; font-variant-numeric: tabular-nums }
+
+.go { display: flex; align-items: center; justify-content: space-between; gap: 12px }
+#hop { flex: 1; border: 0; background: var(--skin); color: #1c1a08; font-weight: 700 }
+#hop[aria-disabled="true"] { opacity: 0.35 }

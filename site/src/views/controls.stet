@@ -1,0 +1,109 @@
+// The buttons and sliders that make a hop without any dragging.
+import ../rules/frogs { Frog }
+import ../rules/hops { Angle, Bite, Press }
+import ../state/aim
+import ../state/play
+import ./frog_art { FrogFromAbove }
+
+pub view Controls() {
+  live press = aim.move?.press else Press { angle: 0, bite: aim.bite, strength: 1 }
+  live is_idle = aim.move is none
+
+  <section class="panel side-{play.shown.turn().name}" aria-label="Your hop">
+    <div class="frogs" role="group" aria-label="Frog">
+      for frog in play.shown.frogs {
+        if frog.name.side == play.shown.turn() { <FrogButton frog={frog}/> }
+      }
+    </div>
+    <div class="bites" role="group" aria-label="Where to press">
+      for bite in Bite.all { <BiteButton bite={bite}/> }
+    </div>
+    <div class="sliders">
+      <label for="direction">"Direction"</label>
+      <input
+        id="direction"
+        type="range"
+        min="-180"
+        max="180"
+        aria-valuetext={angle_words(@press.angle)}
+        disabled={@is_idle}
+        value={@press.angle}
+        on.input={aim.set_angle(value)}
+      />
+      <span class="reading">
+        if not @is_idle { {angle_words(@press.angle)} }
+      </span>
+      <label for="strength">"Strength"</label>
+      <input
+        id="strength"
+        type="range"
+        min="1"
+        max="100"
+        disabled={@is_idle}
+        value={@press.strength}
+        on.input={aim.set_strength(value)}
+      />
+      <span class="reading">
+        if not @is_idle { "{@press.strength}%" }
+      </span>
+    </div>
+    <div class="go">
+      // A button that's really disabled would lose the keyboard's focus at every hop.
+      <button id="hop" aria-disabled={@is_idle} on.click={aim.release()}>
+        if aim.move is some(move) { "Hop, {move.name.title}!" } else { "Hop" }
+      </button>
+    </div>
+  </section>
+}
+
+table angle_words(angle: Angle) -> Text {
+  0           => "ahead"
+  -180 or 180 => "back"
+  1..=179     => "{angle}° right"
+  else        => "{-angle}° left"
+}
+
+view FrogButton(frog: Frog) {
+  live is_pinned = frog.is_pinned(play.shown.frogs)
+  live state = if frog.is_home() { ", on the log" } else if @is_pinned { ", pinned" } else { "" }
+
+  <button
+    class="plain"
+    aria-label="{frog.name.title}{@state}"
+    title="{frog.name.title}{@state}"
+    aria-pressed={aim.move?.name == frog.name}
+    disabled={not play.awaits_person or not play.shown.may_hop(frog.name)}
+    on.click={aim.pick(frog.name)}
+  >
+    <svg viewBox="-44 -44 88 88" aria-hidden="true">
+      if frog.is_home() {
+        <rect class="perch" x="-42" y="-24" width="84" height="48" rx="24"/>
+      }
+      <g transform="scale({if frog.is_home() { 0.62 } else { 1.0 }})">
+        <FrogFromAbove name={frog.name} pose={if @is_pinned { :squashed } else { :sitting }}/>
+      </g>
+    </svg>
+  </button>
+}
+
+table bite_words(bite: Bite) -> Str {
+  :edge   => "very edge"
+  :middle => "mid rim"
+  :inner  => "inner rim"
+}
+
+// Each button shows its hop from the side, to scale: the flight, and then the slide.
+view BiteButton(bite: Bite) {
+  <button
+    class="plain"
+    aria-label={bite.title}
+    aria-pressed={aim.bite == bite}
+    on.click={aim.set_bite(bite)}
+  >
+    <svg viewBox="-10 -82 300 94" aria-hidden="true">
+      <path class="arc" d="M 0 0 q {bite.flight / 2.0} {-150.0 * bite.height} {bite.flight} 0"/>
+      <path class="slide" d="M {bite.flight} 0 h {bite.slide}"/>
+    </svg>
+    <span><b>{bite.title}</b>" "<small>{bite_words(bite)}</small></span>
+  </button>
+}
