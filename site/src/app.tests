@@ -39,3 +39,15 @@ test "a frog that's landed on is drawn underneath, and can't be chosen until the
   hop(tab, "Sage", "Lob", 0, 100)
   expect tab.is_enabled("Amber") and tab.count(css(".board .squashed")) == 0
 }
+
+test "the landing is only shown on request, and the frog stops where it says" {
+  tab = open_tab("/")
+  line_up(tab, "Fern", "Skim", 0, 50)
+  expect tab.count(css(".landing")) == 0
+  tab.click("Show landing")
+  expect tab.attribute(css(".landing"), "cx") == "253"
+    and tab.attribute(css(".landing"), "cy") == "446"
+  tab.click("Hop, Fern!")
+  wait(2s)
+  expect position(tab, "fern") == "253 446"
+}

@@ -1,5 +1,7 @@
 // Steps and readings that the page tests share.
-import test_tabs { BrowserTab, css, wait }
+import test_tabs { BrowserTab, css, open_tab, wait }
+
+pub fn open_for_friends() -> BrowserTab { open_tab("/") }
 
 // Sets up a hop with the buttons and sliders.
 pub fn line_up(tab: BrowserTab, frog: Str, bite: Str, angle: Int, strength: Int) {

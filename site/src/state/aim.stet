@@ -10,6 +10,10 @@ const first_strength = 70
 // This lasts from turn to turn, and the rest of the aim starts afresh.
 pub var bite = Bite.middle
 
+pub var shows_whole_path = false
+
+pub fn show_whole_path(is_shown: Bool) { @shows_whole_path = is_shown }
+
 data Line { name: Name, angle: Angle, strength: Strength }
 
 var chosen: Line? = none
@@ -57,5 +61,10 @@ pub fn set_bite(to: Bite) { @bite = to }
 pub fn set_angle(angle: Angle) { @chosen = @line.map(it => Line { ..it, angle }) }
 
 pub fn set_strength(strength: Strength) { @chosen = @line.map(it => Line { ..it, strength }) }
+
+// Sets the aim by a frog and a pull on it.
+pub fn point(name: Name, angle: Angle, strength: Strength) {
+  @chosen = Line { name, angle, strength }
+}
 
 pub fn release() { play.snap(@move else return) }

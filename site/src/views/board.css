@@ -1,4 +1,7 @@
-.board { display: block; width: 100%; height: auto; border-radius: 20px; user-select: none }
+.board { display: block; width: 100%; height: auto; border-radius: 20px; user-select: none; touch-action: none }
+.ready { cursor: grab }
+.dragging, .dragging .ready { cursor: grabbing }
+.halo { fill: #fffbe0; opacity: 0.4 }
 .shadow { fill: #04262e; opacity: 0.35 }
 
 .ripple { fill: none; stroke: #e6fff8; stroke-width: 3; opacity: 0; animation: ripple 0.5s ease-out }

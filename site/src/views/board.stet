@@ -3,7 +3,10 @@ import ../rules/frogs { Frog }
 import ../rules/hops { Hop }
 import ../rules/motion
 import ../rules/pond
+import ../state/aim
+import ../state/drag
 import ../state/play
+import ./guide { Guide }
 import ./frog_art { FrogFromAbove }
 import ./scenery
 
@@ -14,7 +17,17 @@ pub view Board() {
     .filter(frog => frog.name != play.flight?.hop.name)
     .sorted_by(frog => frog.layer)
 
-  <svg class="board" viewBox="0 0 {pond.width} {pond.height}" role="img" aria-label="The pond">
+  <svg
+    class="board"
+    class.dragging={drag.is_held}
+    viewBox="0 0 {pond.width} {pond.height}"
+    role="img"
+    aria-label="The pond"
+    on.pointerdown={drag.grab(event)}
+    on.pointermove={drag.follow(event)}
+    on.pointerup={drag.let_go(event)}
+    on.pointercancel={drag.cancel()}
+  >
     <scenery.Water/>
     <scenery.Trunk/>
     for frog in @resting {
@@ -23,6 +36,7 @@ pub view Board() {
     for frog in @resting {
       if not frog.is_home() { <FloatingFrog frog={frog}/> }
     }
+    if aim.move is some(move) { <Guide move={move}/> }
     if play.flight is some(flight) { <HoppingFrog hop={flight.hop}/> }
   </svg>
 }
@@ -41,13 +55,24 @@ view SeatedFrog(frog: Frog) {
 
 view FloatingFrog(frog: Frog) {
   live at = motion.resting_point(play.shown, frog)
+  live is_ready = play.awaits_person and play.shown.may_hop(frog.name)
+  live facing = match aim.move {
+    some(move) if move.name == frog.name => F64(move.press.angle)
+    else => (pond.log_core(@at) - @at).bearing()
+  }
 
-  <g id={frog.name.name} class="floating" transform="translate({@at.x} {@at.y})">
+  <g
+    id={frog.name.name}
+    class="floating"
+    class.ready={@is_ready}
+    transform="translate({@at.x} {@at.y})"
+  >
+    if @is_ready { <circle class="halo" r={pond.frog_radius + 7}/> }
     <circle class="shadow" cx="2" cy="5" r={pond.frog_radius}/>
     <FrogFromAbove
       name={frog.name}
       pose={if frog.is_pinned(play.shown.frogs) { :squashed } else { :sitting }}
-      facing={(pond.log_core(@at) - @at).bearing()}
+      facing={@facing}
     />
   </g>
 }

@@ -18,9 +18,10 @@ svg { display: block; width: 100%; height: auto }
 .frogs [aria-pressed="true"], .bites [aria-pressed="true"] { border-color: var(--ink); background: #ffffff14 }
 
 .sliders { display: grid; grid-template-columns: auto 1fr 4.9em; align-items: center; gap: 2px 10px; font-size: 0.875rem }
-.sliders input { width: 100%; min-width: 0; accent-color: var(--skin) }
+.sliders input { width: 100%; min-width: 0; --primary: var(--skin); accent-color: var(--skin) }
 .reading { color: var(--faded); text-align: right; white-space: nowrap; font-variant-numeric: tabular-nums }
 
 .go { display: flex; align-items: center; justify-content: space-between; gap: 12px }
 #hop { flex: 1; border: 0; background: var(--skin); color: #1c1a08; font-weight: 700 }
 #hop[aria-disabled="true"] { opacity: 0.35 }
+.go label { font-size: 0.875rem; white-space: nowrap }

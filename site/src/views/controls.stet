@@ -52,6 +52,15 @@ pub view Controls() {
       <button id="hop" aria-disabled={@is_idle} on.click={aim.release()}>
         if aim.move is some(move) { "Hop, {move.name.title}!" } else { "Hop" }
       </button>
+      <label>
+        <input
+          type="checkbox"
+          role="switch"
+          checked={aim.shows_whole_path}
+          on.change={aim.show_whole_path(checked)}
+        />
+        "Show landing"
+      </label>
     </div>
   </section>
 }

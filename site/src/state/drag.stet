@@ -1,0 +1,81 @@
+// Pulling a frog back with a mouse or a finger.
+import widgets/toasts
+import ../rules/frogs { Name }
+import ../rules/pond
+import ../rules/pull
+import ../rules/vector { Vector }
+import ./aim
+import ./play
+
+// A pointer that has moved less than this is tapping a frog, and not pulling it.
+const least_move = 12.0
+
+data Grip {
+  pointer_id: Int,
+  name: Name,
+  began_at: Vector,
+  has_moved: Bool = false,
+  is_taut: Bool = false,
+}
+
+var grip: Grip? = none
+
+pub live is_held = @grip is not none
+
+// Whether letting go now would make a hop.
+pub live is_taut = @grip?.is_taut else false
+
+// The event gives pixels on the screen, and the pond may be drawn at any size.
+fn point_of(event: PointerEvent) -> Vector {
+  Vector { x: event.x, y: event.y } * (F64(pond.width) / event.width)
+}
+
+pub fn grab(event: PointerEvent) {
+  if event.button != 0 or not play.awaits_person or @is_held { return }
+  name = pull.frog_at(play.current, point_of(event)) else return
+  if not play.current.may_hop(name) {
+    toasts.show(why_not(name), duration: 3s)
+    return
+  }
+
+  aim.pick(name)
+  @grip = Grip { pointer_id: event.id, name, began_at: point_of(event) }
+}
+
+fn why_not(name: Name) -> Text {
+  turn = play.current.turn()
+  if name.side != turn {
+    return "{name.title} is {name.side.name}, and it's {turn.title}'s turn."
+  }
+
+  "{name.title} can't hop from under another frog."
+}
+
+pub fn follow(event: PointerEvent) {
+  held = @grip else return
+  if held.pointer_id != event.id { return }
+  if not held.has_moved and (point_of(event) - held.began_at).length() < least_move { return }
+
+  frog = play.current.frog(held.name).spot() else return
+  stretch = pull.pull(frog.point(), point_of(event))
+  if stretch is some((angle, strength)) { aim.point(held.name, angle, strength) }
+  @grip = Grip { ..held, has_moved: true, is_taut: stretch is not none }
+}
+
+pub fn let_go(event: PointerEvent) {
+  if @grip?.pointer_id != event.id { return }
+  if @is_taut { aim.release() }
+  cancel()
+}
+
+pub fn cancel() { @grip = none }
+
+// A pull doesn't outlive its turn, or a visit to another window, where its end may go unheard.
+task cancel_when_interrupted {
+  restart on play.current
+
+  loop {
+    cancel()
+    await Window.wait_for(["blur"])
+  }
+}

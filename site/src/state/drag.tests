@@ -1,0 +1,96 @@
+import test_tabs { BrowserTab, css, wait }
+import ../steps { hop, open_for_friends, position }
+
+with test_tabs
+
+// Fern is at 253 586, so this is a pull straight back at half strength.
+fn pull_fern(tab: BrowserTab) {
+  tab.point_at(css(".board"), 253.0, 586.0)
+  tab.pointer_down()
+  tab.point_at(css(".board"), 253.0, 682.0)
+}
+
+fn is_still_first_turn(tab: BrowserTab) -> Bool {
+  wait(2s)
+  position(tab, "fern") == "253 586" and tab.is_enabled("Fern")
+}
+
+test "a frog that's pulled back hops the other way when it's let go" {
+  tab = open_for_friends()
+  pull_fern(tab)
+  expect tab.texts(css(".reading")) == ["ahead", "50%"]
+  tab.pointer_up()
+  wait(2s)
+  expect position(tab, "fern") == "253 461"
+}
+
+test "a finger does the same on a phone" {
+  tab = open_for_friends()
+  tab.resize(390, 800)
+  tab.finger_down(css(".board"), 253.0, 586.0)
+  tab.finger_move(css(".board"), 253.0, 790.0)
+  tab.finger_up()
+  wait(2s)
+  expect position(tab, "fern") == "253 336"
+}
+
+test "a tap on a frog or just beside it chooses it, and doesn't hop" {
+  tab = open_for_friends()
+  tab.point_at(css(".board"), 253.0, 538.0)
+  tab.pointer_down()
+  tab.point_at(css(".board"), 255.0, 536.0)
+  tab.pointer_up()
+  expect tab.is_visible("Hop, Fern!") and is_still_first_turn(tab)
+}
+
+test "going back onto the frog calls the hop off" {
+  tab = open_for_friends()
+  pull_fern(tab)
+  tab.point_at(css(".board"), 253.0, 590.0)
+  tab.pointer_up()
+  expect is_still_first_turn(tab)
+}
+
+test "Escape calls the hop off" {
+  tab = open_for_friends()
+  pull_fern(tab)
+  tab.press("escape")
+  tab.pointer_up()
+  expect is_still_first_turn(tab)
+}
+
+test "a second finger or an interrupted touch makes no hop" {
+  tab = open_for_friends()
+  tab.finger_down(css(".board"), 253.0, 586.0)
+  tab.finger_move(css(".board"), 253.0, 682.0)
+  tab.finger_down(css(".board"), 99.0, 578.0, finger: 2)
+  tab.finger_move(css(".board"), 99.0, 700.0, finger: 2)
+  tab.finger_up(finger: 2)
+  expect tab.is_visible("Hop, Fern!")
+  tab.cancel_touch()
+  expect is_still_first_turn(tab)
+}
+
+test "a drag from a rival's frog or from open water does nothing" {
+  x = each(707.0, 480.0)
+  tab = open_for_friends()
+  tab.point_at(css(".board"), x, 586.0)
+  tab.pointer_down()
+  tab.point_at(css(".board"), x, 700.0)
+  tab.pointer_up()
+  expect is_still_first_turn(tab)
+}
+
+test "a frog that can't be pulled says why" {
+  tab = open_for_friends()
+  hop(tab, "Sage", "Leap", 90, 100)
+  tab.point_at(css(".board"), 645.0, 621.0)
+  tab.pointer_down()
+  tab.point_at(css(".board"), 645.0, 750.0)
+  tab.pointer_up()
+  expect tab.is_visible("Amber can't hop from under another frog.")
+  tab.point_at(css(".board"), 253.0, 586.0)
+  tab.pointer_down()
+  expect tab.is_visible("Fern is green, and it's Orange's turn.")
+  expect tab.count(css(".hopping")) == 0
+}

@@ -1,0 +1,77 @@
+// What's drawn round a frog that's about to hop: the press on its rim, and where it will go.
+import ../rules/hops { Bite, Hop, Move, Press }
+import ../rules/motion
+import ../rules/pond
+import ../rules/pull
+import ../state/aim
+import ../state/drag
+import ../state/play
+
+// Judging the rest of the hop is the skill of the game.
+const shown_share = 0.6
+const dot_count = 8
+
+pub view Guide(move: Move) {
+  live hop = hops.trace(play.current, move.name, move.press)
+
+  if @hop is some(hop) {
+    <g class="guide" class.slack={drag.is_held and not drag.is_taut}>
+      <g
+        class="press"
+        transform="translate({hop.start.x} {hop.start.y}) rotate({move.press.angle})"
+      >
+        <Thumb press={move.press}/>
+      </g>
+      <FlightDots hop={hop} share={if aim.shows_whole_path { 1.0 } else { shown_share }}/>
+      if aim.shows_whole_path { <Landing hop={hop}/> }
+    </g>
+  }
+}
+
+table thumb_distance(bite: Bite) -> Int {
+  :edge   => 36
+  :middle => 29
+  :inner  => 22
+}
+
+// This is drawn for a frog that faces straight up, so the press is at the bottom.
+view Thumb(press: Press) {
+  live rim = F64(pond.frog_radius)
+  live handle = @rim + (pull.longest_pull - @rim) * F64(press.strength) / 100.0
+
+  <circle class="chosen" r={pond.frog_radius + 7}/>
+  if drag.is_taut {
+    <path class="track" d="M 0 {@rim} V {pull.longest_pull}"/>
+    <path class="band" d="M 0 {thumb_distance(press.bite)} V {@handle}"/>
+    <circle class="thumb" cy={@handle} r="12"/>
+  }
+  <circle class="thumb" cy={thumb_distance(press.bite)} r="8"/>
+}
+
+// The dots swell with the frog's height.
+view FlightDots(hop: Hop, share: F64) {
+  for dot in 1..=dot_count {
+    frame = motion.in_flight(hop, share * F64(dot) / F64(dot_count))
+    <circle
+      class="dot"
+      class.covered={(frame.at - hop.start).length() < F64(pond.frog_radius)}
+      cx={frame.at.x}
+      cy={frame.at.y}
+      r={3.0 + 3.5 * frame.lift}
+    />
+  }
+}
+
+view Landing(hop: Hop) {
+  <polyline
+    class="slide"
+    points={hop.slide.map(point => "{point.x.round_to(1)},{point.y.round_to(1)}").join(" ")}
+  />
+  <circle
+    class="landing"
+    class.home={hop.end is :log}
+    cx={hop.stop().x.round()}
+    cy={hop.stop().y.round()}
+    r={pond.frog_radius}
+  />
+}
