@@ -20,3 +20,5 @@ body { background: var(--night); color: var(--cream) }
 .side-orange { --skin: #f8843a; --shade: #d2561c; --outline: #5e2208; --ink: #ffab70 }
 
 .panel { padding: 12px; border-radius: 16px; background: var(--panel) }
+
+dialog, .toast { border-color: var(--panel-line); background: var(--panel); color: var(--cream) }

@@ -1,5 +1,5 @@
 import test_tabs { css, open_tab, wait }
-import ./steps { hop, line_up, position }
+import ./steps { hop, line_up, open_for_friends, position }
 
 with test_tabs
 
@@ -11,7 +11,7 @@ test "the pond opens with six frogs a side, each in its place" {
 }
 
 test "the controls hop a frog, and then it's the other side's turn" {
-  tab = open_tab("/")
+  tab = open_for_friends()
   line_up(tab, "Fern", "Leap", -20, 80)
   expect tab.texts(css(".reading")) == ["20° left", "80%"]
   hop(tab, "Fern", "Leap", 0, 80)
@@ -20,7 +20,7 @@ test "the controls hop a frog, and then it's the other side's turn" {
 }
 
 test "a second press of Hop does nothing while the frog is in the air" {
-  tab = open_tab("/")
+  tab = open_for_friends()
   tab.focus(css("#hop"))
   tab.press("enter")
   wait(200ms)
@@ -31,7 +31,7 @@ test "a second press of Hop does nothing while the frog is in the air" {
 }
 
 test "a frog that's landed on is drawn underneath, and can't be chosen until the top one leaves" {
-  tab = open_tab("/")
+  tab = open_for_friends()
   hop(tab, "Sage", "Leap", 90, 100)
   expect tab.texts(css(".floating")).last() == "S" and tab.texts(css(".board .squashed")) == ["A"]
   expect tab.is_disabled("Amber, pinned")
@@ -41,7 +41,7 @@ test "a frog that's landed on is drawn underneath, and can't be chosen until the
 }
 
 test "the landing is only shown on request, and the frog stops where it says" {
-  tab = open_tab("/")
+  tab = open_for_friends()
   line_up(tab, "Fern", "Skim", 0, 50)
   expect tab.count(css(".landing")) == 0
   tab.click("Show landing")

@@ -1,7 +1,13 @@
 // Steps and readings that the page tests share.
 import test_tabs { BrowserTab, css, open_tab, wait }
 
-pub fn open_for_friends() -> BrowserTab { open_tab("/") }
+pub fn open_for_friends() -> BrowserTab {
+  tab = open_tab("/")
+  tab.click("New game")
+  tab.click("A friend")
+  tab.click("Start")
+  tab
+}
 
 // Sets up a hop with the buttons and sliders.
 pub fn line_up(tab: BrowserTab, frog: Str, bite: Str, angle: Int, strength: Int) {

@@ -1,9 +1,14 @@
 // The game that's being played, and the hop that's in the air.
+import ../rules/frogs { Side }
 import ../rules/game { Game }
 import ../rules/hops { Hop, Move }
 import ../rules/motion
+import ../rules/opponent { Skill }
 
 pub var current = Game(:green)
+
+// How well the page plays Orange. It's none when a friend does.
+pub var page_skill: Skill? = Skill.treefrog
 
 // A hop counts as soon as it's made, but the page shows the game as it was until the frog stops.
 pub data Flight { before: Game, hop: Hop }
@@ -12,7 +17,16 @@ pub var flight: Flight? = none
 pub var flight_elapsed = 0.0
 
 pub live shown = @flight?.before else @current
-pub live awaits_person = @flight is none and not @current.is_over() and not @current.must_pass()
+
+live awaits_hop = @flight is none and not @current.is_over() and not @current.must_pass()
+pub live awaits_page = @awaits_hop and @page_skill is not none and @current.turn() == :orange
+pub live awaits_person = @awaits_hop and not @awaits_page
+
+pub fn start(page_skill: Skill?, first: Side) {
+  @current = Game(first)
+  @page_skill = page_skill
+  @flight = none
+}
 
 pub fn snap(move: Move) {
   if @flight is not none { return }
@@ -37,4 +51,12 @@ task fly {
   }
 
   @flight = none
+}
+
+// The pause is for reading why the turn is lost.
+task pass_when_stuck {
+  run while @flight is none and @current.must_pass()
+
+  await sleep(2s)
+  _ = @current.pass()
 }

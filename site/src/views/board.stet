@@ -5,10 +5,13 @@ import ../rules/motion
 import ../rules/pond
 import ../state/aim
 import ../state/drag
+import ../state/page_turn
 import ../state/play
 import ./guide { Guide }
 import ./frog_art { FrogFromAbove }
 import ./scenery
+
+live lined_up = if play.awaits_page { page_turn.move } else { aim.move }
 
 pub view Board() {
   // What's drawn later covers what's drawn earlier, so the picture has the same layers as the
@@ -36,7 +39,7 @@ pub view Board() {
     for frog in @resting {
       if not frog.is_home() { <FloatingFrog frog={frog}/> }
     }
-    if aim.move is some(move) { <Guide move={move}/> }
+    if @lined_up is some(move) { <Guide move={move}/> }
     if play.flight is some(flight) { <HoppingFrog hop={flight.hop}/> }
   </svg>
 }
@@ -56,7 +59,7 @@ view SeatedFrog(frog: Frog) {
 view FloatingFrog(frog: Frog) {
   live at = motion.resting_point(play.shown, frog)
   live is_ready = play.awaits_person and play.shown.may_hop(frog.name)
-  live facing = match aim.move {
+  live facing = match @lined_up {
     some(move) if move.name == frog.name => F64(move.press.angle)
     else => (pond.log_core(@at) - @at).bearing()
   }

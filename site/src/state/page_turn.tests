@@ -1,0 +1,55 @@
+import test_tabs { BrowserTab, css, open_tab, wait }
+import ../rules/frogs { Name, Side }
+import ../steps { hop, position }
+
+with test_tabs
+
+// How many of a side's frogs aren't where they started.
+fn moved_count(tab: BrowserTab, side: Side) -> Int {
+  Name.all.count(
+    name => name.side == side and position(tab, name.name) != "{name.start.x} {name.start.y}"
+  )
+}
+
+test "the page answers a hop with one of its own, which a person can't steer" {
+  tab = open_tab("/")
+  hop(tab, "Fern", "Lob", 0, 50)
+  expect tab.is_disabled("Amber") and tab.is_disabled("Strength")
+  tab.press_in(css("#hop"), "enter")
+  expect tab.count(css(".hopping")) == 0
+  wait(10s)
+  expect (moved_count(tab, :green), moved_count(tab, :orange)) == (1, 1)
+  expect tab.is_enabled("Fern")
+}
+
+test "the page can go first" {
+  tab = open_tab("/")
+  tab.click("New game")
+  tab.click("Bullfrog")
+  tab.type("First to hop", "Orange")
+  tab.click("Start")
+  wait(5s)
+  expect (moved_count(tab, :green), moved_count(tab, :orange)) == (0, 1)
+}
+
+test "a new game drops whatever was under way, at any moment of either side's hop" {
+  delay = each(100ms, 1200ms, 1900ms, 2500ms)
+  tab = open_tab("/")
+  tab.click(css("#hop"))
+  wait(delay)
+  tab.click("New game")
+  expect tab.is_visible("This ends the game that you're playing.")
+  tab.click("Start")
+  wait(5s)
+  expect (moved_count(tab, :green), moved_count(tab, :orange)) == (0, 0)
+}
+
+test "canceling a new game keeps the game and its opponent" {
+  tab = open_tab("/")
+  hop(tab, "Fern", "Lob", 0, 50)
+  tab.click("New game")
+  tab.click("A friend")
+  tab.click("Cancel")
+  wait(5s)
+  expect (moved_count(tab, :green), moved_count(tab, :orange)) == (1, 1)
+}
