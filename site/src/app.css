@@ -12,7 +12,7 @@ main {
 
 header { grid-area: header; display: flex; align-items: center; gap: 4px }
 h1 { margin: 0 auto 0 0; font-size: 1.5rem; white-space: nowrap }
-.stage { grid-area: stage; position: relative; align-self: start }
+.stage { grid-area: stage; position: relative; container-type: inline-size; align-self: start }
 .beside { grid-area: beside; display: flex; flex-direction: column; gap: 10px }
 
 @media (max-width: 900px) {
@@ -20,4 +20,5 @@ h1 { margin: 0 auto 0 0; font-size: 1.5rem; white-space: nowrap }
   h1 { font-size: 1.05rem }
   .stage { align-self: center; width: min(100%, (100dvh - 16px) * 1.2) }
   .beside { display: contents }
+  header, .above { order: -1 }
 }

@@ -2,9 +2,12 @@
 // it draws is in views/.
 import widgets/toasts
 import ./state/drag
-import ./views/board { Board }
+import ./state/play
 import ./views/controls { Controls }
+import ./views/ending { Ending }
 import ./views/new_game { NewGame }
+import ./views/scoreboard { Scoreboard }
+import ./views/stage { Stage }
 
 view Page() {
   var is_choosing_game = false
@@ -14,9 +17,10 @@ view Page() {
       <h1>"Frogs Sitting on Frogs"</h1>
       <button on.click={@is_choosing_game = true}>"New game"</button>
     </header>
-    <div class="stage"><Board/></div>
+    <div class="stage"><Stage/></div>
     <div class="beside">
-      <Controls/>
+      <div class="above"><Scoreboard/></div>
+      if play.shown.is_over() { <Ending/> } else { <Controls/> }
     </div>
     if @is_choosing_game { <NewGame on.close={@is_choosing_game = false}/> }
     <toasts.ToastList/>

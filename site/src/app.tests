@@ -1,4 +1,5 @@
-import test_tabs { css, open_tab, wait }
+import test_tabs { css, open_tab, role, wait }
+import ./rules/frogs { Side }
 import ./steps { hop, line_up, open_for_friends, position }
 
 with test_tabs
@@ -16,7 +17,7 @@ test "the controls hop a frog, and then it's the other side's turn" {
   expect tab.texts(css(".reading")) == ["20° left", "80%"]
   hop(tab, "Fern", "Leap", 0, 80)
   expect position(tab, "fern") == "253 386"
-  expect tab.is_enabled("Amber") and not tab.is_visible("Fern")
+  expect tab.is_enabled("Amber") and not tab.is_visible(role(:button, "Fern"))
 }
 
 test "a second press of Hop does nothing while the frog is in the air" {
@@ -50,4 +51,37 @@ test "the landing is only shown on request, and the frog stops where it says" {
   tab.click("Hop, Fern!")
   wait(2s)
   expect position(tab, "fern") == "253 446"
+}
+
+test "a frog that reaches the log takes a seat, and scores only once it has landed" {
+  tab = open_for_friends()
+  expect tab.texts(css(".round, .prompt")) == ["Round 1 of 16", "Green's turn."]
+  hop(tab, "Clover", "Skim", 35, 100)
+  expect tab.texts(role(:status)) == ["Clover stops in open water. Orange's turn."]
+  hop(tab, "Tango", "Lob", 90, 1)
+  line_up(tab, "Clover", "Lob", 25, 90)
+  tab.click("Hop, Clover!")
+  expect tab.texts(css(".score")) == ["0", "0"]
+  wait(2s)
+  expect tab.texts(css(".team")) == ["Green 1 home", "Orange 0 home"]
+  expect tab.texts(css(".round, .news")) == ["Round 2 of 16", "Clover reaches the log!"]
+  expect position(tab, "clover") == "378 122"
+}
+
+test "a whole game against the page ends, and the other side starts the next" {
+  set_time_limit(2m)
+  tab = open_tab("/")
+  tab.set_frame_rate(4)
+  for _ in 0..200 {
+    if tab.is_visible("Play again") { break }
+    tab.press_in(css("#hop"), "enter")
+    wait(1s)
+  }
+
+  expect tab.texts(css("h2")).first() == "Tree frog wins!" and tab.is_visible("Sundown")
+  expect tab.texts(css(".score"))
+    == Side.all.map(side => "{tab.count(css(".seated .side-{side.name}"))}")
+  tab.click("Play again")
+  expect tab.texts(css(".score")) == ["0", "0"]
+  expect tab.texts(css(".round, .prompt")) == ["Round 1 of 16", "Tree frog is taking aim…"]
 }

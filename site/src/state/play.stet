@@ -1,9 +1,10 @@
 // The game that's being played, and the hop that's in the air.
 import ../rules/frogs { Side }
-import ../rules/game { Game }
+import ../rules/game { Game, turns_each }
 import ../rules/hops { Hop, Move }
 import ../rules/motion
 import ../rules/opponent { Skill }
+import ../rules/words
 
 pub var current = Game(:green)
 
@@ -18,14 +19,28 @@ pub var flight_elapsed = 0.0
 
 pub live shown = @flight?.before else @current
 
+// This goes from 0 at the start to 1 at sundown.
+pub live lateness = F64(@shown.turns_taken) / F64(2 * turns_each)
+
+// What the last turn did.
+pub var news = ""
+
 live awaits_hop = @flight is none and not @current.is_over() and not @current.must_pass()
-pub live awaits_page = @awaits_hop and @page_skill is not none and @current.turn() == :orange
+pub live awaits_page = @awaits_hop and is_page(@current.turn())
 pub live awaits_person = @awaits_hop and not @awaits_page
+
+pub fn is_page(side: Side) -> Bool { side == :orange and @page_skill is not none }
+
+pub fn player_name(side: Side) -> Text {
+  skill = @page_skill else return side.title
+  if is_page(side) { skill.title } else { "You" }
+}
 
 pub fn start(page_skill: Skill?, first: Side) {
   @current = Game(first)
   @page_skill = page_skill
   @flight = none
+  @news = ""
 }
 
 pub fn snap(move: Move) {
@@ -40,9 +55,9 @@ pub fn snap(move: Move) {
 task fly {
   run while @flight is not none
 
-  seconds = motion.seconds((@flight else return).hop)
+  Flight { before, hop } = copy @flight else return
   var last_frame = await Window.next_frame()
-  while @flight_elapsed < seconds {
+  while @flight_elapsed < motion.seconds(hop) {
     now = await Window.next_frame()
 
     // A hidden tab gets no frames, so a long gap counts as a short one.
@@ -50,6 +65,7 @@ task fly {
     last_frame = now
   }
 
+  @news = words.hop_news(before, @current, hop.name)
   @flight = none
 }
 
@@ -58,5 +74,6 @@ task pass_when_stuck {
   run while @flight is none and @current.must_pass()
 
   await sleep(2s)
-  _ = @current.pass()
+  side = @current.turn()
+  if @current.pass() { @news = "{side.title} had to pass." }
 }

@@ -7,4 +7,8 @@
 .ripple { fill: none; stroke: #e6fff8; stroke-width: 3; opacity: 0; animation: ripple 0.5s ease-out }
 .ripple.late { animation-delay: 0.12s }
 @keyframes ripple { from { opacity: 0.8 } to { scale: 2.1 } }
-@media (prefers-reduced-motion: reduce) { .ripple { animation: none } }
+
+.cheering { animation: cheer 0.35s ease-out 12 alternate }
+@keyframes cheer { to { translate: 0 -26px; scale: 1.3 } }
+
+@media (prefers-reduced-motion: reduce) { .ripple, .cheering { animation: none } }

@@ -33,6 +33,7 @@ pub view Board() {
   >
     <scenery.Water/>
     <scenery.Trunk/>
+    <scenery.Dusk lateness={play.lateness}/>
     for frog in @resting {
       if frog.is_home() { <SeatedFrog frog={frog}/> }
     }
@@ -52,7 +53,9 @@ view SeatedFrog(frog: Frog) {
     class="seated"
     transform="translate({@at.x} {@at.y}) scale({motion.seated_size})"
   >
-    <FrogFromAbove name={frog.name} facing={180.0}/>
+    <g class.cheering={play.shown.is_over() and play.shown.leader() == frog.name.side}>
+      <FrogFromAbove name={frog.name} facing={180.0}/>
+    </g>
   </g>
 }
 

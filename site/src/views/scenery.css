@@ -17,3 +17,8 @@
 .sheen { stroke: #a9764a; stroke-width: 8 }
 .cut { fill: #e6c08a; stroke: #4a2c16; stroke-width: 2 }
 .ring { fill: none; stroke: #b98a55; stroke-width: 2 }
+
+.dusk { fill: #24124d; transition: opacity 1.5s }
+.firefly { fill: #fff7b0; stroke: #ffe86640; stroke-width: 11; animation: drift 3.1s ease-in-out infinite alternate }
+@keyframes drift { to { translate: 22px -16px; opacity: 0.25 } }
+@media (prefers-reduced-motion: reduce) { .firefly { animation: none } }

@@ -106,3 +106,18 @@ view Capsule(...rect) {
     ...
   />
 }
+
+const fireflies = [
+  (90, 120), (860, 210), (230, 60), (700, 70), (60, 420), (900, 470), (480, 745), (770, 330),
+  (160, 290),
+]
+
+// The light fades toward sundown, and the fireflies come out. The frogs are drawn over this.
+pub view Dusk(lateness: F64) {
+  <rect class="dusk" width={pond.width} height={pond.height} opacity={0.55 * lateness * lateness}/>
+  for i, (x, y) in fireflies key i {
+    if lateness > 0.7 + 0.03 * F64(i) {
+      <circle class="firefly" cx={x} cy={y} r="3.5" style.animation-delay="{-i * 700}ms"/>
+    }
+  }
+}

@@ -1,0 +1,46 @@
+// The sentences that tell the story of a game.
+import ./frogs { Name }
+import ./game { Game }
+
+// As in "Basil, Dill and Fern".
+pub fn listed(names: [Name]) -> Text {
+  last = names.last() else return ""
+  if names.size == 1 { return last.title }
+  "{names[..names.size - 1].map(name => name.title).join(", ")} and {last.title}"
+}
+
+// What a frog's hop did.
+pub fn hop_news(before: Game, after: Game, name: Name) -> Text {
+  frog = after.frog(name)
+  held = Name.all.filter(other => frog.holds(after.frog(other)))
+  freed = Name.all.filter(other => after.is_free(other) and not before.is_free(other))
+
+  landing = if frog.is_home() {
+    "reaches the log!"
+  } else if held.is_empty() {
+    "stops in open water."
+  } else {
+    "sits on {listed(held)}."
+  }
+
+  release = match freed.size {
+    0 => ""
+    1 => " {listed(freed)} is free."
+    else => " {listed(freed)} are free."
+  }
+
+  "{name.title} {landing}{release}"
+}
+
+// Why a finished game ended, and how it was decided.
+pub fn explanation(game: Game) -> Text {
+  ending = if game.is_sundown() { "The sun has set." } else { "Neither side can move." }
+  winner = game.leader()
+    else return "{ending} It's {game.score(:green)} each on the log, and {game.pinned_count(:green)} each pinned."
+  loser = winner.rival()
+  if game.score(winner) > game.score(loser) {
+    return "{ending} {winner.title} has {game.score(winner).with_noun("frog", "frogs")} on the log, and {loser.title} has {game.score(loser)}."
+  }
+
+  "{ending} It's {game.score(winner)} each on the log, but {winner.title} has fewer frogs pinned: {game.pinned_count(winner)} to {game.pinned_count(loser)}."
+}

@@ -1,0 +1,34 @@
+import ./examples { at, idle_until, played, with_home }
+import ./frogs { Place }
+
+expect listed([:basil]) == "Basil"
+expect listed([:basil, :dill, :fern]) == "Basil, Dill and Fern"
+
+fn news_of_last(hops: [(Name, Place)]) -> Text {
+  hop_news(played(hops[..hops.size - 1]), played(hops), hops[hops.size - 1].0)
+}
+
+test "the news says who is sat on, and who is let go" {
+  var hops: List<(Name, Place)> = [(:basil, at(300, 300)), (:amber, at(400, 300))]
+  expect news_of_last(hops) == "Amber stops in open water."
+  hops.push((:dill, at(350, 300)))
+  expect news_of_last(hops) == "Dill sits on Basil and Amber."
+  hops.extend([(:tango, :log), (:dill, :log)])
+  expect news_of_last(hops) == "Dill reaches the log! Basil and Amber are free."
+}
+
+test "a frog that's still under another isn't said to be free" {
+  expect news_of_last([
+    (:basil, at(300, 300)), (:amber, at(250, 300)), (:dill, at(350, 300)), (:amber, :log),
+  ]) == "Amber reaches the log!"
+}
+
+test "the end is explained" {
+  expect explanation(idle_until(with_home(1), 32))
+    == "The sun has set. Green has 1 frog on the log, and Orange has 0."
+  expect explanation(with_home(12))
+    == "Neither side can move. It's 6 each on the log, and 0 each pinned."
+  tied = idle_until(played([(:basil, at(300, 300)), (:amber, at(300, 300))]), 32)
+  expect explanation(tied)
+    == "The sun has set. It's 0 each on the log, but Orange has fewer frogs pinned: 0 to 1."
+}

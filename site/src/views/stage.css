@@ -1,0 +1,8 @@
+.advice, .banner { position: absolute; left: 50%; width: max-content; max-width: 92%; margin: 0; translate: -50% 0; text-align: center; pointer-events: none }
+
+.advice { top: 28%; padding: 0.6em 1.2em; border-radius: 14px; background: #0c2d33c4; font-size: clamp(0.75rem, 2.1cqw, 1.1rem) }
+.advice b { display: block; color: var(--sun); font-size: 1.15em }
+
+.banner { bottom: 5%; padding: 0.15em 0.7em; border-radius: 0.5em; background: #10182ecc; color: var(--sun); font: 800 7cqw var(--font-heading); animation: pop 0.5s cubic-bezier(0.3, 1.8, 0.5, 1) }
+@keyframes pop { from { scale: 0.4; opacity: 0 } }
+@media (prefers-reduced-motion: reduce) { .banner { animation: none } }
