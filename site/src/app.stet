@@ -7,6 +7,7 @@ import ./views/controls { Controls }
 import ./views/ending { Ending }
 import ./views/new_game { NewGame }
 import ./views/scoreboard { Scoreboard }
+import ./views/side_view { SideView }
 import ./views/stage { Stage }
 
 view Page() {
@@ -21,6 +22,7 @@ view Page() {
     <div class="beside">
       <div class="above"><Scoreboard/></div>
       if play.shown.is_over() { <Ending/> } else { <Controls/> }
+      <SideView game={play.shown}/>
     </div>
     if @is_choosing_game { <NewGame on.close={@is_choosing_game = false}/> }
     <toasts.ToastList/>

@@ -1,6 +1,7 @@
 // The sentences that tell the story of a game.
 import ./frogs { Name }
 import ./game { Game }
+import ./piles
 
 // As in "Basil, Dill and Fern".
 pub fn listed(names: [Name]) -> Text {
@@ -12,7 +13,7 @@ pub fn listed(names: [Name]) -> Text {
 // What a frog's hop did.
 pub fn hop_news(before: Game, after: Game, name: Name) -> Text {
   frog = after.frog(name)
-  held = Name.all.filter(other => frog.holds(after.frog(other)))
+  held = piles.hostages(after, name)
   freed = Name.all.filter(other => after.is_free(other) and not before.is_free(other))
 
   landing = if frog.is_home() {

@@ -1,0 +1,23 @@
+/* Beside the pond, this takes the height that's left, and scrolls if the piles need more. */
+section { flex: 1 0 0; min-height: 170px; overflow-y: auto; scrollbar-width: thin; scrollbar-color: var(--panel-line) transparent }
+@media (max-width: 900px) { section { flex: none; min-height: 0 } }
+
+h2 { margin: 0; font-size: 0.95rem }
+.nobody { margin: 6px 0 0; color: var(--faded); font-size: 0.875rem }
+
+.pile { display: flex; align-items: center; gap: 12px; padding-top: 8px }
+.pile + .pile { margin-top: 8px; border-top: 1px solid var(--panel-line) }
+svg { flex: none; max-width: 56%; height: auto; max-height: 250px }
+ul { margin: 0; padding: 0; font-size: 0.85rem; line-height: 1.25; list-style: none }
+li + li { margin-top: 5px }
+b { color: var(--ink) }
+
+.water { fill: #2f9295 }
+.skin { fill: var(--skin); stroke: var(--outline); stroke-width: 1.5 }
+.squashed .skin { fill: color-mix(in srgb, var(--shade) 82%, #3c5560) }
+.line { fill: none; stroke: var(--outline); stroke-width: 1.8; stroke-linecap: round }
+.white { fill: #fffdf2 }
+.pupil { fill: #18210f }
+text { fill: #1c1a08; font: 800 16px var(--font-heading); text-anchor: middle }
+.arm { fill: none; stroke: var(--skin); stroke-width: 3.5; stroke-linecap: round; stroke-linejoin: round }
+.arm .edge { stroke: var(--outline); stroke-width: 6 }

@@ -1,0 +1,24 @@
+import test_tabs { css }
+import ../steps { hop, open_for_friends }
+
+with test_tabs
+
+test "the side view follows a pile as it grows and comes apart" {
+  tab = open_for_friends()
+  expect tab.count(css(".nobody")) == 1
+
+  // Sage stops a little to the left of Amber, and Mango lands on both.
+  hop(tab, "Sage", "Leap", 90, 89)
+  expect tab.texts(css(".pile li")) == ["Sage pins Amber"] and tab.count(css(".nobody")) == 0
+  hop(tab, "Mango", "Lob", -107, 55)
+  expect tab.texts(css(".pile li")) == ["Mango pins Sage and Amber", "Sage pins Amber"]
+  expect tab.texts(css(".profile")) == ["A", "S", "M"]
+  expect tab.texts(css(".profile.squashed")) == ["A", "S"] and tab.count(css(".arm")) == 2
+  expect tab.attribute(css(".profile", text: "S"), "transform") == "translate(0 -37)"
+
+  hop(tab, "Basil", "Lob", 0, 100)
+  hop(tab, "Mango", "Lob", 0, 100)
+  expect tab.texts(css(".pile li")) == ["Sage pins Amber"]
+  hop(tab, "Sage", "Lob", -45, 100)
+  expect tab.count(css(".pile")) == 0 and tab.count(css(".nobody")) == 1
+}
