@@ -21,4 +21,6 @@ body { background: var(--night); color: var(--cream) }
 
 .panel { padding: 12px; border-radius: 16px; background: var(--panel) }
 
+header button, dialog button:not(.primary), select { background-color: #2a5041 }
+header button:hover, dialog button:not(.primary):hover { background-color: #376452 }
 dialog, .toast { border-color: var(--panel-line); background: var(--panel); color: var(--cream) }

@@ -39,7 +39,8 @@ pub data Hop {
 pub fn Hop.touchdown(self) -> Vector { @slide[0] }
 pub fn Hop.stop(self) -> Vector { @slide[@slide.size - 1] }
 
-const step_length = 2.0
+// The points of a slide are this far apart.
+pub const step_length = 2.0
 
 // A frog's back slows a slide this many times as much as water or wet bark does.
 const back_grip = 3.0

@@ -43,11 +43,32 @@ pub fn seconds(hop: Hop) -> F64 {
 }
 
 // The frog when it has made `share` of its flight.
-pub fn in_flight(hop: Hop, share: F64) -> Frame {
+fn in_flight(hop: Hop, share: F64) -> Frame {
   Frame {
     at: hop.start.part_way(hop.touchdown(), share),
     lift: hop.height * 4.0 * share * (1.0 - share),
   }
+}
+
+const trail_spacing = 17.0
+
+// Evenly spaced frames along the first `share` of a hop's length. They begin beyond the frog's rim.
+pub fn trail(hop: Hop, share: F64) -> List<Frame> {
+  flight = (hop.touchdown() - hop.start).length()
+  last = hop.slide.size - 1
+  var frames = List<Frame>(), distance = share * (flight + hops.step_length * F64(last))
+  while distance > F64(pond.frog_radius) {
+    if distance < flight {
+      frames.push(in_flight(hop, distance / flight))
+    } else {
+      step = (distance - flight) / hops.step_length
+      frames.push(Frame { at: hop.slide[step.round().to_int_clamped(0, last)] })
+    }
+
+    distance -= trail_spacing
+  }
+
+  frames.reversed()
 }
 
 // `rest` is where the frog is drawn once the hop is over.

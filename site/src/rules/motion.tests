@@ -1,4 +1,4 @@
-import ./examples { played, with_home }
+import ./examples { at, played, with_home }
 import ./hops { Press }
 import ./pond { Spot }
 
@@ -20,4 +20,12 @@ test "all twelve frogs have seats of their own on the log" {
     expect pond.is_on_log(here)
     expect seats[..i].all(other => (other - here).length() >= 36.0)
   }
+}
+
+test "a trail covers its share of the flight and the slide together" {
+  press = Press { angle: 90, bite: :inner, strength: 100 }
+  hop = hops.trace(played([(:basil, at(200, 300))]), :basil, press) else panic("no hop")
+  expect trail(hop, 0.5).map(frame => frame.at.x.round())
+    == [238.0, 255.0, 272.0, 289.0, 306.0, 324.0, 340.0]
+  expect trail(hop, 0.5).map(frame => frame.lift > 0.0).count(is_flying => is_flying) == 5
 }

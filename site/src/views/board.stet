@@ -32,8 +32,8 @@ pub view Board() {
     on.pointercancel={drag.cancel()}
   >
     <scenery.Water/>
-    <scenery.Trunk/>
     <scenery.Dusk lateness={play.lateness}/>
+    <scenery.Trunk/>
     for frog in @resting {
       if frog.is_home() { <SeatedFrog frog={frog}/> }
     }

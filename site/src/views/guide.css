@@ -1,14 +1,13 @@
 .guide { pointer-events: none }
-.slack .dot, .slack .slide, .slack .landing { opacity: 0.2 }
+.slack .dot, .slack .landing { opacity: 0.2 }
 
-.chosen, .track, .band, .slide { fill: none; stroke: var(--cream); stroke-linecap: round }
+.chosen, .track, .band { fill: none; stroke: var(--cream); stroke-linecap: round }
 .chosen { stroke-width: 4 }
 .track { stroke-width: 10; opacity: 0.2 }
 .band { stroke: var(--sun); stroke-width: 7 }
 .thumb { fill: var(--sun); stroke: #4a3405; stroke-width: 2.5 }
 
 .dot { fill: var(--cream); stroke: #0b3b45; stroke-width: 1 }
-.dot.covered { visibility: hidden }
-.slide { stroke-width: 4; opacity: 0.7 }
+.dot.sliding { fill: #9ff3f5 }
 .landing { fill: #ffffff26; stroke: var(--cream); stroke-width: 3; stroke-dasharray: 8 7 }
 .landing.home { fill: #ffd45e59; stroke: var(--sun); stroke-dasharray: none }

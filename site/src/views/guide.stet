@@ -8,8 +8,7 @@ import ../state/drag
 import ../state/play
 
 // Judging the rest of the hop is the skill of the game.
-const shown_share = 0.6
-const dot_count = 8
+const shown_share = 2.0 / 3.0
 
 pub view Guide(move: Move) {
   live hop = hops.trace(play.current, move.name, move.press)
@@ -22,7 +21,7 @@ pub view Guide(move: Move) {
       >
         <Thumb press={move.press}/>
       </g>
-      <FlightDots hop={hop} share={if aim.shows_whole_path { 1.0 } else { shown_share }}/>
+      <Trail hop={hop} share={if aim.shows_whole_path { 1.0 } else { shown_share }}/>
       if aim.shows_whole_path { <Landing hop={hop}/> }
     </g>
   }
@@ -48,25 +47,20 @@ view Thumb(press: Press) {
   <circle class="thumb" cy={thumb_distance(press.bite)} r="8"/>
 }
 
-// The dots swell with the frog's height.
-view FlightDots(hop: Hop, share: F64) {
-  for dot in 1..=dot_count {
-    frame = motion.in_flight(hop, share * F64(dot) / F64(dot_count))
+// The dots swell with the frog's height, and are small and blue where it slides.
+view Trail(hop: Hop, share: F64) {
+  for i, frame in motion.trail(hop, share) key i {
     <circle
       class="dot"
-      class.covered={(frame.at - hop.start).length() < F64(pond.frog_radius)}
+      class.sliding={frame.lift == 0.0}
       cx={frame.at.x}
       cy={frame.at.y}
-      r={3.0 + 3.5 * frame.lift}
+      r={3.5 + 3.5 * frame.lift}
     />
   }
 }
 
 view Landing(hop: Hop) {
-  <polyline
-    class="slide"
-    points={hop.slide.map(point => "{point.x.round_to(1)},{point.y.round_to(1)}").join(" ")}
-  />
   <circle
     class="landing"
     class.home={hop.end is :log}

@@ -112,7 +112,7 @@ const fireflies = [
   (160, 290),
 ]
 
-// The light fades toward sundown, and the fireflies come out. The frogs are drawn over this.
+// The light fades toward sundown, and the fireflies come out. The log and the frogs stay lit.
 pub view Dusk(lateness: F64) {
   <rect class="dusk" width={pond.width} height={pond.height} opacity={0.55 * lateness * lateness}/>
   for i, (x, y) in fireflies key i {

@@ -12,7 +12,13 @@ pub view Scoreboard() {
       <Team side={:orange}/>
     </div>
     <div class="story side-{play.shown.turn().name}" role="status">
-      <p class="news">{play.news}</p>
+      <p class="news">
+        if play.shown.turns_taken == 0 {
+          "Get the most frogs home by sundown."
+        } else {
+          {play.news}
+        }
+      </p>
       <p class="prompt">{prompt()}</p>
     </div>
   </section>

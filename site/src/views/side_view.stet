@@ -3,7 +3,12 @@ import ../rules/game { Game }
 import ../rules/piles { Perch, Pile }
 import ../rules/words
 
-const level_height = 37.0
+const level_height = 31.0
+
+// This is drawn while there are no piles.
+const at_peace = Pile {
+  perches: [Perch { name: :fern, x: 0.0, level: 0 }, Perch { name: :mango, x: 90.0, level: 0 }],
+}
 
 pub view SideView(game: Game) {
   live all = piles.piles(game)
@@ -27,9 +32,10 @@ pub view SideView(game: Game) {
       </div>
     }
     if @all.is_empty() {
-      <p class="nobody">
-        "Nobody, for now. Land on another frog, and the pile will show here from the side."
-      </p>
+      <div class="nobody">
+        <Picture game={game} pile={at_peace}/>
+        <p>"Nobody, for now. Land on another frog, and the pile will show here from the side."</p>
+      </div>
     }
   </section>
 }
@@ -41,10 +47,10 @@ view Picture(game: Game, pile: Pile) {
   live height = level_height * F64(pile.top_level()) + 46.0
 
   // The list beside the picture says the same in words.
-  <svg viewBox="-48 {20.0 - @height} {@width} {@height}" width={@width * 0.85} aria-hidden="true">
+  <svg viewBox="-48 {20.0 - @height} {@width} {@height}" width={@width} aria-hidden="true">
     <rect class="water" x="-48" y="5" width={@width} height="15" rx="7"/>
     for perch in reverse pile.perches {
-      <FrogFromSide perch={perch} is_pinned={not game.is_free(perch.name)}/>
+      <FrogFromSide perch={perch} is_pinned={game.frog(perch.name).is_pinned(game.frogs)}/>
     }
     for (above, below) in pile.contacts(game) key (above.name, below.name) {
       <Arm above={above} below={below}/>

@@ -14,7 +14,7 @@ test "the side view follows a pile as it grows and comes apart" {
   expect tab.texts(css(".pile li")) == ["Mango pins Sage and Amber", "Sage pins Amber"]
   expect tab.texts(css(".profile")) == ["A", "S", "M"]
   expect tab.texts(css(".profile.squashed")) == ["A", "S"] and tab.count(css(".arm")) == 2
-  expect tab.attribute(css(".profile", text: "S"), "transform") == "translate(0 -37)"
+  expect tab.attribute(css(".profile", text: "S"), "transform") == "translate(0 -31)"
 
   hop(tab, "Basil", "Lob", 0, 100)
   hop(tab, "Mango", "Lob", 0, 100)

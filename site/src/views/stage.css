@@ -3,6 +3,8 @@
 .advice { top: 28%; padding: 0.6em 1.2em; border-radius: 14px; background: #0c2d33c4; font-size: clamp(0.75rem, 2.1cqw, 1.1rem) }
 .advice b { display: block; color: var(--sun); font-size: 1.15em }
 
-.banner { bottom: 5%; padding: 0.15em 0.7em; border-radius: 0.5em; background: #10182ecc; color: var(--sun); font: 800 7cqw var(--font-heading); animation: pop 0.5s cubic-bezier(0.3, 1.8, 0.5, 1) }
+/* The banner fades, so that it doesn't hide how the frogs ended up. */
+.banner { top: 52%; padding: 0.15em 0.7em; border-radius: 0.5em; background: #10182ecc; color: var(--sun); font: 800 7cqw var(--font-heading); animation: pop 0.5s cubic-bezier(0.3, 1.8, 0.5, 1), fade 0.8s 4s forwards }
 @keyframes pop { from { scale: 0.4; opacity: 0 } }
-@media (prefers-reduced-motion: reduce) { .banner { animation: none } }
+@keyframes fade { to { opacity: 0 } }
+@media (prefers-reduced-motion: reduce) { .banner { animation: fade 0.8s 4s forwards } }
