@@ -1,5 +1,19 @@
 // Steps and readings that the page tests share.
-import test_tabs { BrowserTab, css, open_tab, wait }
+import json
+import test_tabs { BrowserTab, css, open_blank_tab, open_tab, wait }
+import ./rules/game { Game }
+
+// Opens the page on a saved game. Orange is played by a friend, unless the page's skill is named.
+pub fn open_at(game: Game, page_skill: Text? = none) -> BrowserTab {
+  tab = open_blank_tab()
+  tab.store(
+    :local,
+    "match",
+    "\{\"game\":{json.encode(game)},\"page_skill\":{json.encode(page_skill)}}",
+  )
+  tab.visit("/")
+  tab
+}
 
 pub fn open_for_friends() -> BrowserTab {
   tab = open_tab("/")

@@ -1,10 +1,13 @@
 // The twelve frogs, and who is holding down whom.
+import json { Json }
 import ./pond { Spot }
 
 pub table Side | title: Str {
   green        | "Green"
   orange       | "Orange"
 }
+
+pub Side is Json
 
 pub fn Side.rival(self) -> Side {
   if self == :green { :orange } else { :green }
@@ -27,13 +30,17 @@ pub table Name | title: Str | side: Side | start: Spot {
   tango        | "Tango"    | :orange    | Spot { x: 861, y: 578 }
 }
 
+pub Name is Json
+
 claim every side: Side { Name.all.count(name => name.side == side) == 6 }
 
 // A frog on the log is home. It's out of the water, where it can neither pin nor be pinned.
 pub type Place = water(Spot) | log
+pub Place is Json
 
 // Where two frogs overlap, the one with the higher `layer` is on top.
 pub data Frog { key name: Name, place: Place, layer: Int }
+pub Frog is Json
 
 pub fn Frog.is_home(self) -> Bool { @place is :log }
 

@@ -1,4 +1,5 @@
 // A game: whose turn it is, what they may do, when it ends and who has won.
+import json { Json }
 import ./frogs { Frog, Name, Place, Side }
 
 pub const frog_count = 12
@@ -21,6 +22,8 @@ pub type Game {
     every j, b in @frogs { i == j or a.layer != b.layer }
   }
   claim every frog in @frogs { 0 <= frog.layer < frog_count + @turns_taken }
+
+pub Game is Json
 
 pub fn Game.new(first: Side) -> Game {
   frogs = Name.all.map(name => Frog { name, place: :water(name.start), layer: Int(name) })

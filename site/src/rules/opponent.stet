@@ -1,4 +1,5 @@
 // How the page plays. It tries out likely presses, and then makes the best with a shaky hand.
+import json { Json }
 import random { Rng }
 import ./frogs { Frog, Side }
 import ./game { Game }
@@ -13,6 +14,8 @@ pub table Skill | title: Str  | angle_error: F64 | strength_error: F64 | spite: 
   treefrog      | "Tree frog" | 6.0              | 0.12                | 0.6
   bullfrog      | "Bullfrog"  | 2.0              | 0.04                | 1.0
 }
+
+pub Skill is Json
 
 // The page's move for the side whose turn it is. It's none if that side has no hop to make.
 pub fn choose(game: Game, skill: Skill, edit rng: Rng) -> Move? {

@@ -1,4 +1,5 @@
 // The pond's measurements. x runs to the right and y runs down, as they do in the picture.
+import json { Json }
 import ./vector { Vector }
 
 pub const width = 960
@@ -19,6 +20,7 @@ pub type Down = Int where margin <= it <= height - margin
 
 // Where a frog's middle rests. These are whole numbers, so whether two frogs overlap is exact.
 pub data Spot { x: Across, y: Down }
+pub Spot is Json
 
 pub fn Spot.point(self) -> Vector { Vector { x: F64(@x), y: F64(@y) } }
 

@@ -10,10 +10,6 @@ const first_strength = 70
 // This lasts from turn to turn, and the rest of the aim starts afresh.
 pub var bite = Bite.middle
 
-pub var shows_whole_path = false
-
-pub fn show_whole_path(is_shown: Bool) { @shows_whole_path = is_shown }
-
 data Line { name: Name, angle: Angle, strength: Strength }
 
 var chosen: Line? = none

@@ -12,6 +12,9 @@ task take_turn {
 
   @move = none
   await sleep(600ms)
+
+  // A hidden tab gets no frames, so this leaves the move to a tab that someone is watching.
+  _ = await Window.next_frame()
   var rng = random.new(Random.below(1_000_000_000))
   choice = opponent.choose(play.current, play.page_skill else return, edit rng) else return
   @move = choice

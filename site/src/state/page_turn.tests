@@ -53,3 +53,15 @@ test "canceling a new game keeps the game and its opponent" {
   wait(5s)
   expect (moved_count(tab, :green), moved_count(tab, :orange)) == (1, 1)
 }
+
+test "the page waits to hop until it's being watched" {
+  tab = open_tab("/")
+  tab.click(css("#hop"))
+  wait(1200ms)
+  tab.hide()
+  wait(1m)
+  expect moved_count(tab, :orange) == 0
+  tab.show()
+  wait(5s)
+  expect moved_count(tab, :orange) == 1
+}

@@ -1,4 +1,6 @@
 // The game that's being played, and the hop that's in the air.
+import json { Json }
+import storage
 import ../rules/frogs { Side }
 import ../rules/game { Game, turns_each }
 import ../rules/hops { Hop, Move }
@@ -6,10 +8,27 @@ import ../rules/motion
 import ../rules/opponent { Skill }
 import ../rules/words
 
-pub var current = Game(:green)
+// `page_skill` is how well the page plays Orange. It's none when a friend does.
+data Match { game: Game, page_skill: Skill? }
+Match is Json
 
-// How well the page plays Orange. It's none when a friend does.
-pub var page_skill: Skill? = Skill.treefrog
+live saved = storage.slot(
+  "match",
+  Match { game: Game(:green), page_skill: Skill.treefrog },
+  shows_notice: false,
+  on.outside_change: adopt_saved(),
+)
+
+// These are kept apart from the slot, so that a browser that can't save can still play.
+pub var current = @saved.value.game
+pub var page_skill = @saved.value.page_skill
+
+fn save() {
+  @saved.set(Match { game: @current, page_skill: @page_skill })
+}
+
+// Another tab has played, and this one follows it.
+fn adopt_saved() { switch_to(@saved.value.game, @saved.value.page_skill) }
 
 // A hop counts as soon as it's made, but the page shows the game as it was until the frog stops.
 pub data Flight { before: Game, hop: Hop }
@@ -37,7 +56,12 @@ pub fn player_name(side: Side) -> Text {
 }
 
 pub fn start(page_skill: Skill?, first: Side) {
-  @current = Game(first)
+  switch_to(Game(first), page_skill)
+  save()
+}
+
+fn switch_to(game: Game, page_skill: Skill?) {
+  @current = game
   @page_skill = page_skill
   @flight = none
   @news = ""
@@ -50,6 +74,7 @@ pub fn snap(move: Move) {
   if not @current.hop(move.name, hop.end) { return }
   @flight = Flight { before, hop }
   @flight_elapsed = 0.0
+  save()
 }
 
 task fly {
@@ -75,5 +100,7 @@ task pass_when_stuck {
 
   await sleep(2s)
   side = @current.turn()
-  if @current.pass() { @news = "{side.title} had to pass." }
+  if not @current.pass() { return }
+  @news = "{side.title} had to pass."
+  save()
 }

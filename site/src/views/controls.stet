@@ -2,6 +2,7 @@
 import ../rules/frogs { Frog }
 import ../rules/hops { Angle, Bite, Press }
 import ../state/aim
+import ../state/options
 import ../state/play
 import ./frog_art { FrogFromAbove }
 
@@ -56,8 +57,8 @@ pub view Controls() {
         <input
           type="checkbox"
           role="switch"
-          checked={aim.shows_whole_path}
-          on.change={aim.show_whole_path(checked)}
+          checked={options.shows_landing}
+          on.change={options.set_shows_landing(checked)}
         />
         "Show landing"
       </label>

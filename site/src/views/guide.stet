@@ -3,8 +3,8 @@ import ../rules/hops { Bite, Hop, Move, Press }
 import ../rules/motion
 import ../rules/pond
 import ../rules/pull
-import ../state/aim
 import ../state/drag
+import ../state/options
 import ../state/play
 
 // Judging the rest of the hop is the skill of the game.
@@ -21,8 +21,8 @@ pub view Guide(move: Move) {
       >
         <Thumb press={move.press}/>
       </g>
-      <Trail hop={hop} share={if aim.shows_whole_path { 1.0 } else { shown_share }}/>
-      if aim.shows_whole_path { <Landing hop={hop}/> }
+      <Trail hop={hop} share={if options.shows_landing { 1.0 } else { shown_share }}/>
+      if options.shows_landing { <Landing hop={hop}/> }
     </g>
   }
 }

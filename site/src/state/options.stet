@@ -1,0 +1,17 @@
+// A person's choices, which last from one visit to the next.
+import json { Json }
+import storage
+
+data Options { shows_landing: Bool = false }
+Options is Json
+
+live saved = storage.slot("options", Options {}, shows_notice: false)
+
+var options = @saved.value
+
+pub live shows_landing = @options.shows_landing
+
+pub fn set_shows_landing(is_on: Bool) {
+  @options.shows_landing = is_on
+  @saved.set(@options)
+}

@@ -1,0 +1,71 @@
+import test_tabs { css, open_tab, role, wait }
+import ../rules/examples { at, idle_until, played, tower, with_home }
+import ../steps { hop, line_up, open_at, open_for_friends, position }
+
+with test_tabs
+
+test "a side with no free frog is told so, and passes by itself" {
+  tab = open_at(tower())
+  expect tab.texts(css(".prompt")) == ["Green has no free frog, and passes."]
+  expect tab.is_disabled("Basil, pinned") and tab.is_disabled("Strength")
+  wait(2100ms)
+  expect tab.texts(role(:status)) == ["Green had to pass. Orange's turn."]
+  tab.reload()
+  expect tab.is_enabled("Tango") and tab.is_disabled("Amber, pinned")
+}
+
+test "the last turn is announced, and then the result" {
+  tab = open_at(idle_until(with_home(3), 31))
+  expect tab.texts(css(".round, .prompt")) == ["Round 16 of 16", "Orange's last turn!"]
+  hop(tab, "Tango", "Lob", 0, 50)
+  expect tab.texts(role(:region, "Result"))
+    == ["Green wins! The sun has set. Green has 2 frogs on the log, and Orange has 1. Play again"]
+  expect tab.texts(css(".cheering")) == ["B", "C"]
+}
+
+test "beating the page says so, and a draw has no winner" {
+  expect open_at(idle_until(with_home(3), 32), page_skill: "tadpole")
+    .has_text(css(".banner"), "You win!")
+  tab = open_at(with_home(12))
+  expect tab.texts(css(".banner")) == ["It's a draw!"] and tab.count(css(".cheering")) == 0
+}
+
+test "a reload in mid-air doesn't take the hop back" {
+  tab = open_for_friends()
+  line_up(tab, "Fern", "Leap", 0, 80)
+  tab.click("Show landing")
+  tab.click("Hop, Fern!")
+  tab.reload()
+  expect position(tab, "fern") == "253 386"
+  expect tab.texts(css(".prompt")) == ["Orange's turn."] and tab.is_checked("Show landing")
+}
+
+test "two tabs share one game, in which the page answers just once" {
+  first = open_tab("/")
+  second = open_tab("/")
+  hop(first, "Fern", "Leap", 0, 80)
+  wait(10s)
+  for tab in [first, second] {
+    expect position(tab, "fern") == "253 386"
+    expect tab.texts(css(".round, .prompt")) == ["Round 2 of 16", "Your turn."]
+  }
+
+  expect first.texts(css(".floating")) == second.texts(css(".floating"))
+}
+
+test "a saved game in which two frogs share a layer is refused" {
+  tab = open_at(played([(:basil, at(300, 300)), (:amber, at(300, 300))]))
+  expect position(tab, "basil") == "300 300"
+  text = tab.stored(:local, "match") else panic("nothing is saved")
+  tab.store(:local, "match", text.replace(`"layer":13`, `"layer":12`), is_heard: false)
+  tab.reload()
+  expect position(tab, "basil") == "99 578"
+}
+
+test "the game goes on when nothing can be saved" {
+  tab = open_for_friends()
+  tab.set_storage_full(true)
+  hop(tab, "Fern", "Leap", 0, 80)
+  hop(tab, "Mango", "Leap", 0, 80)
+  expect position(tab, "fern") == "253 386" and position(tab, "mango") == "707 386"
+}
