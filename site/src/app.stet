@@ -1,7 +1,9 @@
 // Frogs Sitting on Frogs. The rules are in rules/, what the page remembers is in state/, and what
 // it draws is in views/.
+import icons { Icon }
 import widgets/toasts
 import ./state/drag
+import ./state/options
 import ./state/play
 import ./views/controls { Controls }
 import ./views/ending { Ending }
@@ -16,6 +18,15 @@ view Page() {
   <main class="dark" on.keydown.escape={drag.cancel()}>
     <header>
       <h1>"Frogs Sitting on Frogs"</h1>
+      <button
+        class="icon"
+        aria-label="Sound"
+        title="Sound"
+        aria-pressed={options.has_sound}
+        on.click={options.toggle_sound()}
+      >
+        <Icon name={if options.has_sound { icons.volume_2 } else { icons.volume_x }}/>
+      </button>
       <button on.click={@is_choosing_game = true}>"New game"</button>
     </header>
     <div class="stage"><Stage/></div>

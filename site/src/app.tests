@@ -72,6 +72,7 @@ test "a whole game against the page ends, and the other side starts the next" {
   set_time_limit(2m)
   tab = open_tab("/")
   tab.set_frame_rate(4)
+  tab.click("Sound")  // Without sound, this can run in the simulated browser, which is quicker.
   for _ in 0..200 {
     if tab.is_visible("Play again") { break }
     tab.press_in(css("#hop"), "enter")
@@ -84,4 +85,12 @@ test "a whole game against the page ends, and the other side starts the next" {
   tab.click("Play again")
   expect tab.texts(css(".score")) == ["0", "0"]
   expect tab.texts(css(".round, .prompt")) == ["Round 1 of 16", "Tree frog is taking aim…"]
+}
+
+test "the sound can be turned off, and stays off" {
+  tab = open_tab("/")
+  expect tab.attribute("Sound", "aria-pressed") == "true"
+  tab.click("Sound")
+  tab.reload()
+  expect tab.attribute("Sound", "aria-pressed") == "false"
 }

@@ -4,6 +4,7 @@ import ../rules/game { Game }
 import ../rules/hops { Angle, Bite, Move, Press, Strength }
 import ../rules/pond
 import ./play
+import ./sound
 
 const first_strength = 70
 
@@ -63,4 +64,7 @@ pub fn point(name: Name, angle: Angle, strength: Strength) {
   @chosen = Line { name, angle, strength }
 }
 
-pub fn release() { play.snap(@move else return) }
+pub fn release() {
+  sound.wake()
+  play.snap(@move else return)
+}

@@ -2,7 +2,7 @@
 import json { Json }
 import storage
 
-data Options { shows_landing: Bool = false }
+data Options { shows_landing: Bool = false, has_sound: Bool = true }
 Options is Json
 
 live saved = storage.slot("options", Options {}, shows_notice: false)
@@ -10,8 +10,14 @@ live saved = storage.slot("options", Options {}, shows_notice: false)
 var options = @saved.value
 
 pub live shows_landing = @options.shows_landing
+pub live has_sound = @options.has_sound
 
 pub fn set_shows_landing(is_on: Bool) {
   @options.shows_landing = is_on
+  @saved.set(@options)
+}
+
+pub fn toggle_sound() {
+  @options.has_sound = not @options.has_sound
   @saved.set(@options)
 }

@@ -6,7 +6,10 @@ import ../rules/game { Game, turns_each }
 import ../rules/hops { Hop, Move }
 import ../rules/motion
 import ../rules/opponent { Skill }
+import ../rules/piles
+import ../rules/pond
 import ../rules/words
+import ./sound
 
 // `page_skill` is how well the page plays Orange. It's none when a friend does.
 data Match { game: Game, page_skill: Skill? }
@@ -81,17 +84,30 @@ task fly {
   run while @flight is not none
 
   Flight { before, hop } = copy @flight else return
+  sound.make(:snap)
+  await animate_until(motion.flight_seconds(hop))
+  sound.make(if pond.is_on_log(hop.touchdown()) { :knock } else { :splash })
+  await animate_until(motion.seconds(hop))
+  if outcome_noise(hop) is some(noise) { sound.make(noise) }
+  @news = words.hop_news(before, @current, hop.name)
+  @flight = none
+}
+
+fn animate_until(seconds: F64) {
   var last_frame = await Window.next_frame()
-  while @flight_elapsed < motion.seconds(hop) {
+  while @flight_elapsed < seconds {
     now = await Window.next_frame()
 
     // A hidden tab gets no frames, so a long gap counts as a short one.
     @flight_elapsed += min(now - last_frame, 250.0) / 1000.0
     last_frame = now
   }
+}
 
-  @news = words.hop_news(before, @current, hop.name)
-  @flight = none
+fn outcome_noise(hop: Hop) -> sound.Noise? {
+  if @current.is_over() { return :finale }
+  if hop.end is :log { return :home }
+  if piles.hostages(@current, hop.name).is_empty() { none } else { :croak }
 }
 
 // The pause is for reading why the turn is lost.
@@ -102,5 +118,6 @@ task pass_when_stuck {
   side = @current.turn()
   if not @current.pass() { return }
   @news = "{side.title} had to pass."
+  if @current.is_over() { sound.make(:finale) }
   save()
 }
