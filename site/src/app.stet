@@ -3,10 +3,12 @@
 import icons { Icon }
 import widgets/toasts
 import ./state/drag
+import ./state/keys
 import ./state/options
 import ./state/play
 import ./views/controls { Controls }
 import ./views/ending { Ending }
+import ./views/help { Help }
 import ./views/new_game { NewGame }
 import ./views/scoreboard { Scoreboard }
 import ./views/side_view { SideView }
@@ -14,8 +16,12 @@ import ./views/stage { Stage }
 
 view Page() {
   var is_choosing_game = false
+  var is_reading_help = false
 
-  <main class="dark" on.keydown.escape={drag.cancel()}>
+  <main
+    class="dark"
+    on.keydown={if event.key == "Escape" { drag.cancel() } else { keys.press(event) }}
+  >
     <header>
       <h1>"Frogs Sitting on Frogs"</h1>
       <button
@@ -27,6 +33,14 @@ view Page() {
       >
         <Icon name={if options.has_sound { icons.volume_2 } else { icons.volume_x }}/>
       </button>
+      <button
+        class="icon"
+        aria-label="How to play"
+        title="How to play"
+        on.click={@is_reading_help = true}
+      >
+        <Icon name={icons.circle_question_mark}/>
+      </button>
       <button on.click={@is_choosing_game = true}>"New game"</button>
     </header>
     <div class="stage"><Stage/></div>
@@ -36,6 +50,7 @@ view Page() {
       <SideView game={play.shown}/>
     </div>
     if @is_choosing_game { <NewGame on.close={@is_choosing_game = false}/> }
+    if @is_reading_help { <Help on.close={@is_reading_help = false}/> }
     <toasts.ToastList/>
   </main>
 }

@@ -53,6 +53,12 @@ pub fn pick(name: Name) {
   @chosen = toward_log(play.current, name)
 }
 
+pub fn pick_next() {
+  free = Name.all.filter(name => play.current.may_hop(name))
+  position = free.find((@line else return).name) else return
+  pick(free[(position + 1) % free.size])
+}
+
 pub fn set_bite(to: Bite) { @bite = to }
 
 pub fn set_angle(angle: Angle) { @chosen = @line.map(it => Line { ..it, angle }) }

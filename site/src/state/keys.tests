@@ -1,0 +1,37 @@
+import test_tabs { css, wait }
+import ../rules/examples { at, played }
+import ../steps { open_at, open_for_friends, position }
+
+with test_tabs
+
+test "the keys choose a frog, aim it and hop, and skip a frog that's pinned" {
+  tab = open_at(played([(:basil, at(480, 400)), (:amber, at(172, 534))]))
+  expect tab.is_visible("Hop, Basil!") and tab.texts(css(".reading")) == ["ahead", "70%"]
+  tab.press("f")
+  expect tab.is_visible("Hop, Dill!")
+  for key in ["f", "f", "f", "f", "d", "d", "a", "w", "w", "s", "r"] { tab.press(key) }
+  expect tab.is_visible("Hop, Basil!") and tab.texts(css(".reading")) == ["2° right", "72%"]
+  expect tab.attribute("Skim", "aria-pressed") == "true"
+  for key in ["a", "s", "r", "r", "h"] { tab.press(key) }
+  wait(2s)
+  expect position(tab, "basil") == "480 225"
+}
+
+test "holding the hop key plays only one turn" {
+  tab = open_for_friends()
+  tab.key_down("h")
+  wait(3s)
+  tab.key_repeat("h")
+  wait(3s)
+  expect tab.texts(css(".round, .prompt")) == ["Round 1 of 16", "Orange's turn."]
+}
+
+test "the keys do nothing while the help is open" {
+  tab = open_for_friends()
+  tab.click("How to play")
+  expect tab.has_text(css("dialog"), "Next free frog")
+  tab.press("h")
+  tab.click("Got it")
+  wait(3s)
+  expect tab.texts(css(".prompt")) == ["Green's turn."] and tab.count(css("dialog")) == 0
+}
