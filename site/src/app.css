@@ -17,7 +17,8 @@ h1 { margin: 0 auto 0 0; font-size: 1.5rem; white-space: nowrap }
 
 @media (max-width: 900px) {
   main { display: flex; flex-direction: column; justify-content: start; gap: 8px; padding: 8px }
-  h1 { font-size: 1.05rem }
+  h1 { font-size: 1rem; line-height: 1.1; white-space: normal }
+  header button { flex: none }
   .stage { align-self: center; width: min(100%, (100dvh - 16px) * 1.2) }
   .beside { display: contents }
   header, .above { order: -1 }

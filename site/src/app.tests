@@ -1,6 +1,7 @@
 import test_tabs { css, open_tab, role, wait }
+import ./rules/examples { tower }
 import ./rules/frogs { Side }
-import ./steps { hop, line_up, open_for_friends, position }
+import ./steps { hop, line_up, open_at, open_for_friends, position }
 
 with test_tabs
 
@@ -93,4 +94,17 @@ test "the sound can be turned off, and stays off" {
   tab.click("Sound")
   tab.reload()
   expect tab.attribute("Sound", "aria-pressed") == "false"
+}
+
+test "the page fits a small phone, a tablet and a laptop, even with every frog in one pile" {
+  tab = open_at(tower())
+  for (width, height) in [(320, 640), (390, 800), (920, 700), (1280, 800)] {
+    tab.resize(width, height)
+    expect not tab.overflows_horizontally(css("html"))
+  }
+}
+
+test "clicking about at random breaks nothing" {
+  set_time_limit(2m)
+  open_tab("/").run_random_steps(60)
 }

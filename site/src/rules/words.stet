@@ -2,6 +2,7 @@
 import ./frogs { Name }
 import ./game { Game }
 import ./piles
+import ./pond
 
 // As in "Basil, Dill and Fern".
 pub fn listed(names: [Name]) -> Text {
@@ -18,10 +19,13 @@ pub fn hop_news(before: Game, after: Game, name: Name) -> Text {
 
   landing = if frog.is_home() {
     "reaches the log!"
-  } else if held.is_empty() {
-    "stops in open water."
-  } else {
+  } else if not held.is_empty() {
     "sits on {listed(held)}."
+  } else if frog.spot() is some(spot)
+      and pond.distance_to_log(spot.point()) < F64(pond.frog_radius) {
+    "touches the log, but isn't on it."
+  } else {
+    "stops in open water."
   }
 
   release = match freed.size {

@@ -17,6 +17,9 @@ test "the news says who is sat on, and who is let go" {
   expect news_of_last(hops) == "Dill reaches the log! Basil and Amber are free."
 }
 
+expect news_of_last([(:amber, :log), (:basil, at(480, 190))])
+  == "Basil touches the log, but isn't on it."
+
 test "a frog that's still under another isn't said to be free" {
   expect news_of_last([
     (:basil, at(300, 300)), (:amber, at(250, 300)), (:dill, at(350, 300)), (:amber, :log),

@@ -17,11 +17,13 @@ test "the keys choose a frog, aim it and hop, and skip a frog that's pinned" {
   expect position(tab, "basil") == "480 225"
 }
 
-test "holding the hop key plays only one turn" {
+test "holding a key that hops plays only one turn" {
+  key = each("h", "enter")
   tab = open_for_friends()
-  tab.key_down("h")
+  tab.focus(css("#hop"))
+  tab.key_down(key)
   wait(3s)
-  tab.key_repeat("h")
+  tab.key_repeat(key)
   wait(3s)
   expect tab.texts(css(".round, .prompt")) == ["Round 1 of 16", "Orange's turn."]
 }

@@ -4,6 +4,9 @@
 .halo { fill: #fffbe0; opacity: 0.4 }
 .shadow { fill: #04262e; opacity: 0.35 }
 
+.tally circle { fill: var(--night); stroke: var(--cream); stroke-width: 2 }
+.tally text { fill: var(--cream); font: 700 16px var(--font-heading); text-anchor: middle }
+
 .ripple { fill: none; stroke: #e6fff8; stroke-width: 3; opacity: 0; animation: ripple 0.5s ease-out }
 .ripple.late { animation-delay: 0.12s }
 @keyframes ripple { from { opacity: 0.8 } to { scale: 2.1 } }

@@ -2,6 +2,7 @@
 import ../rules/frogs { Frog }
 import ../rules/hops { Hop }
 import ../rules/motion
+import ../rules/piles
 import ../rules/pond
 import ../state/aim
 import ../state/drag
@@ -41,6 +42,7 @@ pub view Board() {
       if not frog.is_home() { <FloatingFrog frog={frog}/> }
     }
     if @lined_up is some(move) { <Guide move={move}/> }
+    for frog in @resting { <Tally frog={frog}/> }
     if play.flight is some(flight) { <HoppingFrog hop={flight.hop}/> }
   </svg>
 }
@@ -81,6 +83,19 @@ view FloatingFrog(frog: Frog) {
       facing={@facing}
     />
   </g>
+}
+
+// A frog can be hidden entirely, so each one on top of a pile says how many it's holding.
+view Tally(frog: Frog) {
+  live count = piles.hostages(play.shown, frog.name).size
+  live at = motion.resting_point(play.shown, frog)
+
+  if @count > 0 and play.shown.is_free(frog.name) {
+    <g class="tally" transform="translate({@at.x + 29.0} {@at.y + 27.0})">
+      <circle r="13"/>
+      <text y="6">"{@count}"</text>
+    </g>
+  }
 }
 
 // Height shows as a larger frog that has drawn away from its shadow.

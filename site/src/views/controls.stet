@@ -50,7 +50,12 @@ pub view Controls() {
     </div>
     <div class="go">
       // A button that's really disabled would lose the keyboard's focus at every hop.
-      <button id="hop" aria-disabled={@is_idle} on.click={aim.release()}>
+      <button
+        id="hop"
+        aria-disabled={@is_idle}
+        on.click={aim.release()}
+        on.keydown.enter={if event.repeat { event.prevent_default() }}
+      >
         if aim.move is some(move) { "Hop, {move.name.title}!" } else { "Hop" }
       </button>
       <label>

@@ -4,11 +4,12 @@ section { flex: 1 0 0; min-height: 170px; overflow-y: auto; scrollbar-width: thi
 
 h2 { margin: 0; font-size: 0.95rem }
 .nobody { display: grid; justify-items: center; gap: 8px; padding: 20px 16px 4px; color: var(--faded); font-size: 0.875rem; text-align: center }
+.nobody svg { max-width: 100% }
 .nobody p { margin: 0 }
 
 .pile { display: flex; align-items: center; gap: 12px; padding-top: 8px }
 .pile + .pile { margin-top: 8px; border-top: 1px solid var(--panel-line) }
-svg { flex: none; max-width: 52%; height: auto; max-height: 250px }
+svg { flex: none; align-self: start; max-width: 52%; height: auto; max-height: 245px }
 ul { margin: 0; padding: 0; font-size: 0.85rem; line-height: 1.25; list-style: none }
 li + li { margin-top: 5px }
 b { color: var(--ink) }

@@ -47,7 +47,11 @@ view Picture(game: Game, pile: Pile) {
   live height = level_height * F64(pile.top_level()) + 46.0
 
   // The list beside the picture says the same in words.
-  <svg viewBox="-48 {20.0 - @height} {@width} {@height}" width={@width} aria-hidden="true">
+  <svg
+    viewBox="-48 {20.0 - @height} {@width} {@height}"
+    width={(@width * 0.85).round()}
+    aria-hidden="true"
+  >
     <rect class="water" x="-48" y="5" width={@width} height="15" rx="7"/>
     for perch in reverse pile.perches {
       <FrogFromSide perch={perch} is_pinned={game.frog(perch.name).is_pinned(game.frogs)}/>

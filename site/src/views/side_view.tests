@@ -12,6 +12,7 @@ test "the side view follows a pile as it grows and comes apart" {
   expect tab.texts(css(".pile li")) == ["Sage pins Amber"] and tab.count(css(".nobody")) == 0
   hop(tab, "Mango", "Lob", -107, 55)
   expect tab.texts(css(".pile li")) == ["Mango pins Sage and Amber", "Sage pins Amber"]
+  expect tab.texts(css(".tally")) == ["2"]
   expect tab.texts(css(".profile")) == ["A", "S", "M"]
   expect tab.texts(css(".profile.squashed")) == ["A", "S"] and tab.count(css(".arm")) == 2
   expect tab.attribute(css(".profile", text: "S"), "transform") == "translate(0 -31)"
