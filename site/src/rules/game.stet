@@ -18,6 +18,7 @@ pub type Game {
   claim @frogs.size == frog_count
   claim every i, frog in @frogs { Int(frog.name) == i }
   // No two frogs share a layer, so of two that overlap, one is always on top.
+  // allow(slow-guard): There are only twelve frogs.
   claim every i, a in @frogs {
     every j, b in @frogs { i == j or a.layer != b.layer }
   }
@@ -139,6 +140,23 @@ pub fn Game.leader(self) -> Side? {
   orange = (@score(:orange), -@pinned_count(:orange))
   if green == orange { return none }
   if green > orange { Side.green } else { Side.orange }
+}
+
+// This says who may hop in plain measurements, so a slip in `overlaps` or `holds` can't hide.
+pub proof fn only_an_uncovered_frog_hops(game: Game, name: Name) {
+  spec frog = game.frog(name)
+  spec is_covered = any other in game.frogs {
+    other.layer > frog.layer
+      and frog.place is :water(a)
+      and other.place is :water(b)
+      and (a.x - b.x) * (a.x - b.x) + (a.y - b.y) * (a.y - b.y) < 72 * 72
+  }
+
+  claim game.may_hop(name)
+    == (game.turns_taken < 32
+      and name.side == game.turn()
+      and frog.place is :water(_)
+      and not is_covered)
 }
 
 // However tangled the piles are, some frog is on top. So they never bring the game to a stop.
