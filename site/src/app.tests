@@ -108,3 +108,20 @@ test "clicking about at random breaks nothing" {
   set_time_limit(2m)
   open_tab("/").run_random_steps(60)
 }
+
+test "the guide marks the press on the rim, and dots two thirds of the way" {
+  tab = open_for_friends()
+
+  // This hop is 225 long.
+  line_up(tab, "Fern", "Leap", 90, 90)
+  expect tab.attribute(css(".press"), "transform") == "translate(253 586) rotate(90)"
+  expect tab.attribute(css(".thumb"), "cy") == "29"
+  last_dot = tab.attribute(css(".dot:last-child"), "cx")?.to_float() else panic("no dot")
+  expect last_dot.is_near(403.0, 1.0)
+}
+
+test "one side's aim isn't left over for the other" {
+  tab = open_for_friends()
+  hop(tab, "Fern", "Lob", -40, 20)
+  expect tab.is_visible("Hop, Rusty!") and tab.texts(css(".reading")) == ["28° left", "70%"]
+}

@@ -40,12 +40,18 @@ pub fn hop_news(before: Game, after: Game, name: Name) -> Text {
 // Why a finished game ended, and how it was decided.
 pub fn explanation(game: Game) -> Text {
   ending = if game.is_sundown() { "The sun has set." } else { "Neither side can move." }
-  winner = game.leader()
-    else return "{ending} It's {game.score(:green)} each on the log, and {game.pinned_count(:green)} each pinned."
+  "{ending} {decision(game)}"
+}
+
+fn decision(game: Game) -> Text {
+  level = "It's {game.score(:green)} each on the log"
+  winner = game.leader() else return "{level}, and {game.pinned_count(:green)} each pinned."
   loser = winner.rival()
-  if game.score(winner) > game.score(loser) {
-    return "{ending} {winner.title} has {game.score(winner).with_noun("frog", "frogs")} on the log, and {loser.title} has {game.score(loser)}."
+  if game.score(winner) == game.score(loser) {
+    pins = "{game.pinned_count(winner)} to {game.pinned_count(loser)}"
+    return "{level}, but {winner.title} has fewer frogs pinned: {pins}."
   }
 
-  "{ending} It's {game.score(winner)} each on the log, but {winner.title} has fewer frogs pinned: {game.pinned_count(winner)} to {game.pinned_count(loser)}."
+  frogs = game.score(winner).with_noun("frog", "frogs")
+  "{winner.title} has {frogs} on the log, and {loser.title} has {game.score(loser)}."
 }

@@ -30,6 +30,7 @@ test "the page can go first" {
   tab.click("Start")
   wait(5s)
   expect (moved_count(tab, :green), moved_count(tab, :orange)) == (0, 1)
+  expect tab.texts(css(".player")) == ["You", "Bullfrog"]
 }
 
 test "a new game drops whatever was under way, at any moment of either side's hop" {

@@ -1,5 +1,6 @@
 import test_tabs { css }
-import ../steps { hop, open_for_friends }
+import ../rules/examples { at, played }
+import ../steps { hop, open_at, open_for_friends }
 
 with test_tabs
 
@@ -22,4 +23,15 @@ test "the side view follows a pile as it grows and comes apart" {
   expect tab.texts(css(".pile li")) == ["Sage pins Amber"]
   hop(tab, "Sage", "Lob", -45, 100)
   expect tab.count(css(".pile")) == 0 and tab.count(css(".nobody")) == 1
+}
+
+test "a frog that lies across two others is drawn between them, with an arm on each" {
+  tab = open_at(played([(:basil, at(300, 300)), (:amber, at(400, 300)), (:dill, at(340, 300))]))
+  places =
+    ["B", "D", "A"].filter_map(letter => tab.attribute(css(".profile", text: letter), "transform"))
+  expect places == ["translate(0 0)", "translate(40 -31)", "translate(100 0)"]
+  for (arm, line) in [(1, "M 15 -26 L 25 -9 "), (2, "M 65 -26 L 75 -9 ")] {
+    path = tab.attribute(css(".arm:nth-child({arm} of .arm) .edge"), "d") else panic("no arm")
+    expect path.starts_with(line)
+  }
 }
