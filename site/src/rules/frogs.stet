@@ -1,5 +1,6 @@
 // The twelve frogs, and who is holding down whom.
 import json { Json }
+import ./plain
 import ./pond { Spot }
 
 pub table Side | title: Str {
@@ -55,9 +56,17 @@ pub fn Frog.overlaps(self, other: Frog) -> Bool {
 }
 
 // Whether this frog overlaps the other from above. It holds a friend down as firmly as a rival.
-pub fn Frog.holds(self, other: Frog) -> Bool { @layer > other.layer and @overlaps(other) }
+pub fn Frog.holds(self, other: Frog) -> Bool {
+  claim result == plain.lies_on(self, other)
 
-pub fn Frog.is_pinned(self, frogs: [Frog]) -> Bool { frogs.any(other => other.holds(self)) }
+  @layer > other.layer and @overlaps(other)
+}
+
+pub fn Frog.is_pinned(self, frogs: [Frog]) -> Bool {
+  claim result == plain.is_covered(self, frogs)
+
+  frogs.any(other => other.holds(self))
+}
 
 // Whether the frog could hop, if it were its side's turn.
 pub fn Frog.is_free(self, frogs: [Frog]) -> Bool { not @is_home() and not @is_pinned(frogs) }

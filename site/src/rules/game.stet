@@ -1,6 +1,7 @@
 // A game: whose turn it is, what they may do, when it ends and who has won.
 import json { Json }
 import ./frogs { Frog, Name, Place, Side }
+import ./plain
 
 pub const frog_count = 12
 
@@ -95,6 +96,12 @@ pub fn Game.hop(edit self, name: Name, to: Place) -> Bool {
     @turns_taken == before.turns_taken + 1 and @turn() != before.turn()
   }
 
+  // Nobody loses a point, or gains one by another frog's hop.
+  claim every side: Side {
+    @score(side) - before.score(side)
+      == if result and side == name.side and @frog(name).is_home() { 1 } else { 0 }
+  }
+
   if not @may_hop(name) { return false }
   @frogs[Int(name)] = Frog { name, place: to, layer: frog_count + @turns_taken }
   @turns_taken += 1
@@ -117,24 +124,23 @@ pub fn Game.pass(edit self) -> Bool {
 }
 
 pub fn Game.score(self, side: Side) -> Int {
+  claim result == plain.home_count(@frogs, side)
+
   @frogs.count(frog => frog.name.side == side and frog.is_home())
 }
 
 pub fn Game.pinned_count(self, side: Side) -> Int {
+  claim result == plain.covered_count(@frogs, side)
+
   @frogs.count(frog => frog.name.side == side and frog.is_pinned(@frogs))
 }
 
 // The side with more frogs on the log, or else the one with fewer pinned. It's none for a draw.
 pub fn Game.leader(self) -> Side? {
-  claim every side: Side {
-    if @score(side) > @score(side.rival()) { result == side }
-  }
-
-  claim every side: Side {
-    if @score(side) == @score(side.rival()) {
-      (result == side) == (@pinned_count(side) < @pinned_count(side.rival()))
-    }
-  }
+  spec lead = plain.home_count(@frogs, :green) - plain.home_count(@frogs, :orange)
+  spec extra_pinned = plain.covered_count(@frogs, :green) - plain.covered_count(@frogs, :orange)
+  claim (result == :green) == (lead > 0 or (lead == 0 and extra_pinned < 0))
+  claim (result == :orange) == (lead < 0 or (lead == 0 and extra_pinned > 0))
 
   green = (@score(:green), -@pinned_count(:green))
   orange = (@score(:orange), -@pinned_count(:orange))
@@ -145,18 +151,11 @@ pub fn Game.leader(self) -> Side? {
 // This says who may hop in plain measurements, so a slip in `overlaps` or `holds` can't hide.
 pub proof fn only_an_uncovered_frog_hops(game: Game, name: Name) {
   spec frog = game.frog(name)
-  spec is_covered = any other in game.frogs {
-    other.layer > frog.layer
-      and frog.place is :water(a)
-      and other.place is :water(b)
-      and (a.x - b.x) * (a.x - b.x) + (a.y - b.y) * (a.y - b.y) < 72 * 72
-  }
-
   claim game.may_hop(name)
     == (game.turns_taken < 32
       and name.side == game.turn()
       and frog.place is :water(_)
-      and not is_covered)
+      and not plain.is_covered(frog, game.frogs))
 }
 
 // However tangled the piles are, some frog is on top. So they never bring the game to a stop.

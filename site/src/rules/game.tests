@@ -51,6 +51,23 @@ test "pinned frogs break a tie, and never outweigh a frog on the log" {
   expect played([(:basil, :log), (:amber, :water(Name.dill.start))]).leader() == :green
 }
 
+test "a frog that's pinned only by a friend counts against its side in a tie" {
+  game = played([(:basil, at(300, 300)), (:amber, at(700, 300)), (:dill, at(300, 300))])
+  expect (game.pinned_count(:green), game.pinned_count(:orange)) == (1, 0)
+  expect game.leader() == :orange
+}
+
+test "a frog that's under two others counts once" {
+  game = played([
+    (:basil, at(300, 300)),
+    (:amber, at(250, 300)),
+    (:dill, :water(Name.tango.start)),
+    (:mango, at(350, 300)),
+  ])
+  expect (game.pinned_count(:green), game.pinned_count(:orange)) == (1, 1)
+  expect game.leader() is none
+}
+
 // The model has no layers. It lists who is on whom, and updates that at each hop.
 test "who is free matches a list of who landed on whom" (hops: List<(Name, u8)>) {
   var game = Game(:green), sitting = List<(Name, Name)>()
