@@ -12,6 +12,13 @@ test "the pond opens with six frogs a side, each in its place" {
   expect position(tab, "fern") == "253 586"
 }
 
+test "the log is drawn with the edge that the rules give it" {
+  tab = open_tab("/")
+  expect tab.attribute(css("g:has(> .bark)"), "transform") == "translate(480 140)"
+  expect ["x", "y", "width", "height", "rx"].filter_map(name => tab.attribute(css(".bark"), name))
+    == ["-138", "-38", "276", "76", "38"]
+}
+
 test "the controls hop a frog, and then it's the other side's turn" {
   tab = open_for_friends()
   line_up(tab, "Fern", "Leap", -20, 80)

@@ -60,7 +60,7 @@ pub fn trace(game: Game, name: Name, press: Press) -> Hop? {
   slide = slide_from(Slider { at: touchdown, heading, run: press.bite.slide * force }, others)
 
   stop = pond.nearest_spot(slide[slide.size - 1])
-  end: Place = if pond.is_on_log(stop.point()) { :log } else { :water(stop) }
+  end: Place = if stop.is_on_log() { :log } else { :water(stop) }
   Hop { name, start, height: press.bite.height * force, slide, end }
 }
 

@@ -27,6 +27,12 @@ test "a frog that stops on the log is home, and one that slides over it isn't" {
   expect end_of(at(480, 320), 0, :middle, 100) == at(480, 70)
 }
 
+test "a frog that stops on the very edge of the bark is home, and one just past it isn't" {
+  // A lob at half strength goes 98.
+  expect end_of(at(480, 200), 0, :edge, 50) == Place.log
+  expect end_of(at(480, 199), 0, :edge, 50) == at(480, 101)
+}
+
 test "a skim bounces off the log with half of its slide" {
   // It lands at 290, meets the log at 212, and comes back by half of the 92 that are left.
   expect end_of(at(480, 400), 0, :inner, 100) == at(480, 258)

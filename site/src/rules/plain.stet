@@ -15,6 +15,13 @@ pub spec fn is_covered(frog: Frog, frogs: [Frog]) -> Bool {
   any other in frogs { lies_on(other, frog) }
 }
 
+// The log is a rectangle with a disk on each end.
+pub spec fn is_within_bark(x: Int, y: Int) -> Bool {
+  (380 <= x <= 580 and 102 <= y <= 178)
+    or (x - 380) * (x - 380) + (y - 140) * (y - 140) <= 38 * 38
+    or (x - 580) * (x - 580) + (y - 140) * (y - 140) <= 38 * 38
+}
+
 pub spec fn home_count(frogs: [Frog], side: Side) -> Int {
   frogs.count(frog => frog.name.side == side and frog.place is :log)
 }

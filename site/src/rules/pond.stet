@@ -1,5 +1,6 @@
 // The pond's measurements. x runs to the right and y runs down, as they do in the picture.
 import json { Json }
+import ./plain
 import ./vector { Vector }
 
 pub const width = 960
@@ -40,6 +41,15 @@ pub fn log_core(point: Vector) -> Vector {
 // How far a point is from the log's bark. It's negative for a point on the log.
 pub fn distance_to_log(point: Vector) -> F64 {
   (point - log_core(point)).length() - F64(log_radius)
+}
+
+// Whether a frog's middle is on the log. The very edge of the bark counts.
+pub fn Spot.is_on_log(self) -> Bool {
+  claim result == plain.is_within_bark(@x, @y)
+
+  past_end = max((Int(@x) - log_x).abs() - log_half_length, 0)
+  down = Int(@y) - log_y
+  past_end * past_end + down * down <= log_radius * log_radius
 }
 
 pub fn is_on_log(point: Vector) -> Bool { distance_to_log(point) <= 0.0 }
