@@ -1,12 +1,14 @@
 // Positions that several files' tests share.
-import ./frogs { Name, Place }
+import ./frogs { Name }
 import ./game { Game }
 import ./pond { Across, Down, Spot }
 
-pub fn at(x: Across, y: Down) -> Place { :water(Spot { x, y }) }
+pub fn at(x: Across, y: Down) -> Spot { Spot { x, y } }
+
+pub const mid_log = Spot { x: 480, y: 140 }
 
 // The game after these hops, with a pass wherever one is due. The first frog's side begins.
-pub fn played(hops: [(Name, Place)]) -> Game {
+pub fn played(hops: [(Name, Spot)]) -> Game {
   var game = Game(hops[0].0.side)
   for (name, to) in hops {
     _ = game.pass()
@@ -23,14 +25,14 @@ pub fn tower() -> Game {
 
 // The frogs go straight to the log in turn, starting with Basil, until this many are there.
 pub fn with_home(count: Size) -> Game {
-  played(List.filled_by(count, i => (Name.all[i / 2 + i % 2 * 6], Place.log)))
+  played(List.filled_by(count, i => (Name.all[i / 2 + i % 2 * 6], mid_log)))
 }
 
 // Sage and Tango hop on the spot until the game has had this many turns.
 pub fn idle_until(take game: Game, turns: Int) -> Game {
   while game.turns_taken < turns {
     name: Name = if game.turn() == :green { :sage } else { :tango }
-    if not game.hop(name, :water(name.start)) { panic("{name.title} may not hop") }
+    if not game.hop(name, name.start) { panic("{name.title} may not hop") }
   }
 
   game

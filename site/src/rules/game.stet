@@ -2,6 +2,7 @@
 import json { Json }
 import ./frogs { Frog, Name, Place, Side }
 import ./plain
+import ./pond { Spot }
 
 pub const frog_count = 12
 
@@ -24,6 +25,10 @@ pub type Game {
     every j, b in @frogs { i == j or a.layer != b.layer }
   }
   claim every frog in @frogs { 0 <= frog.layer < frog_count + @turns_taken }
+  // A frog whose middle is on the log is home, so it's never in the water there.
+  claim every frog in @frogs {
+    if frog.place is :water(spot) { not spot.is_on_log() }
+  }
 
 pub Game is Json
 
@@ -62,9 +67,9 @@ pub fn Game.may_hop(self, name: Name) -> Bool {
 
 pub fn Game.must_pass(self) -> Bool { not @is_over() and not @can_move(@turn()) }
 
-// Moves a frog to where its hop ended, on top of whatever is there. Returns false if it may not
-// hop.
-pub fn Game.hop(edit self, name: Name, to: Place) -> Bool {
+// Moves a frog to where its hop ended, which is home if that's on the log, and otherwise on top of
+// whatever is there. Returns false if it may not hop.
+pub fn Game.hop(edit self, name: Name, to: Spot) -> Bool {
   spec before = old self
   claim result == before.may_hop(name)
   claim if not result { identical(self, before) }
@@ -80,10 +85,13 @@ pub fn Game.hop(edit self, name: Name, to: Place) -> Bool {
     not before.frog(name).is_home() and name.side == before.turn()
   }
 
-  // The frog ends up where it was sent, and pins every frog that it overlaps there.
+  // The frog is home if it was sent to the log, and otherwise ends up where it was sent.
   claim if result {
-    @frog(name).place == to and not @frog(name).is_pinned(@frogs)
+    @frog(name).place == if plain.is_within_bark(to.x, to.y) { Place.log } else { :water(to) }
   }
+
+  // It pins every frog that it overlaps there.
+  claim if result { not @frog(name).is_pinned(@frogs) }
 
   claim if result {
     every other in @frogs {
@@ -103,7 +111,8 @@ pub fn Game.hop(edit self, name: Name, to: Place) -> Bool {
   }
 
   if not @may_hop(name) { return false }
-  @frogs[Int(name)] = Frog { name, place: to, layer: frog_count + @turns_taken }
+  place: Place = if to.is_on_log() { :log } else { :water(to) }
+  @frogs[Int(name)] = Frog { name, place, layer: frog_count + @turns_taken }
   @turns_taken += 1
   true
 }

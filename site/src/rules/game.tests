@@ -1,22 +1,28 @@
-import ./examples { at, idle_until, played, tower, with_home }
+import ./examples { at, idle_until, mid_log, played, tower, with_home }
 
 test "the sides take turns, starting with either" {
   var game = Game(:orange)
-  expect not game.hop(:basil, :log) and not game.pass()
+  expect not game.hop(:basil, mid_log) and not game.pass()
   expect game.hop(:amber, at(300, 300))
   expect game.turn() == :green
   expect (game.turns_left(:orange), game.turns_left(:green)) == (15, 16)
+}
+
+test "a frog that's sent to the log is home, and one that's sent just beside it isn't" {
+  game = played([(:basil, mid_log), (:amber, at(480, 179)), (:dill, at(480, 178))])
+  expect (game.score(:green), game.score(:orange)) == (2, 0)
+  expect game.frog(:amber).spot() == at(480, 179) and game.is_free(:amber)
 }
 
 test "a frog is pinned until every frog on it has left" {
   var game = played([
     (:basil, at(300, 300)), (:amber, at(250, 300)), (:dill, at(700, 300)), (:mango, at(350, 300)),
   ])
-  expect not game.hop(:basil, :log)
-  expect game.hop(:dill, :log) and game.hop(:amber, :log)
-  expect not game.hop(:basil, :log)
-  expect game.hop(:fern, :log) and game.hop(:mango, :log)
-  expect game.hop(:basil, :log)
+  expect not game.hop(:basil, mid_log)
+  expect game.hop(:dill, mid_log) and game.hop(:amber, mid_log)
+  expect not game.hop(:basil, mid_log)
+  expect game.hop(:fern, mid_log) and game.hop(:mango, mid_log)
+  expect game.hop(:basil, mid_log)
 }
 
 test "pinning the frog on top doesn't free the one beneath" {
@@ -42,13 +48,13 @@ test "the game ends when neither side can move" {
 test "the game ends at sundown" {
   expect not idle_until(with_home(3), 31).is_over()
   var game = idle_until(with_home(3), 32)
-  expect game.is_over() and not game.hop(:sage, :log)
+  expect game.is_over() and not game.hop(:sage, mid_log)
   expect (game.score(:green), game.score(:orange)) == (2, 1) and game.leader() == :green
 }
 
 test "pinned frogs break a tie, and never outweigh a frog on the log" {
   expect played([(:basil, at(300, 300)), (:amber, at(300, 300))]).leader() == :orange
-  expect played([(:basil, :log), (:amber, :water(Name.dill.start))]).leader() == :green
+  expect played([(:basil, mid_log), (:amber, Name.dill.start)]).leader() == :green
 }
 
 test "a frog that's pinned only by a friend counts against its side in a tie" {
@@ -61,7 +67,7 @@ test "a frog that's under two others counts once" {
   game = played([
     (:basil, at(300, 300)),
     (:amber, at(250, 300)),
-    (:dill, :water(Name.tango.start)),
+    (:dill, Name.tango.start),
     (:mango, at(350, 300)),
   ])
   expect (game.pinned_count(:green), game.pinned_count(:orange)) == (1, 1)

@@ -1,7 +1,7 @@
 // What a press does to a frog: it flies, lands, and slides to a stop. There's no luck in it.
-import ./frogs { Frog, Name, Place }
+import ./frogs { Frog, Name }
 import ./game { Game }
-import ./pond
+import ./pond { Spot }
 import ./vector { Vector }
 
 // How near the rim's edge the frog is pressed. The very edge throws it up, and further in shoots it
@@ -33,7 +33,8 @@ pub data Hop {
   height: F64,
   // The frog touches down at the first of these points and stops at the last.
   slide: List<Vector>,
-  end: Place,
+  // Where it comes to rest, which is home if that's on the log.
+  end: Spot,
 }
 
 pub fn Hop.touchdown(self) -> Vector { @slide[0] }
@@ -59,15 +60,14 @@ pub fn trace(game: Game, name: Name, press: Press) -> Hop? {
   others = game.frogs.filter(frog => frog.name != name).filter_map(frog => frog.spot())
   slide = slide_from(Slider { at: touchdown, heading, run: press.bite.slide * force }, others)
 
-  stop = pond.nearest_spot(slide[slide.size - 1])
-  end: Place = if stop.is_on_log() { :log } else { :water(stop) }
+  end = pond.nearest_spot(slide[slide.size - 1])
   Hop { name, start, height: press.bite.height * force, slide, end }
 }
 
 // `run` is how much further the frog would go over open water.
 type Slider { at: Vector, heading: Vector, run: F64 }
 
-fn slide_from(landing: Slider, others: [pond.Spot]) -> List<Vector> {
+fn slide_from(landing: Slider, others: [Spot]) -> List<Vector> {
   var slider = landing
   var path: List<Vector> = [slider.at]
   while slider.run > 0.0 {

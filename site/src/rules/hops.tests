@@ -1,8 +1,7 @@
-import ./examples { at, played }
-import ./pond { Spot }
+import ./examples { at, mid_log, played }
 
 // Where Basil ends up after a press, from a place with nobody near.
-fn end_of(from: Place, angle: Angle, bite: Bite, strength: Strength) -> Place? {
+fn end_of(from: Spot, angle: Angle, bite: Bite, strength: Strength) -> Spot? {
   trace(played([(:basil, from)]), :basil, Press { angle, bite, strength })?.end
 }
 
@@ -22,15 +21,15 @@ test "a lob is nearly all flight, and a skim is mostly slide" {
   expect lob.height > skim.height
 }
 
-test "a frog that stops on the log is home, and one that slides over it isn't" {
-  expect end_of(at(480, 320), 0, :edge, 100) == Place.log
+test "a frog can stop on the log, or slide over it" {
+  expect end_of(at(480, 320), 0, :edge, 100) == at(480, 124)
   expect end_of(at(480, 320), 0, :middle, 100) == at(480, 70)
 }
 
 test "a frog that stops on the very edge of the bark is home, and one just past it isn't" {
   // A lob at half strength goes 98.
-  expect end_of(at(480, 200), 0, :edge, 50) == Place.log
-  expect end_of(at(480, 199), 0, :edge, 50) == at(480, 101)
+  expect end_of(at(480, 200), 0, :edge, 50)?.is_on_log() == true
+  expect end_of(at(480, 199), 0, :edge, 50)?.is_on_log() == false
 }
 
 test "a skim bounces off the log with half of its slide" {
@@ -48,26 +47,25 @@ test "a frog's back cuts a slide short" {
   expect trace(game, :basil, Press { angle: 90, bite: :inner, strength: 100 })?.end == at(380, 300)
 }
 
-test "a frog on the log has no hop" { expect end_of(:log, 0, :edge, 50) is none }
+test "a frog on the log has no hop" { expect end_of(mid_log, 0, :edge, 50) is none }
 
 test "a frog never goes further than its press allows, and rests where its slide stops" (
   from: Spot,
   press: Press,
 ) {
-  hop = trace(played([(:basil, :water(from))]), :basil, press) else panic("no hop")
+  if from.is_on_log() { return }  // It's home, and has no hop.
+  hop = trace(played([(:basil, from)]), :basil, press) else panic("no hop")
   reach = (press.bite.flight + press.bite.slide) * F64(press.strength) / 100.0
   expect (hop.stop() - hop.start).length() <= reach + 1.0
-  match hop.end {
-    :water(spot) => expect (spot.point() - hop.stop()).length() < 3.0
-    :log => expect pond.distance_to_log(hop.stop()) < 1.0
-  }
+  expect (hop.end.point() - hop.stop()).length() < 3.0
+  if hop.end.is_on_log() { expect pond.distance_to_log(hop.stop()) < 1.0 }
 }
 
 test "a frog that lands clear of the log never slides onto it" (angle: Angle, strength: Strength) {
   for from in [at(480, 330), at(230, 140), at(700, 250)] {
     press = Press { angle, bite: :inner, strength }
     hop = trace(played([(:basil, from)]), :basil, press) else panic("no hop")
-    if pond.distance_to_log(hop.touchdown()) > 1.0 { expect hop.end is not :log }
+    if pond.distance_to_log(hop.touchdown()) > 1.0 { expect not hop.end.is_on_log() }
   }
 }
 

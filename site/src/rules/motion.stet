@@ -35,7 +35,7 @@ pub fn flight_seconds(hop: Hop) -> F64 { 0.28 + 0.5 * hop.height }
 fn slide_seconds(hop: Hop) -> F64 { 0.1 + 0.075 * F64(hop.slide.size).sqrt() }
 
 fn seating_seconds(hop: Hop) -> F64 {
-  if hop.end is :log { 0.45 } else { 0.0 }
+  if hop.end.is_on_log() { 0.45 } else { 0.0 }
 }
 
 pub fn seconds(hop: Hop) -> F64 {
@@ -82,7 +82,7 @@ pub fn frame_at(hop: Hop, rest: Vector, elapsed: F64) -> Frame {
     return Frame { at: hop.slide[step.round().to_int_clamped(0, last)] }
   }
 
-  if hop.end is not :log { return Frame { at: rest } }
+  if not hop.end.is_on_log() { return Frame { at: rest } }
   share = ease_out(min((sliding - slide_seconds(hop)) / seating_seconds(hop), 1.0))
   Frame { at: hop.stop().part_way(rest, share), size: 1.0 - (1.0 - seated_size) * share }
 }

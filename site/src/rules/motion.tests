@@ -1,10 +1,13 @@
-import ./examples { at, played, with_home }
+import ./examples { at, mid_log, played, with_home }
 import ./hops { Press }
 import ./pond { Spot }
 
 test "a hop is drawn from where the frog was to where it rests" (from: Spot, press: Press) {
-  var game = played([(:basil, :water(from))])
-  expect game.hop(:amber, :log) or game.hop(:tango, :log)  // Basil may be on either, but not both.
+  if from.is_on_log() { return }  // It's home, and has no hop.
+  var game = played([(:basil, from)])
+
+  // Basil may be on either, but not both.
+  expect game.hop(:amber, mid_log) or game.hop(:tango, mid_log)
   hop = hops.trace(game, :basil, press) else panic("no hop")
   expect game.hop(:basil, hop.end)
   rest = resting_point(game, game.frog(:basil))

@@ -1,28 +1,31 @@
-import ./examples { at, idle_until, played, with_home }
-import ./frogs { Place }
+import ./examples { at, idle_until, mid_log, played, with_home }
+import ./pond { Spot }
 
 expect listed([:basil]) == "Basil"
 expect listed([:basil, :dill, :fern]) == "Basil, Dill and Fern"
 
-fn news_of_last(hops: [(Name, Place)]) -> Text {
+fn news_of_last(hops: [(Name, Spot)]) -> Text {
   hop_news(played(hops[..hops.size - 1]), played(hops), hops[hops.size - 1].0)
 }
 
 test "the news says who is sat on, and who is let go" {
-  var hops: List<(Name, Place)> = [(:basil, at(300, 300)), (:amber, at(400, 300))]
+  var hops: List<(Name, Spot)> = [(:basil, at(300, 300)), (:amber, at(400, 300))]
   expect news_of_last(hops) == "Amber stops in open water."
   hops.push((:dill, at(350, 300)))
   expect news_of_last(hops) == "Dill sits on Basil and Amber."
-  hops.extend([(:tango, :log), (:dill, :log)])
+  hops.extend([(:tango, mid_log), (:dill, mid_log)])
   expect news_of_last(hops) == "Dill reaches the log! Basil and Amber are free."
 }
 
-expect news_of_last([(:amber, :log), (:basil, at(480, 190))])
+expect news_of_last([(:amber, mid_log), (:basil, at(480, 190))])
   == "Basil touches the log, but isn't on it."
 
 test "a frog that's still under another isn't said to be free" {
   expect news_of_last([
-    (:basil, at(300, 300)), (:amber, at(250, 300)), (:dill, at(350, 300)), (:amber, :log),
+    (:basil, at(300, 300)),
+    (:amber, at(250, 300)),
+    (:dill, at(350, 300)),
+    (:amber, mid_log),
   ]) == "Amber reaches the log!"
 }
 

@@ -106,7 +106,7 @@ fn animate_until(seconds: F64) {
 
 fn outcome_noise(hop: Hop) -> sound.Noise? {
   if @current.is_over() { return :finale }
-  if hop.end is :log { return :home }
+  if hop.end.is_on_log() { return :home }
   if piles.hostages(@current, hop.name).is_empty() { none } else { :croak }
 }
 

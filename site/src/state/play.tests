@@ -53,11 +53,20 @@ test "two tabs share one game, in which the page answers just once" {
   expect first.texts(css(".floating")) == second.texts(css(".floating"))
 }
 
-test "a saved game in which two frogs share a layer is refused" {
-  tab = open_at(played([(:basil, at(300, 300)), (:amber, at(300, 300))]))
+test "a saved game that breaks a rule is refused" {
+  (sound, damaged) = each(
+    (`"layer":13`, `"layer":12`),             // Two frogs share a layer.
+    (`"layer":13`, `"layer":14`),             // The next frog to hop would share one.
+    (`"x":310,"y":320`, `"x":480,"y":140`),   // A frog on the log isn't home.
+    (`"x":310`, `"x":63`),                    // A frog is on the bank.
+    (`"name":"amber"`, `"name":"dill"`),      // Green has seven frogs.
+    (`"turns_taken":2`, `"turns_taken":33`),  // It's past sundown.
+  )
+
+  tab = open_at(played([(:basil, at(300, 300)), (:amber, at(310, 320))]))
   expect position(tab, "basil") == "300 300"
   text = tab.stored(:local, "match") else panic("nothing is saved")
-  tab.store(:local, "match", text.replace(`"layer":13`, `"layer":12`), is_heard: false)
+  tab.store(:local, "match", text.replace(sound, damaged), is_heard: false)
   tab.reload()
   expect position(tab, "basil") == "99 578"
 }

@@ -63,9 +63,9 @@ view Trail(hop: Hop, share: F64) {
 view Landing(hop: Hop) {
   <circle
     class="landing"
-    class.home={hop.end is :log}
-    cx={hop.stop().x.round()}
-    cy={hop.stop().y.round()}
+    class.home={hop.end.is_on_log()}
+    cx={hop.end.x}
+    cy={hop.end.y}
     r={pond.frog_radius}
   />
 }
