@@ -1,6 +1,7 @@
 // What a press does to a frog: it flies, lands, and slides to a stop. There's no luck in it.
 import ./frogs { Frog, Name }
 import ./game { Game }
+import ./plain
 import ./pond { Spot }
 import ./vector { Vector }
 
@@ -31,13 +32,13 @@ pub data Hop {
   start: Vector,
   // The top of the flight, where a lob at full strength is 1.
   height: F64,
-  // The frog touches down at the first of these points and stops at the last.
+  touchdown: Spot,
+  // The first of these points is the touchdown, and the frog stops at the last.
   slide: List<Vector>,
   // Where it comes to rest, which is home if that's on the log.
   end: Spot,
 }
 
-pub fn Hop.touchdown(self) -> Vector { @slide[0] }
 pub fn Hop.stop(self) -> Vector { @slide[@slide.size - 1] }
 
 // The points of a slide are this far apart.
@@ -51,17 +52,27 @@ const bounce = 0.5
 
 // The hop that a press would give. It's none if the frog isn't in the water.
 pub fn trace(game: Game, name: Name, press: Press) -> Hop? {
+  claim (result is none) == game.frog(name).is_home()
+
+  // A frog has to come down on the log to score.
+  claim if result is some(hop) and plain.is_within_bark(hop.end.x, hop.end.y) {
+    plain.is_within_bark(hop.touchdown.x, hop.touchdown.y)
+  }
+
   start = (try game.frog(name).spot()).point()
   heading = Vector.toward(F64(press.angle))
   force = F64(press.strength) / 100.0
 
   // A frog that's thrown at the bank drops into the water beside it.
-  touchdown = pond.nearest_spot(start + heading * (press.bite.flight * force)).point()
+  touchdown = pond.nearest_spot(start + heading * (press.bite.flight * force))
   others = game.frogs.filter(frog => frog.name != name).filter_map(frog => frog.spot())
-  slide = slide_from(Slider { at: touchdown, heading, run: press.bite.slide * force }, others)
+  slide =
+    slide_from(Slider { at: touchdown.point(), heading, run: press.bite.slide * force }, others)
 
-  end = pond.nearest_spot(slide[slide.size - 1])
-  Hop { name, start, height: press.bite.height * force, slide, end }
+  // Rounding mustn't lift a frog onto the log from just beside it.
+  stop = pond.nearest_spot(slide[slide.size - 1])
+  end = if touchdown.is_on_log() { stop } else { stop.off_the_log() }
+  Hop { name, start, height: press.bite.height * force, touchdown, slide, end }
 }
 
 // `run` is how much further the frog would go over open water.

@@ -16,8 +16,8 @@ test "a lob is nearly all flight, and a skim is mostly slide" {
   game = played([(:basil, at(200, 300))])
   lob = trace(game, :basil, Press { angle: 90, bite: :edge, strength: 100 }) else panic("no hop")
   skim = trace(game, :basil, Press { angle: 90, bite: :inner, strength: 100 }) else panic("no hop")
-  expect (lob.touchdown().x, lob.stop().x) == (380.0, 396.0)
-  expect (skim.touchdown().x, skim.stop().x) == (310.0, 480.0)
+  expect (lob.touchdown.x, lob.stop().x) == (380, 396.0)
+  expect (skim.touchdown.x, skim.stop().x) == (310, 480.0)
   expect lob.height > skim.height
 }
 
@@ -61,11 +61,23 @@ test "a frog never goes further than its press allows, and rests where its slide
   if hop.end.is_on_log() { expect pond.distance_to_log(hop.stop()) < 1.0 }
 }
 
+test "a lob that comes down a hair off the log doesn't score" {
+  press = Press { angle: 89, bite: :edge, strength: 46 }
+  hop = trace(played([(:basil, at(295, 103))]), :basil, press) else panic("no hop")
+  expect hop.touchdown == at(378, 102) and hop.end == at(382, 101)
+}
+
+// The claim on `trace` rules out a score. This shows that the bounce does that work, and not the
+// nudge at the end.
 test "a frog that lands clear of the log never slides onto it" (angle: Angle, strength: Strength) {
-  for from in [at(480, 330), at(230, 140), at(700, 250)] {
-    press = Press { angle, bite: :inner, strength }
-    hop = trace(played([(:basil, from)]), :basil, press) else panic("no hop")
-    if pond.distance_to_log(hop.touchdown()) > 1.0 { expect not hop.end.is_on_log() }
+  for from in [at(480, 330), at(230, 140), at(700, 250), at(295, 103), at(480, 64)] {
+    for bite in Bite.all {
+      press = Press { angle, bite, strength }
+      hop = trace(played([(:basil, from)]), :basil, press) else panic("no hop")
+      if hop.touchdown.is_on_log() { continue }
+      expect not hop.end.is_on_log()
+      expect hop.slide.all(point => pond.distance_to_log(point) > 0.0)
+    }
   }
 }
 

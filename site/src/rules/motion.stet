@@ -45,7 +45,7 @@ pub fn seconds(hop: Hop) -> F64 {
 // The frog when it has made `share` of its flight.
 fn in_flight(hop: Hop, share: F64) -> Frame {
   Frame {
-    at: hop.start.part_way(hop.touchdown(), share),
+    at: hop.start.part_way(hop.touchdown.point(), share),
     lift: hop.height * 4.0 * share * (1.0 - share),
   }
 }
@@ -54,7 +54,7 @@ const trail_spacing = 17.0
 
 // Evenly spaced frames along the first `share` of a hop's length. They begin beyond the frog's rim.
 pub fn trail(hop: Hop, share: F64) -> List<Frame> {
-  flight = (hop.touchdown() - hop.start).length()
+  flight = (hop.touchdown.point() - hop.start).length()
   last = hop.slide.size - 1
   var frames = List<Frame>(), distance = share * (flight + hops.step_length * F64(last))
   while distance > F64(pond.frog_radius) {

@@ -52,6 +52,25 @@ pub fn Spot.is_on_log(self) -> Bool {
   past_end * past_end + down * down <= log_radius * log_radius
 }
 
+// This spot, moved outward if need be until it's off the log.
+pub fn Spot.off_the_log(self) -> Spot {
+  claim not result.is_on_log()
+  claim if not @is_on_log() { result == self }
+
+  across = if @x < log_x - log_half_length {
+    -1
+  } else if @x > log_x + log_half_length {
+    1
+  } else {
+    0
+  }
+
+  down = if @y < log_y { -1 } else { 1 }
+  var spot = self
+  while spot.is_on_log() { spot = Spot { x: spot.x + across, y: spot.y + down } }
+  spot
+}
+
 pub fn is_on_log(point: Vector) -> Bool { distance_to_log(point) <= 0.0 }
 
 // Whether frogs at these two spots overlap. Rims that only touch don't.

@@ -11,6 +11,13 @@ test "the bark's edge is on the log, and the next spot out isn't" {
   for (on, off) in edges { expect on.is_on_log() and not off.is_on_log() }
 }
 
+test "a spot at the bark's edge is moved off the log by one step" {
+  expect Spot { x: 480, y: 102 }.off_the_log() == Spot { x: 480, y: 101 }
+  expect Spot { x: 580, y: 178 }.off_the_log() == Spot { x: 580, y: 179 }
+  expect Spot { x: 343, y: 133 }.off_the_log() == Spot { x: 342, y: 132 }
+  expect Spot { x: 617, y: 147 }.off_the_log() == Spot { x: 618, y: 148 }
+}
+
 test "the distance to the log agrees with its edge, at every spot in the pond" {
   for x in margin..=width - margin {
     for y in margin..=height - margin {

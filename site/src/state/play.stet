@@ -7,7 +7,6 @@ import ../rules/hops { Hop, Move }
 import ../rules/motion
 import ../rules/opponent { Skill }
 import ../rules/piles
-import ../rules/pond
 import ../rules/words
 import ./sound
 
@@ -86,7 +85,7 @@ task fly {
   Flight { before, hop } = copy @flight else return
   sound.make(:snap)
   await animate_until(motion.flight_seconds(hop))
-  sound.make(if pond.is_on_log(hop.touchdown()) { :knock } else { :splash })
+  sound.make(if hop.touchdown.is_on_log() { :knock } else { :splash })
   await animate_until(motion.seconds(hop))
   if outcome_noise(hop) is some(noise) { sound.make(noise) }
   @news = words.hop_news(before, @current, hop.name)

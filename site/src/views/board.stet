@@ -104,8 +104,8 @@ view HoppingFrog(hop: Hop) {
   live frame = motion.frame_at(hop, @rest, play.flight_elapsed)
   live has_landed = play.flight_elapsed >= motion.flight_seconds(hop)
 
-  if @has_landed and not pond.is_on_log(hop.touchdown()) {
-    <g transform="translate({hop.touchdown().x} {hop.touchdown().y})">
+  if @has_landed and not hop.touchdown.is_on_log() {
+    <g transform="translate({hop.touchdown.x} {hop.touchdown.y})">
       <circle class="ripple" r={pond.frog_radius}/>
       <circle class="ripple late" r={pond.frog_radius}/>
     </g>
@@ -121,7 +121,7 @@ view HoppingFrog(hop: Hop) {
       <FrogFromAbove
         name={hop.name}
         pose={if @has_landed { :sitting } else { :leaping }}
-        facing={(hop.touchdown() - hop.start).bearing()}
+        facing={(hop.touchdown.point() - hop.start).bearing()}
       />
     </g>
   </g>
