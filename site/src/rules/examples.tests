@@ -5,6 +5,8 @@ import ./pond { Across, Down, Spot }
 
 pub fn at(x: Across, y: Down) -> Spot { Spot { x, y } }
 
+pub fn mirrored(spot: Spot) -> Spot { at(960 - spot.x, spot.y) }
+
 pub const mid_log = Spot { x: 480, y: 140 }
 
 // The game after these hops, with a pass wherever one is due. The first frog's side begins.

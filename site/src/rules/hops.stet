@@ -50,6 +50,10 @@ const back_grip = 3.0
 // The share of its slide that a frog keeps when it bounces off something.
 const bounce = 0.5
 
+// The cosine of a right angle comes out a hair from 0, so a heading that leans toward something by
+// less than this runs alongside it.
+const least_lean = 1e-9
+
 // The hop that a press would give. It's none if the frog isn't in the water.
 pub fn trace(game: Game, name: Name, press: Press) -> Hop? {
   claim (result is none) == game.frog(name).is_home()
@@ -59,23 +63,25 @@ pub fn trace(game: Game, name: Name, press: Press) -> Hop? {
     plain.is_within_bark(hop.touchdown.x, hop.touchdown.y)
   }
 
-  start = (try game.frog(name).spot()).point()
+  from = try game.frog(name).spot()
   heading = Vector.toward(F64(press.angle))
   force = F64(press.strength) / 100.0
 
   // A frog that's thrown at the bank drops into the water beside it.
-  touchdown = pond.nearest_spot(start + heading * (press.bite.flight * force))
+  touchdown = pond.nearest_spot(from.offset() + heading * (press.bite.flight * force))
   others = game.frogs.filter(frog => frog.name != name).filter_map(frog => frog.spot())
-  slide =
-    slide_from(Slider { at: touchdown.point(), heading, run: press.bite.slide * force }, others)
+  path =
+    slide_from(Slider { at: touchdown.offset(), heading, run: press.bite.slide * force }, others)
 
   // Rounding mustn't lift a frog onto the log from just beside it.
-  stop = pond.nearest_spot(slide[slide.size - 1])
+  stop = pond.nearest_spot(path[path.size - 1])
   end = if touchdown.is_on_log() { stop } else { stop.off_the_log() }
-  Hop { name, start, height: press.bite.height * force, touchdown, slide, end }
+  slide = path.map(offset => pond.log_middle + offset)
+  Hop { name, start: from.point(), height: press.bite.height * force, touchdown, slide, end }
 }
 
-// `run` is how much further the frog would go over open water.
+// `at` is an offset from the log's middle, and `run` is how much further the frog would go over
+// open water.
 type Slider { at: Vector, heading: Vector, run: F64 }
 
 fn slide_from(landing: Slider, others: [Spot]) -> List<Vector> {
@@ -84,7 +90,7 @@ fn slide_from(landing: Slider, others: [Spot]) -> List<Vector> {
   while slider.run > 0.0 {
     if slider.obstacle() is some(outward) { slider.bounce_off(outward) }
     here = pond.nearest_spot(slider.at)
-    is_on_frog = not pond.is_on_log(slider.at) and others.any(other => other.overlaps(here))
+    is_on_frog = slider.gap_to_log() > 0.0 and others.any(other => other.overlaps(here))
     slider.advance(if is_on_frog { back_grip } else { 1.0 })
     path.push(slider.at)
   }
@@ -97,18 +103,22 @@ fn Slider.advance(edit self, grip: F64) {
   @run -= step_length * grip
 }
 
+fn Slider.gap_to_log(self) -> F64 { pond.out_from_core(@at).length() - F64(pond.log_radius) }
+
 // If the frog is running into the log or a bank, this is the direction straight out from it.
 fn Slider.obstacle(self) -> Vector? {
-  near = F64(pond.margin)
-  if @at.x <= near and @heading.x < 0.0 { return Vector { x: 1.0 } }
-  if @at.y <= near and @heading.y < 0.0 { return Vector { y: 1.0 } }
-  if @at.x >= F64(pond.width) - near and @heading.x > 0.0 { return Vector { x: -1.0 } }
-  if @at.y >= F64(pond.height) - near and @heading.y > 0.0 { return Vector { y: -1.0 } }
+  near = Spot { x: pond.margin, y: pond.margin }.offset()
+  far = Spot { x: pond.width - pond.margin, y: pond.height - pond.margin }.offset()
+  if @at.x <= near.x and @heading.x < -least_lean { return Vector { x: 1.0 } }
+  if @at.x >= far.x and @heading.x > least_lean { return Vector { x: -1.0 } }
+  if @at.y <= near.y and @heading.y < -least_lean { return Vector { y: 1.0 } }
+  if @at.y >= far.y and @heading.y > least_lean { return Vector { y: -1.0 } }
 
   // The log stands out of the water, so a frog can slide off it but never onto it.
-  if not (0.0 < pond.distance_to_log(@at) < F64(pond.frog_radius)) { return none }
-  outward = Vector.toward((@at - pond.log_core(@at)).bearing())
-  if @heading.along(outward) < 0.0 { outward } else { none }
+  if not (0.0 < @gap_to_log() < F64(pond.frog_radius)) { return none }
+  out = pond.out_from_core(@at)
+  outward = out / out.length()
+  if @heading.along(outward) < -least_lean { outward } else { none }
 }
 
 fn Slider.bounce_off(edit self, outward: Vector) {

@@ -1,4 +1,4 @@
-import ./examples { at, mid_log, played }
+import ./examples { at, mid_log, mirrored, played }
 
 // Where Basil ends up after a press, from a place with nobody near.
 fn end_of(from: Spot, angle: Angle, bite: Bite, strength: Strength) -> Spot? {
@@ -79,6 +79,57 @@ test "a frog that lands clear of the log never slides onto it" (angle: Angle, st
       expect hop.slide.all(point => pond.distance_to_log(point) > 0.0)
     }
   }
+}
+
+test "a frog that slides alongside the log or a bank doesn't bounce" {
+  // The first two land 9 from the bark, and have 47 to slide.
+  expect end_of(at(681, 187), -90, :middle, 78) == at(486, 187)
+  expect end_of(at(279, 187), 90, :middle, 78) == at(474, 187)
+  expect end_of(at(64, 64), 90, :middle, 40) == at(164, 64)
+  expect end_of(at(896, 64), -90, :middle, 40) == at(796, 64)
+  for x in [64, 896] {
+    for angle in [-180, 180] { expect end_of(at(x, 200), angle, :middle, 40) == at(x, 300) }
+  }
+}
+
+// Green hops at one side of the pond, and Orange makes the mirror image of that hop at the other.
+// Each has a rival at `rival`, or at its mirror image, and the other frogs are where they start.
+fn expect_mirror_images(from: Spot, rival: Spot, presses: [Press]) {
+  green = played([(:tango, rival), (:basil, from)])
+  orange = played([(:basil, mirrored(rival)), (:tango, mirrored(from))])
+  for press in presses {
+    hop = trace(green, :basil, press)
+    image = trace(orange, :tango, Press { ..press, angle: -press.angle })
+    expect image.map(it => (it.touchdown, it.end, it.slide.size))
+      == hop.map(it => (mirrored(it.touchdown), mirrored(it.end), it.slide.size))
+  }
+}
+
+test "the pond treats the sides alike, for every press beside the log and the banks" {
+  set_time_limit(2m)
+  from = each(at(681, 187), at(295, 103), at(480, 330), at(64, 64), at(800, 736))
+  var presses = List<Press>()
+  for angle in -180..=180 {
+    for bite in Bite.all {
+      for strength in 1..=100 { presses.push(Press { angle, bite, strength }) }
+    }
+  }
+
+  expect_mirror_images(from, at(590, 250), presses)
+}
+
+test "the pond treats the sides alike, from any spot and in every direction" (
+  from: Spot,
+  rival: Spot,
+  bite: Bite,
+  strength: Strength,
+) {
+  if rival.overlaps(Name.basil.start) { return }  // Basil couldn't have hopped.
+  expect_mirror_images(from, rival, List.filled_by(361, i => Press {
+    angle: i - 180,
+    bite,
+    strength,
+  }))
 }
 
 expect [nearest_angle(190.0), nearest_angle(-190.0), nearest_angle(12.4)] == [-170, 170, 12]

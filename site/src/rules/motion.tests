@@ -20,7 +20,7 @@ test "all twelve frogs have seats of their own on the log" {
   game = with_home(12)
   seats = game.frogs.map(frog => resting_point(game, frog))
   for i, here in seats {
-    expect pond.is_on_log(here)
+    expect pond.distance_to_log(here) <= 0.0
     expect seats[..i].all(other => (other - here).length() >= 36.0)
   }
 }

@@ -52,7 +52,7 @@ fn targets(game: Game, from: Vector) -> List<Vector> {
     .filter_map(frog => frog.spot()?.point())
     .filter(point => (point - from).length() < longest_reach)
 
-  var found: List<Vector> = [pond.log_core(from), Vector { x: F64(pond.log_x), y: F64(pond.log_y) }]
+  var found: List<Vector> = [pond.log_core(from), pond.log_middle]
   for i, rival in rivals {
     found.push(rival)
     for other in rivals[..i] {

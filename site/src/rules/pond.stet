@@ -25,22 +25,30 @@ pub Spot is Json
 
 pub fn Spot.point(self) -> Vector { Vector { x: F64(@x), y: F64(@y) } }
 
-pub fn nearest_spot(point: Vector) -> Spot {
+// A slide is worked out in offsets from here. A float rounds just as its negative does, so the two
+// halves of the pond then get exactly the same answers, which they wouldn't in the picture's x.
+pub const log_middle = Vector { x: F64(log_x), y: F64(log_y) }
+
+pub fn Spot.offset(self) -> Vector { @point() - log_middle }
+
+pub fn nearest_spot(offset: Vector) -> Spot {
   Spot {
-    x: point.x.round().to_int_clamped(margin, width - margin),
-    y: point.y.round().to_int_clamped(margin, height - margin),
+    x: log_x + offset.x.round().to_int_clamped(margin - log_x, width - margin - log_x),
+    y: log_y + offset.y.round().to_int_clamped(margin - log_y, height - margin - log_y),
   }
 }
 
-// The nearest point on the line down the middle of the log.
-pub fn log_core(point: Vector) -> Vector {
-  x = point.x.clamp(F64(log_x - log_half_length), F64(log_x + log_half_length))
-  Vector { x, y: F64(log_y) }
+// The step out to an offset from the nearest point on the line down the middle of the log.
+pub fn out_from_core(offset: Vector) -> Vector {
+  offset - Vector { x: offset.x.clamp(-F64(log_half_length), F64(log_half_length)) }
 }
+
+// The nearest point on that line.
+pub fn log_core(point: Vector) -> Vector { point - out_from_core(point - log_middle) }
 
 // How far a point is from the log's bark. It's negative for a point on the log.
 pub fn distance_to_log(point: Vector) -> F64 {
-  (point - log_core(point)).length() - F64(log_radius)
+  out_from_core(point - log_middle).length() - F64(log_radius)
 }
 
 // Whether a frog's middle is on the log. The very edge of the bark counts.
@@ -70,8 +78,6 @@ pub fn Spot.off_the_log(self) -> Spot {
   while spot.is_on_log() { spot = Spot { x: spot.x + across, y: spot.y + down } }
   spot
 }
-
-pub fn is_on_log(point: Vector) -> Bool { distance_to_log(point) <= 0.0 }
 
 // Whether frogs at these two spots overlap. Rims that only touch don't.
 pub fn Spot.overlaps(self, other: Spot) -> Bool {

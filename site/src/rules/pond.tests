@@ -22,7 +22,7 @@ test "the distance to the log agrees with its edge, at every spot in the pond" {
   for x in margin..=width - margin {
     for y in margin..=height - margin {
       spot = Spot { x, y }
-      expect is_on_log(spot.point()) == spot.is_on_log()
+      expect (distance_to_log(spot.point()) <= 0.0) == spot.is_on_log()
     }
   }
 }
