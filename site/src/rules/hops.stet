@@ -63,6 +63,14 @@ pub fn trace(game: Game, name: Name, press: Press) -> Hop? {
     plain.is_within_bark(hop.touchdown.x, hop.touchdown.y)
   }
 
+  // Every other frog in the water has a back that the slide can meet, whoever's it is.
+  claim before slide_from(_, backs) {
+    every spot: Spot {
+      backs.has(spot)
+        == any other in game.frogs { other.name != name and other.place == :water(spot) }
+    }
+  }
+
   from = try game.frog(name).spot()
   heading = Vector.toward(F64(press.angle))
   force = F64(press.strength) / 100.0
@@ -90,7 +98,7 @@ fn slide_from(landing: Slider, others: [Spot]) -> List<Vector> {
   while slider.run > 0.0 {
     if slider.obstacle() is some(outward) { slider.bounce_off(outward) }
     here = pond.nearest_spot(slider.at)
-    is_on_frog = slider.gap_to_log() > 0.0 and others.any(other => other.overlaps(here))
+    is_on_frog = others.any(other => other.overlaps(here)) and slider.gap_to_log() > 0.0
     slider.advance(if is_on_frog { back_grip } else { 1.0 })
     path.push(slider.at)
   }
@@ -105,14 +113,15 @@ fn Slider.advance(edit self, grip: F64) {
 
 fn Slider.gap_to_log(self) -> F64 { pond.out_from_core(@at).length() - F64(pond.log_radius) }
 
+const top_left = Spot { x: pond.margin, y: pond.margin }.offset()
+const bottom_right = Spot { x: pond.width - pond.margin, y: pond.height - pond.margin }.offset()
+
 // If the frog is running into the log or a bank, this is the direction straight out from it.
 fn Slider.obstacle(self) -> Vector? {
-  near = Spot { x: pond.margin, y: pond.margin }.offset()
-  far = Spot { x: pond.width - pond.margin, y: pond.height - pond.margin }.offset()
-  if @at.x <= near.x and @heading.x < -least_lean { return Vector { x: 1.0 } }
-  if @at.x >= far.x and @heading.x > least_lean { return Vector { x: -1.0 } }
-  if @at.y <= near.y and @heading.y < -least_lean { return Vector { y: 1.0 } }
-  if @at.y >= far.y and @heading.y > least_lean { return Vector { y: -1.0 } }
+  if @at.x <= top_left.x and @heading.x < -least_lean { return Vector { x: 1.0 } }
+  if @at.x >= bottom_right.x and @heading.x > least_lean { return Vector { x: -1.0 } }
+  if @at.y <= top_left.y and @heading.y < -least_lean { return Vector { y: 1.0 } }
+  if @at.y >= bottom_right.y and @heading.y > least_lean { return Vector { y: -1.0 } }
 
   // The log stands out of the water, so a frog can slide off it but never onto it.
   if not (0.0 < @gap_to_log() < F64(pond.frog_radius)) { return none }

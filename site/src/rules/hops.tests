@@ -37,14 +37,48 @@ test "a skim bounces off the log with half of its slide" {
   expect end_of(at(480, 400), 0, :inner, 100) == at(480, 258)
 }
 
-test "a frog bounces off the bank" {
+test "a frog bounces off each bank with half of its slide" {
+  // Each of these is thrown at the bank, drops beside it, and comes back by half of 60.
   expect end_of(at(100, 300), -90, :middle, 100) == at(94, 300)
+  expect end_of(at(860, 300), 90, :middle, 100) == at(866, 300)
+  expect end_of(at(200, 100), 0, :middle, 100) == at(200, 94)
+  expect end_of(at(480, 700), 180, :middle, 100) == at(480, 706)
+
+  // This drops at 64 166, and goes on up as it comes back, by 21 each way.
+  expect end_of(at(100, 300), -45, :middle, 100) == at(85, 145)
 }
 
-test "a frog's back cuts a slide short" {
-  // Basil lands at 310 and reaches Amber at 330, where the 150 that are left become 50.
-  game = played([(:basil, at(200, 300)), (:amber, at(400, 300))])
+test "a frog bounces straight back off the log's round end" {
+  // It lands at 280, meets the log at 308, and comes back by half of the 142 that are left.
+  expect end_of(at(170, 140), 90, :inner, 100) == at(237, 140)
+}
+
+test "a frog's back cuts a slide short, whether it's a friend's or a rival's" {
+  // Basil lands at 310 and reaches the other at 330, where the 150 that are left become 50.
+  skim = Press { angle: 90, bite: :inner, strength: 100 }
+  rival = played([(:basil, at(200, 300)), (:amber, at(400, 300))])
+  friend = played([(:basil, at(200, 300)), (:amber, mid_log), (:dill, at(400, 300))])
+  expect trace(rival, :basil, skim)?.end == at(380, 300)
+  expect trace(friend, :basil, skim)?.end == at(380, 300)
+}
+
+test "a pile slows a slide no more than one frog does" {
+  game = played([(:basil, at(200, 300)), (:amber, at(400, 300)), (:dill, at(400, 300))])
   expect trace(game, :basil, Press { angle: 90, bite: :inner, strength: 100 })?.end == at(380, 300)
+}
+
+test "a frog isn't slowed by the place that it left, or by a back while it's up on the log" {
+  expect end_of(at(200, 400), 90, :inner, 10) == at(228, 400)
+  game = played([(:basil, at(250, 170)), (:amber, at(480, 200))])
+  expect trace(game, :basil, Press { angle: 90, bite: :middle, strength: 100 })?.end == at(500, 170)
+}
+
+test "in open water, a frog goes straight for its flight and its slide" (angle: Angle) {
+  for (bite, length) in [(Bite.edge, 98.0), (Bite.middle, 125.0), (Bite.inner, 140.0)] {
+    end = end_of(at(480, 400), angle, bite, 50) else panic("no hop")
+    expect F64(end.x).is_near(480.0 + length * F64(angle).to_radians().sin(), 1.0)
+    expect F64(end.y).is_near(400.0 - length * F64(angle).to_radians().cos(), 1.0)
+  }
 }
 
 test "a frog on the log has no hop" { expect end_of(mid_log, 0, :edge, 50) is none }
