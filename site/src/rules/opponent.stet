@@ -1,7 +1,7 @@
 // How the page plays. It tries out likely presses, and then makes the best with a shaky hand.
 import json { Json }
 import random { Rng }
-import ./frogs { Frog, Side }
+import ./frogs { Frog, Name, Side }
 import ./game { Game }
 import ./hops { Bite, Move, Press }
 import ./pond
@@ -19,6 +19,10 @@ pub Skill is Json
 
 // The page's move for the side whose turn it is. It's none if that side has no hop to make.
 pub fn choose(game: Game, skill: Skill, edit rng: Rng) -> Move? {
+  // The page never holds the game up, or chooses a frog that may not hop.
+  claim (result is none) == every name: Name { not game.may_hop(name) }
+  claim if result is some(move) { game.may_hop(move.name) }
+
   var moves = candidates(game)
 
   // Of moves that look equally good, any may be chosen, so that games differ.
@@ -28,12 +32,21 @@ pub fn choose(game: Game, skill: Skill, edit rng: Rng) -> Move? {
 }
 
 fn candidates(game: Game) -> List<Move> {
+  claim result.is_empty() == every name: Name { not game.may_hop(name) }
+  claim every move in result { game.may_hop(move.name) }
+
   var moves = List<Move>()
-  for frog in game.frogs {
+  for done, frog in game.frogs {
+    invariant moves.is_empty() == every i in 0..done { not game.may_hop(game.frogs[i].name) }
+
     if not game.may_hop(frog.name) { continue }
     from = (frog.spot() else continue).point()
-    for target in targets(game, from) {
-      for bite in Bite.all {
+    for aimed_at, target in targets(game, from) {
+      invariant aimed_at == 0 or not moves.is_empty()
+
+      for tried, bite in Bite.all {
+        invariant tried == 0 or not moves.is_empty()
+
         moves.push(Move { name: frog.name, press: aimed(target - from, bite) })
       }
     }
@@ -47,6 +60,8 @@ const longest_reach = 340.0
 
 // The log, each rival in reach, and the gap between any two rivals that one frog could cover.
 fn targets(game: Game, from: Vector) -> List<Vector> {
+  claim not result.is_empty()
+
   rivals = game.frogs
     .filter(frog => frog.name.side != game.turn())
     .filter_map(frog => frog.spot()?.point())

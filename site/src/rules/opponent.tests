@@ -1,4 +1,4 @@
-import ./examples { at, played, tower }
+import ./examples { at, mid_log, played, tower, with_home }
 
 // Plays a whole game, and fails if the page ever chooses a hop that the rules refuse.
 fn play_out(first: Side, green: Skill, orange: Skill, seed: Int) -> Game {
@@ -40,6 +40,36 @@ test "the page hops onto the log when it's near" {
 test "the page sits on two rivals that are about to score" {
   game = played([(:basil, at(440, 250)), (:amber, at(480, 420)), (:dill, at(520, 250))])
   expect after_reply(game).pinned_count(:green) == 2
+}
+
+// The mean of the values, and their standard deviation.
+fn mean_and_spread(values: [F64]) -> (F64, F64) {
+  mean = values.sum() / F64(values.size)
+  (mean, (values.sum(value => (value - mean).powi(2)) / F64(values.size)).sqrt())
+}
+
+// The usual errors are written out here, so that a slip in Skill's table shows too.
+test "each opponent's hand shakes by its own amount, to either side of its best press" {
+  (skill, degrees, share) =
+    each((Skill.tadpole, 12.0, 0.24), (Skill.treefrog, 6.0, 0.12), (Skill.bullfrog, 2.0, 0.04))
+
+  // Tango is the last frog in the water, and the log is straight ahead of it.
+  var game = with_home(10)
+  expect game.hop(:sage, at(80, 720))
+    and game.hop(:tango, at(480, 250))
+    and game.hop(:sage, mid_log)
+
+  var rng = random.new(1), angles = List<F64>(), lengths = List<F64>()
+  for _ in 0..1000 {
+    press = (choose(game, skill, edit rng) else panic("the page found no move")).press
+    angles.push(F64(press.angle))
+    lengths.push(F64(press.strength) / 100.0 * (press.bite.flight + press.bite.slide) / 110.0)
+  }
+
+  (mean_angle, angle_spread) = mean_and_spread(angles)
+  (mean_length, length_spread) = mean_and_spread(lengths)
+  expect mean_angle.is_near(0.0, 0.1 * degrees) and angle_spread.is_near(degrees, 0.1 * degrees)
+  expect mean_length.is_near(1.0, 0.02) and length_spread.is_near(share, 0.1 * share)
 }
 
 test "the page has no move when all its frogs are pinned" {
