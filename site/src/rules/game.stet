@@ -33,18 +33,33 @@ pub type Game {
 pub Game is Json
 
 pub fn Game.new(first: Side) -> Game {
+  claim result.first == first and result.turns_taken == 0
+  claim every frog in result.frogs {
+    frog.place == :water(frog.name.start) and not plain.is_covered(frog, result.frogs)
+  }
+
   frogs = Name.all.map(name => Frog { name, place: :water(name.start), layer: Int(name) })
   Game { frogs, first, turns_taken: 0 }
 }
 
-pub fn Game.frog(self, name: Name) -> Frog { @frogs[Int(name)] }
+pub fn Game.frog(self, name: Name) -> Frog {
+  claim result.name == name and @frogs.has(result)
+
+  @frogs[Int(name)]
+}
 
 pub fn Game.turn(self) -> Side {
+  claim (result == @first) == (@turns_taken % 2 == 0)
+
   if @turns_taken % 2 == 0 { @first } else { @first.rival() }
 }
 
 // This counts the turn that's being played.
 pub fn Game.turns_left(self, side: Side) -> Int {
+  // The sides share what's left, and an odd turn goes to the side that's about to play.
+  spec left = 32 - @turns_taken
+  claim result == left / 2 + (if side == @turn() { left % 2 } else { 0 })
+
   taken = if side == @first { (@turns_taken + 1) / 2 } else { @turns_taken / 2 }
   turns_each - taken
 }
@@ -65,7 +80,11 @@ pub fn Game.may_hop(self, name: Name) -> Bool {
   not @is_over() and name.side == @turn() and @is_free(name)
 }
 
-pub fn Game.must_pass(self) -> Bool { not @is_over() and not @can_move(@turn()) }
+pub fn Game.must_pass(self) -> Bool {
+  claim result == (not @is_over() and every name: Name { not @may_hop(name) })
+
+  not @is_over() and not @can_move(@turn())
+}
 
 // Moves a frog to where its hop ended, which is home if that's on the log, and otherwise on top of
 // whatever is there. Returns false if it may not hop.
@@ -75,12 +94,7 @@ pub fn Game.hop(edit self, name: Name, to: Spot) -> Bool {
   claim if not result { identical(self, before) }
 
   // Nobody gets out from under another frog, leaves the log or moves out of turn.
-  claim if result {
-    every other in before.frogs {
-      not (other.layer > before.frog(name).layer and other.overlaps(before.frog(name)))
-    }
-  }
-
+  claim if result { not plain.is_covered(before.frog(name), before.frogs) }
   claim if result {
     not before.frog(name).is_home() and name.side == before.turn()
   }
@@ -99,6 +113,7 @@ pub fn Game.hop(edit self, name: Name, to: Spot) -> Bool {
     }
   }
 
+  claim @first == before.first
   claim every other: Name { other == name or @frog(other) == before.frog(other) }
   claim if result {
     @turns_taken == before.turns_taken + 1 and @turn() != before.turn()
@@ -122,7 +137,7 @@ pub fn Game.pass(edit self) -> Bool {
   spec before = old self
   claim result == (not before.is_over() and every name: Name { not before.may_hop(name) })
   claim if not result { identical(self, before) }
-  claim @frogs == before.frogs
+  claim @frogs == before.frogs and @first == before.first
   claim if result {
     @turns_taken == before.turns_taken + 1 and @turn() != before.turn()
   }
@@ -169,7 +184,7 @@ pub proof fn only_an_uncovered_frog_hops(game: Game, name: Name) {
 
 // However tangled the piles are, some frog is on top. So they never bring the game to a stop.
 pub proof fn ends_only_at_sundown_or_with_everyone_home(game: Game) {
-  claim game.is_over() == (game.is_sundown() or game.frogs.all(frog => frog.is_home()))
+  claim game.is_over() == (game.turns_taken == 32 or game.frogs.all(frog => frog.place is :log))
 
   if game.frogs.find_where(frog => not frog.is_home()) is some(at) { someone_is_free(game, at) }
 }

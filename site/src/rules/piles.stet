@@ -1,12 +1,15 @@
 // The piles in the pond, laid out as they'd look from the side.
 import ./frogs { Frog, Name }
 import ./game { Game }
+import ./plain
 import ./pond
 import ./vector { Vector }
 
 // The frogs that this one is holding down.
 pub fn hostages(game: Game, name: Name) -> List<Name> {
-  claim every other: Name { result.has(other) == game.frog(name).holds(game.frog(other)) }
+  claim every other: Name {
+    result.has(other) == plain.lies_on(game.frog(name), game.frog(other))
+  }
 
   Name.all.filter(other => game.frog(name).holds(game.frog(other)))
 }
