@@ -2,6 +2,8 @@
 // it draws is in views/.
 import icons { Icon }
 import widgets/toasts
+import ./rules/game { Game }
+import ./rules/opponent
 import ./state/drag
 import ./state/keys
 import ./state/options
@@ -13,6 +15,9 @@ import ./views/new_game { NewGame }
 import ./views/scoreboard { Scoreboard }
 import ./views/side_view { SideView }
 import ./views/stage { Stage }
+
+// Every hop goes through `snap`, apart from those that the page only imagines as it chooses a move.
+claim never uses Game.hop except [play.snap, opponent.choose]
 
 view Page() {
   var is_choosing_game = false

@@ -70,6 +70,13 @@ fn switch_to(game: Game, page_skill: Skill?) {
 }
 
 pub fn snap(move: Move) {
+  // Whoever is playing, the frog goes where the physics sends it.
+  claim before Game.hop(position, name, to) {
+    name == move.name
+      and last hops.trace(position, name, move.press) returned some(traced)
+      and traced.end == to
+  }
+
   if @flight is not none { return }
   before = copy @current
   hop = hops.trace(before, move.name, move.press) else return
