@@ -62,6 +62,7 @@ pub fn Spot.is_on_log(self) -> Bool {
 
 // This spot, moved outward if need be until it's off the log.
 pub fn Spot.off_the_log(self) -> Spot {
+  claim terminates
   claim not result.is_on_log()
   claim if not @is_on_log() { result == self }
 
@@ -75,7 +76,12 @@ pub fn Spot.off_the_log(self) -> Spot {
 
   down = if @y < log_y { -1 } else { 1 }
   var spot = self
-  while spot.is_on_log() { spot = Spot { x: spot.x + across, y: spot.y + down } }
+  while spot.is_on_log() {
+    decreases log_radius - down * (spot.y - log_y)
+
+    spot = Spot { x: spot.x + across, y: spot.y + down }
+  }
+
   spot
 }
 
