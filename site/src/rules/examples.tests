@@ -30,6 +30,16 @@ pub fn with_home(count: Size) -> Game {
   played(List.filled_by(count, i => (Name.all[i / 2 + i % 2 * 6], mid_log)))
 }
 
+// It's Orange's turn, and Tango is the last frog in the water, 110 straight below the log's middle.
+pub fn last_frog() -> Game {
+  var game = with_home(10)
+  for (name, to) in [(Name.sage, at(80, 720)), (Name.tango, at(480, 250)), (Name.sage, mid_log)] {
+    if not game.hop(name, to) { panic("{name.title} may not hop") }
+  }
+
+  game
+}
+
 // Sage and Tango hop on the spot until the game has had this many turns.
 pub fn idle_until(take game: Game, turns: Int) -> Game {
   while game.turns_taken < turns {

@@ -1,4 +1,4 @@
-import ./examples { at, mid_log, played, tower, with_home }
+import ./examples { at, last_frog, played, tower }
 
 // Plays a whole game, and fails if the page ever chooses a hop that the rules refuse.
 fn play_out(first: Side, green: Skill, orange: Skill, seed: Int) -> Game {
@@ -53,12 +53,7 @@ test "each opponent's hand shakes by its own amount, to either side of its best 
   (skill, degrees, share) =
     each((Skill.tadpole, 12.0, 0.24), (Skill.treefrog, 6.0, 0.12), (Skill.bullfrog, 2.0, 0.04))
 
-  // Tango is the last frog in the water, and the log is straight ahead of it.
-  var game = with_home(10)
-  expect game.hop(:sage, at(80, 720))
-    and game.hop(:tango, at(480, 250))
-    and game.hop(:sage, mid_log)
-
+  game = last_frog()
   var rng = random.new(1), angles = List<F64>(), lengths = List<F64>()
   for _ in 0..1000 {
     press = (choose(game, skill, edit rng) else panic("the page found no move")).press

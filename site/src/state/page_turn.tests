@@ -1,6 +1,7 @@
 import test_tabs { BrowserTab, css, open_tab, wait }
+import ../rules/examples { last_frog }
 import ../rules/frogs { Name, Side }
-import ../steps { hop, position }
+import ../steps { hop, open_at, position }
 
 with test_tabs
 
@@ -31,6 +32,24 @@ test "the page can go first" {
   wait(5s)
   expect (moved_count(tab, :green), moved_count(tab, :orange)) == (0, 1)
   expect tab.texts(css(".player")) == ["You", "Bullfrog"]
+}
+
+test "the opponent that was chosen is the one whose hand shakes, and differently each time" {
+  set_time_limit(2m)
+  (skill, low, high) = each(("tadpole", 6.0, 14.0), ("bullfrog", 0.5, 2.5))
+
+  // The best press is straight ahead, so any angle is an error.
+  var errors = List<F64>()
+  tab = open_at(last_frog(), page_skill: skill)
+  for _ in 0..20 {
+    wait(700ms)
+    transform = tab.attribute(css(".press"), "transform") else panic("the page isn't aiming")
+    angle = transform.strip_prefix("translate(480 250) rotate(")?.cut(')').0.to_float()
+    errors.push((angle else panic("the transform has another form")).abs())
+    tab.reload()
+  }
+
+  expect low < errors.sum() / 20.0 < high and errors.min() != errors.max()
 }
 
 test "a new game drops whatever was under way, at any moment of either side's hop" {

@@ -1,5 +1,6 @@
 import test_tabs { css, open_tab, role, wait }
 import ../rules/examples { at, idle_until, played, tower, with_home }
+import ../rules/frogs { Name }
 import ../steps { hop, line_up, open_at, open_for_friends, position }
 
 with test_tabs
@@ -21,6 +22,23 @@ test "the last turn is announced, and then the result" {
   expect tab.texts(role(:region, "Result"))
     == ["Green wins! The sun has set. Green has 2 frogs on the log, and Orange has 1. Play again"]
   expect tab.texts(css(".cheering")) == ["B", "C"]
+}
+
+test "a pass can be the last turn" {
+  // Sage lands on Tango, who is Orange's last frog in the water.
+  var game = idle_until(with_home(10), 30)
+  expect game.hop(:sage, Name.tango.start)
+  tab = open_at(game)
+  expect tab.texts(css(".prompt")) == ["Orange has no free frog, and passes."]
+  wait(2100ms)
+  expect tab.texts(css(".banner")) == ["Green wins!"]
+}
+
+test "Play again keeps the opponent, and lets the other side go first" {
+  (first, prompt) = each((Side.green, "Bullfrog is taking aim…"), (Side.orange, "Your turn."))
+  tab = open_at(idle_until(Game(first), 32), page_skill: "bullfrog")
+  tab.click("Play again")
+  expect tab.texts(css(".round, .prompt")) == ["Round 1 of 16", prompt]
 }
 
 test "beating the page says so, and a draw has no winner" {
@@ -51,6 +69,31 @@ test "two tabs share one game, in which the page answers just once" {
   }
 
   expect first.texts(css(".floating")) == second.texts(css(".floating"))
+}
+
+test "when two tabs are stuck at once, the side passes just once" {
+  tabs = [open_at(tower()), open_tab("/")]
+  wait(10s)
+  for tab in tabs {
+    expect tab.texts(css(".round, .prompt")) == ["Round 7 of 16", "Orange's turn."]
+  }
+}
+
+test "a hop in one tab takes the turn from an aim in the other" {
+  first = open_for_friends()
+  second = open_tab("/")
+  line_up(first, "Fern", "Leap", 0, 80)
+  line_up(second, "Dill", "Lob", 0, 100)
+  first.click("Hop, Fern!")
+
+  // Orange replies in the second tab while Fern is still in the air in the first.
+  wait(100ms)
+  hop(second, "Mango", "Leap", 0, 80)
+  for tab in [first, second] {
+    expect ["fern", "dill", "mango"].map(frog => position(tab, frog))
+      == ["253 386", "181 637", "707 386"]
+    expect tab.texts(css(".round, .prompt")) == ["Round 2 of 16", "Green's turn."]
+  }
 }
 
 test "a saved game that breaks a rule is refused" {
