@@ -1,5 +1,5 @@
 import test_tabs { css, open_tab, role, wait }
-import ./rules/examples { tower }
+import ./rules/examples { at, mid_log, played, tower }
 import ./rules/frogs { Side }
 import ./steps { hop, line_up, open_at, open_for_friends, position }
 
@@ -47,6 +47,23 @@ test "a frog that's landed on is drawn underneath, and can't be chosen until the
   hop(tab, "Tango", "Lob", 0, 50)
   hop(tab, "Sage", "Lob", 0, 100)
   expect tab.is_enabled("Amber") and tab.count(css(".board .squashed")) == 0
+}
+
+test "a pile is drawn from the bottom up, whichever side is on top" {
+  tab = open_at(played([(:dill, at(300, 300)), (:amber, at(320, 300)), (:basil, at(340, 300))]))
+  expect tab.texts(css(".floating"))[9..] == ["D", "A", "B"]
+}
+
+test "the landing is marked as home only if the frog would stay on the log" {
+  tab = open_at(played([(:basil, at(480, 320)), (:amber, mid_log)]))
+  tab.click("Show landing")
+  line_up(tab, "Basil", "Lob", 0, 100)
+  expect tab.count(css(".landing.home")) == 1
+
+  // This comes down on the log too, and the dots follow it off the far side.
+  line_up(tab, "Basil", "Leap", 0, 100)
+  expect tab.count(css(".landing")) == 1 and tab.count(css(".landing.home")) == 0
+  expect tab.attribute(css(".dot:has(+ .landing)"), "cy") == "70"
 }
 
 test "the landing is only shown on request, and the frog stops where it says" {

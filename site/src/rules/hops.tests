@@ -19,6 +19,7 @@ test "a lob is nearly all flight, and a skim is mostly slide" {
   expect (lob.touchdown.x, lob.stop().x) == (380, 396.0)
   expect (skim.touchdown.x, skim.stop().x) == (310, 480.0)
   expect lob.height > skim.height
+  expect trace(game, :basil, Press { angle: 90, bite: :edge, strength: 50 })?.height == 0.5
 }
 
 test "a frog can stop on the log, or slide over it" {
@@ -30,6 +31,11 @@ test "a frog that stops on the very edge of the bark is home, and one just past 
   // A lob at half strength goes 98.
   expect end_of(at(480, 200), 0, :edge, 50)?.is_on_log() == true
   expect end_of(at(480, 199), 0, :edge, 50)?.is_on_log() == false
+}
+
+test "a frog that comes down on the very edge slides on, and one that's just short bounces" {
+  expect end_of(at(480, 268), 0, :edge, 50) == at(480, 170)
+  expect end_of(at(480, 269), 0, :edge, 50) == at(480, 183)
 }
 
 test "a skim bounces off the log with half of its slide" {

@@ -25,6 +25,15 @@ test "all twelve frogs have seats of their own on the log" {
   }
 }
 
+test "a frog keeps its seat as others come home" {
+  for count in 1..12 {
+    game = with_home(count)
+    for frog in game.frogs.filter(frog => frog.is_home()) {
+      expect resting_point(game, frog) == resting_point(with_home(12), frog)
+    }
+  }
+}
+
 test "a trail covers its share of the flight and the slide together" {
   press = Press { angle: 90, bite: :inner, strength: 100 }
   hop = hops.trace(played([(:basil, at(200, 300))]), :basil, press) else panic("no hop")

@@ -25,6 +25,14 @@ test "in a straight tower, each frog holds all below it but rests on only the ne
   expect piles(game).map(pile => (pile.top_level(), pile.contacts(game).size)) == [(11, 11)]
 }
 
+test "a frog that bridges a tall pile and a lone frog rests on both" {
+  game = played([
+    (:basil, at(300, 300)), (:amber, at(300, 300)), (:dill, at(400, 300)), (:mango, at(350, 300)),
+  ])
+  pairs = piles(game)[0].contacts(game).map(((above, below)) => (above.name, below.name))
+  expect pairs == [(:mango, :amber), (:mango, :dill), (:amber, :basil)]
+}
+
 test "every holder is drawn above its hostage, in the same pile, and no frog is hidden" (
   hops: List<(Name, u8, u8)>,
 ) {

@@ -34,6 +34,9 @@ test "the end is explained" {
     == "The sun has set. Green has 1 frog on the log, and Orange has 0."
   expect explanation(with_home(12))
     == "Neither side can move. It's 6 each on the log, and 0 each pinned."
+  drawn = played([(:basil, at(300, 300)), (:amber, at(300, 300)), (:dill, at(300, 300))])
+  expect explanation(idle_until(drawn, 32))
+    == "The sun has set. It's 0 each on the log, and 1 each pinned."
   tied = idle_until(played([(:basil, at(300, 300)), (:amber, at(300, 300))]), 32)
   expect explanation(tied)
     == "The sun has set. It's 0 each on the log, but Orange has fewer frogs pinned: 0 to 1."

@@ -59,6 +59,23 @@ test "Escape calls the hop off" {
   expect is_still_first_turn(tab)
 }
 
+test "a visit to another tab calls the hop off" {
+  tab = open_for_friends()
+  pull_fern(tab)
+  tab.hide()
+  tab.show()
+  tab.pointer_up()
+  expect is_still_first_turn(tab)
+}
+
+test "a right click doesn't take hold of a frog" {
+  tab = open_for_friends()
+  expect tab.is_visible("Hop, Clover!")
+  tab.point_at(css(".board"), 253.0, 586.0)
+  tab.right_click(css(".board"))
+  expect tab.is_visible("Hop, Clover!")
+}
+
 test "a second finger or an interrupted touch makes no hop" {
   tab = open_for_friends()
   tab.finger_down(css(".board"), 253.0, 586.0)

@@ -1,5 +1,5 @@
 import test_tabs { BrowserTab, css, open_tab, wait }
-import ../rules/examples { last_frog }
+import ../rules/examples { at, last_frog, played }
 import ../rules/frogs { Name, Side }
 import ../steps { hop, open_at, position }
 
@@ -32,6 +32,15 @@ test "the page can go first" {
   wait(5s)
   expect (moved_count(tab, :green), moved_count(tab, :orange)) == (0, 1)
   expect tab.texts(css(".player")) == ["You", "Bullfrog"]
+}
+
+test "the page makes the hop that it showed" {
+  tab = open_at(played([(:basil, at(480, 600))]), page_skill: "tadpole")
+  tab.click("Show landing")
+  wait(700ms)
+  landing = ["cx", "cy"].filter_map(name => tab.attribute(css(".landing"), name)).join(" ")
+  wait(5s)
+  expect Name.all.count(name => name.side == :orange and position(tab, name.name) == landing) == 1
 }
 
 test "the opponent that was chosen is the one whose hand shakes, and differently each time" {

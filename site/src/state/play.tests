@@ -71,6 +71,18 @@ test "two tabs share one game, in which the page answers just once" {
   expect first.texts(css(".floating")) == second.texts(css(".floating"))
 }
 
+test "a new game and its opponent are saved before any hop, and other tabs follow" {
+  first = open_at(with_home(2))
+  second = open_tab("/")
+  first.click("New game")
+  first.click("Bullfrog")
+  first.click("Start")
+  first.reload()
+  for tab in [first, second] {
+    expect tab.texts(css(".team")) == ["You 0 home", "Bullfrog 0 home"]
+  }
+}
+
 test "when two tabs are stuck at once, the side passes just once" {
   tabs = [open_at(tower()), open_tab("/")]
   wait(10s)
