@@ -21,37 +21,57 @@ From the brief:
 
 Where the brief is silent, this page decides:
 - **The game also ends at sundown, after 16 rounds,** and a pass uses up a turn. Some frog is always on top, so otherwise every game would go on until it was 6–6.
-- A frog whose middle stops on the log is home for good. It can't hop, pin or be pinned.
+- A frog whose middle stops on the log is home for good, and the very edge of the bark counts. It can't hop, pin or be pinned.
 - The side with more frogs home wins. If that's level, the side with fewer frogs pinned wins, and otherwise it's a draw.
 - A frog pins its friends as well as its rivals. Rims that only touch don't overlap.
 - The frog that hops always ends up on top, and moves no other frog.
-- A frog's back slows a slide. A frog bounces off the banks and the side of the log, so it has to come down on the log to score.
+- A frog's back slows a slide over the water, whether it's a friend's or a rival's.
+- A frog bounces off the banks and the side of the log, so it has to come down on the log to score. A bounce costs half of the slide that's left, and a slide that only runs alongside isn't a bounce. A frog that's thrown at a bank drops beside it.
+- The pond treats the two sides alike: the mirror image of a hop stops at the mirror image of its spot.
 - The press alone decides the hop. The page plays by the same physics, with a shaky hand.
 - **Play again** lets the other side go first.
 
 ## What's proved
-These hold for every game, and are about the code in site/src/rules.
-- There are always twelve frogs, six a side, and no two share a layer.
+These hold for every game. Overlapping, the log's edge and the counts are stated afresh in site/src/rules/plain.stet, which shares no function or constant with the code.
+
+The game:
+- There are always twelve frogs, six a side. No two share a layer, and none is in the water with its middle on the log.
+- A game starts with every frog at its starting place and none pinned, and the chosen side goes first.
 - A frog may hop exactly when it's before sundown, it's that side's turn, the frog is in the water, and no higher frog overlaps it. A hop that's refused changes nothing.
-- A hop puts the frog where it was sent, on top of every frog that it overlaps. It moves no other frog, and hands over the turn. Working out where a press sends it is only tested.
+- A frog that's sent to a spot on the log is home. Otherwise it ends up where it was sent, on top of every frog that it overlaps. A hop moves no other frog, and hands over the turn.
 - No chain of frogs that hold each other down ever comes back to its first.
-- A side passes exactly when the game isn't over and it has no frog that may hop.
+- A pass is allowed exactly when the game isn't over and the side has no frog that may hop. It uses up the turn, and moves no frog.
 - The game is over exactly when the sun has set or every frog is home, so piles never bring it to a stop.
-- The higher score wins, and then the fewer frogs pinned. Counting those is only tested.
+- A side's score is the number of its frogs that are home, and it never falls. The higher score wins, and then the side with fewer frogs under any other frog. Otherwise it's a draw.
+
+The physics, whose distances and directions are only tested:
+- A frog that doesn't come down on the log doesn't end on it. The code makes sure of that last, by moving a frog off the log if rounding put it there. That the bounce has already kept it off is only tested.
+- A slide is worked out among the backs of all the other frogs in the water, and no others. How they slow it is only tested.
+
+The page:
+- The opponent finds a move whenever there is one, and only chooses a frog that may hop.
+- Every hop that's played, by a person or the page, goes where the physics sends that frog for that press. Turning a drag or a key into a press is only tested. This proof relies on Stet's experimental model of a page.
+- The list of the frogs that a frog pins is exact. Drawing it is only tested.
+
+The proofs don't rule out a panic, or show that a slide comes to an end.
+
+## What's checked as it runs
+A saved game is checked as it's loaded, for the twelve frogs, their layers, the banks, the log and the number of turns. If it fails, a new game starts. Nothing checks that its position could have been reached by play.
 
 ## What's only tested
 - Flights, slides and bounces, against distances worked out by hand and on generated presses.
-- Who is free, against a plain model that lists who landed on whom.
-- That the page's own moves are legal, and that its best player usually beats its worst.
-- The layout of the piles, and all that the page draws and says.
+- That the pond treats the sides alike. Hops are compared exactly with their mirror images, for every press from five spots, and in every direction from generated spots.
+- How much each opponent's hand shakes, that the page plays as the chosen one and makes the hop that it showed, and that its best player usually beats its worst.
+- That the page passes when it has to, and who goes first after **Play again**.
+- The layout of the piles, and what the page draws and says.
 - Dragging, touch, keys, interrupted gestures, reloads, two tabs, and damaged or full storage.
 
-The tests run the code that makes the sounds, but nothing checks how they sound.
+The tests run the code that makes the sounds, but nothing checks how they sound. Nor does anything check the opponents' finer tactics, such as how spiteful each is.
 
 ## The code
 | Folder in site/src | What it has |
 |-|-|
-| rules/ | Plain values and functions: the layers, the game, the physics, the piles and the opponent |
+| rules/ | Plain values and functions: the layers, the game, the physics, the piles and the opponent, and the plain measurements that claims use |
 | state/ | What the page remembers, and its tasks: the game in play, the aim, a drag, the keys and the sound |
 | views/ | The drawings and panels, each with its own styles |
 
