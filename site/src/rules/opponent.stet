@@ -44,9 +44,7 @@ fn candidates(game: Game) -> List<Move> {
     for aimed_at, target in targets(game, from) {
       invariant aimed_at == 0 or not moves.is_empty()
 
-      for tried, bite in Bite.all {
-        invariant tried == 0 or not moves.is_empty()
-
+      for bite in Bite.all {
         moves.push(Move { name: frog.name, press: aimed(target - from, bite) })
       }
     }
