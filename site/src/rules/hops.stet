@@ -96,7 +96,8 @@ fn slide_from(landing: Slider, others: [Spot]) -> List<Vector> {
   var slider = landing
   var path: List<Vector> = [slider.at]
   while slider.run > 0.0 {
-    if slider.obstacle() is some(outward) { slider.bounce_off(outward) }
+    // In a corner there are two banks to bounce off.
+    while slider.obstacle() is some(outward) { slider.bounce_off(outward) }
     here = pond.nearest_spot(slider.at)
     is_on_frog = others.any(other => other.overlaps(here)) and slider.gap_to_log() > 0.0
     slider.advance(if is_on_frog { back_grip } else { 1.0 })

@@ -54,6 +54,15 @@ test "a frog bounces off each bank with half of its slide" {
   expect end_of(at(100, 300), -45, :middle, 100) == at(85, 145)
 }
 
+test "a frog bounces off both banks of a corner at once, and doesn't slide into either" {
+  // It drops at 896 64, and comes back by a quarter of 60, which is 11 each way.
+  expect end_of(at(850, 110), 45, :middle, 100) == at(885, 75)
+
+  press = Press { angle: 10, bite: :inner, strength: 6 }
+  hop = trace(played([(:basil, at(894, 74))]), :basil, press) else panic("no hop")
+  expect hop.slide.all(point => point.y > 62.0)
+}
+
 test "a frog bounces straight back off the log's round end" {
   // It lands at 280, meets the log at 308, and comes back by half of the 142 that are left.
   expect end_of(at(170, 140), 90, :inner, 100) == at(237, 140)
