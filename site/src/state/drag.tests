@@ -43,6 +43,15 @@ test "a tap on a frog or just beside it chooses it, and doesn't hop" {
   expect tab.is_visible("Hop, Fern!") and is_still_first_turn(tab)
 }
 
+test "a tap beside a frog doesn't hop on a phone, though the finger slips five pixels" {
+  tab = open_for_friends()
+  tab.resize(390, 800)
+  tab.finger_down(css(".board"), 253.0, 546.0)
+  tab.finger_move(css(".board"), 253.0, 533.0)
+  tab.finger_up()
+  expect is_still_first_turn(tab) and tab.is_visible("Hop, Fern!")
+}
+
 test "going back onto the frog calls the hop off" {
   tab = open_for_friends()
   pull_fern(tab)
