@@ -1,5 +1,6 @@
 import test_tabs { BrowserTab, css, wait }
-import ../steps { hop, open_for_friends, position }
+import ../rules/examples { at, mid_log, played }
+import ../steps { hop, open_at, open_for_friends, position }
 
 with test_tabs
 
@@ -50,6 +51,32 @@ test "a tap beside a frog doesn't hop on a phone, though the finger slips five p
   tab.finger_move(css(".board"), 253.0, 533.0)
   tab.finger_up()
   expect is_still_first_turn(tab) and tab.is_visible("Hop, Fern!")
+}
+
+test "on any screen, a slip of ten pixels is a tap and a move of twenty is a pull" {
+  (width, height) = each((320, 640), (800, 360), (1280, 800), (2560, 1440))
+  tab = open_at(played([(:basil, at(480, 400)), (:amber, mid_log)]))
+  tab.resize(width, height)
+  pixel = 960.0 / tab.bounding_box(css(".board")).width
+
+  // The finger comes down on Basil's middle, on his rim or beside him, and moves outward.
+  for bearing in [0.0, 120.0, 240.0] {
+    for distance in [0.0, 35.0, 50.0] {
+      swipe(tab, bearing, distance, distance + 10.0 * pixel)
+      expect tab.count(css(".hopping")) == 0
+    }
+  }
+
+  swipe(tab, 180.0, 35.0, 35.0 + 20.0 * pixel)
+  expect tab.count(css(".hopping")) == 1
+}
+
+// Moves a finger along a line out from 480 400, between these two distances, and lifts it.
+fn swipe(tab: BrowserTab, bearing: F64, from: F64, to: F64) {
+  outward = Vector.toward(bearing)
+  tab.finger_down(css(".board"), 480.0 + outward.x * from, 400.0 + outward.y * from)
+  tab.finger_move(css(".board"), 480.0 + outward.x * to, 400.0 + outward.y * to)
+  tab.finger_up()
 }
 
 test "going back onto the frog calls the hop off" {
