@@ -7,13 +7,14 @@ import ../rules/vector { Vector }
 import ./aim
 import ./play
 
-// A pointer that has moved less than this is tapping a frog, and not pulling it.
+// A pointer that has moved fewer pixels than this is tapping a frog, and not pulling it. These are
+// the screen's, since a finger slips just as far when the pond is drawn small.
 const least_move = 12.0
 
 data Grip {
   pointer_id: Int,
   name: Name,
-  began_at: Vector,
+  first_pixel: Vector,
   has_moved: Bool = false,
   is_taut: Bool = false,
 }
@@ -25,10 +26,10 @@ pub live is_held = @grip is not none
 // Whether letting go now would make a hop.
 pub live is_taut = @grip?.is_taut else false
 
-// The event gives pixels on the screen, and the pond may be drawn at any size.
-fn point_of(event: PointerEvent) -> Vector {
-  Vector { x: event.x, y: event.y } * (F64(pond.width) / event.width)
-}
+fn pixel_of(event: PointerEvent) -> Vector { Vector { x: event.x, y: event.y } }
+
+// The point in the pond, which may be drawn at any size.
+fn point_of(event: PointerEvent) -> Vector { pixel_of(event) * (F64(pond.width) / event.width) }
 
 pub fn grab(event: PointerEvent) {
   if event.button != 0 or not play.awaits_person or @is_held { return }
@@ -39,7 +40,7 @@ pub fn grab(event: PointerEvent) {
   }
 
   aim.pick(name)
-  @grip = Grip { pointer_id: event.id, name, began_at: point_of(event) }
+  @grip = Grip { pointer_id: event.id, name, first_pixel: pixel_of(event) }
 }
 
 fn why_not(name: Name) -> Text {
@@ -54,7 +55,7 @@ fn why_not(name: Name) -> Text {
 pub fn follow(event: PointerEvent) {
   held = @grip else return
   if held.pointer_id != event.id { return }
-  if not held.has_moved and (point_of(event) - held.began_at).length() < least_move { return }
+  if not held.has_moved and (pixel_of(event) - held.first_pixel).length() < least_move { return }
 
   frog = play.current.frog(held.name).spot() else return
   stretch = pull.pull(frog.point(), point_of(event))
