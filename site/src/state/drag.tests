@@ -104,6 +104,17 @@ test "a visit to another tab calls the hop off" {
   expect is_still_first_turn(tab)
 }
 
+test "the browser's menu calls the hop off, so a later click doesn't make it" {
+  tab = open_for_friends()
+  pull_fern(tab)
+  tab.fire_event(css(".board"), "contextmenu")
+
+  // The menu swallows the release, so the next that the page hears is from a click elsewhere.
+  tab.point_at(css(".board"), 500.0, 400.0)
+  tab.pointer_up()
+  expect is_still_first_turn(tab)
+}
+
 test "a right click doesn't take hold of a frog" {
   tab = open_for_friends()
   expect tab.is_visible("Hop, Clover!")
