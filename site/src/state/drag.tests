@@ -115,6 +115,23 @@ test "the browser's menu calls the hop off, so a later click doesn't make it" {
   expect is_still_first_turn(tab)
 }
 
+// A pointer that goes down again must have been let go, whatever kept that from the page.
+test "after any sign that a pull has ended unheard, letting go makes no hop but a new pull does" {
+  sign = each("pointerdown", "contextmenu", "pointercancel")
+  tab = open_for_friends()
+  pull_fern(tab)
+  tab.fire_event(css(".board"), sign)
+  expect tab.count(css(".dragging")) == 0
+  tab.pointer_up()
+  expect is_still_first_turn(tab)
+
+  pull_fern(tab)
+  expect tab.count(css(".dragging")) == 1
+  tab.pointer_up()
+  wait(2s)
+  expect position(tab, "fern") == "253 461"
+}
+
 test "a right click doesn't take hold of a frog" {
   tab = open_for_friends()
   expect tab.is_visible("Hop, Clover!")
