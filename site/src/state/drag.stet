@@ -32,6 +32,9 @@ fn pixel_of(event: PointerEvent) -> Vector { Vector { x: event.x, y: event.y } }
 fn point_of(event: PointerEvent) -> Vector { pixel_of(event) * (F64(pond.width) / event.width) }
 
 pub fn grab(event: PointerEvent) {
+  // A pointer that goes down again was let go where the page couldn't hear it.
+  if @grip?.pointer_id == event.id { cancel() }
+
   if event.button != 0 or not play.awaits_person or @is_held { return }
   name = pull.frog_at(play.current, point_of(event)) else return
   if not play.current.may_hop(name) {
@@ -70,6 +73,12 @@ pub fn let_go(event: PointerEvent) {
 }
 
 pub fn cancel() { @grip = none }
+
+// The browser's menu swallows a release. A finger that rests on the pond sends this event too, but
+// gets no menu, and may still go on to pull.
+pub fn give_way_to_menu(event: PointerEvent) {
+  if not event.touch { cancel() }
+}
 
 // A pull doesn't outlive its turn, or a visit to another window, where its end may go unheard.
 task cancel_when_interrupted {

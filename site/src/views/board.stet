@@ -31,6 +31,7 @@ pub view Board() {
     on.pointermove={drag.follow(event)}
     on.pointerup={drag.let_go(event)}
     on.pointercancel={drag.cancel()}
+    on.contextmenu={drag.give_way_to_menu(event)}
   >
     <scenery.Water/>
     <scenery.Dusk lateness={play.lateness}/>
