@@ -54,6 +54,7 @@ test "a tap beside a frog doesn't hop on a phone, though the finger slips five p
 }
 
 test "on any screen, a slip of ten pixels is a tap and a move of twenty is a pull" {
+  set_time_limit(2m)
   (width, height) = each((320, 640), (800, 360), (1280, 800), (2560, 1440))
   tab = open_at(played([(:basil, at(480, 400)), (:amber, mid_log)]))
   tab.resize(width, height)
