@@ -133,6 +133,14 @@ test "after any sign that a pull has ended unheard, letting go makes no hop but 
   expect position(tab, "fern") == "253 461"
 }
 
+test "choosing the next frog during a pull calls the hop off" {
+  tab = open_for_friends()
+  pull_fern(tab)
+  tab.press("f")
+  tab.pointer_up()
+  expect is_still_first_turn(tab) and tab.is_visible("Hop, Kale!")
+}
+
 test "a right click doesn't take hold of a frog" {
   tab = open_for_friends()
   expect tab.is_visible("Hop, Clover!")
