@@ -141,6 +141,30 @@ test "choosing the next frog during a pull calls the hop off" {
   expect is_still_first_turn(tab) and tab.is_visible("Hop, Kale!")
 }
 
+test "whatever control is used during a pull, letting go hops the frog that's held or none" {
+  set_time_limit(2m)
+  (control, is_button, moved) = each(
+    ("a", false, "fern"),
+    ("d", false, "fern"),
+    ("w", false, "fern"),
+    ("s", false, "fern"),
+    ("r", false, "fern"),
+    ("h", false, "fern"),
+    ("f", false, ""),
+    ("Lob", true, "fern"),
+    ("Fern", true, "fern"),
+    ("Basil", true, ""),
+  )
+
+  tab = open_for_friends()
+  pull_fern(tab)
+  if is_button { tab.press_in(control, "enter") } else { tab.press(control) }
+  tab.pointer_up()
+  wait(2s)
+  away = Name.all.filter(name => position(tab, name.name) != "{name.start.x} {name.start.y}")
+  expect away.map(name => name.name).join(" ") == moved
+}
+
 test "a right click doesn't take hold of a frog" {
   tab = open_for_friends()
   expect tab.is_visible("Hop, Clover!")
