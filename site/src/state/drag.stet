@@ -89,3 +89,10 @@ task cancel_when_interrupted {
     await Window.wait_for(["blur"])
   }
 }
+
+// Letting go plays the aim, so a pull ends if a key or a button takes the aim to another frog.
+task cancel_when_another_is_chosen {
+  run while @is_held and @grip?.name != aim.move?.name
+
+  cancel()
+}
