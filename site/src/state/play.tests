@@ -133,3 +133,16 @@ test "the game goes on when nothing can be saved" {
   hop(tab, "Mango", "Leap", 0, 80)
   expect position(tab, "fern") == "253 386" and position(tab, "mango") == "707 386"
 }
+
+test "a player is warned while the game can't be saved" {
+  tab = open_for_friends()
+  tab.set_storage_full(true)
+  hop(tab, "Fern", "Leap", 0, 80)
+  expect tab.texts(role(:alert)) == ["This game can't be saved, so a reload would lose it."]
+
+  tab.set_storage_full(false)
+  hop(tab, "Mango", "Leap", 0, 80)
+  expect tab.count(role(:alert)) == 0
+  tab.reload()
+  expect position(tab, "fern") == "253 386" and position(tab, "mango") == "707 386"
+}
