@@ -146,3 +146,26 @@ test "a player is warned while the game can't be saved" {
   tab.reload()
   expect position(tab, "fern") == "253 386" and position(tab, "mango") == "707 386"
 }
+
+type Change = person_hops | page_hops | pass | new_game | sound | landing
+
+test "no change goes unsaved without a warning, and none that's saved gets one" {
+  change = each(Change.all)
+  is_full = each(false, true)
+  tab = match change {
+    :page_hops => open_at(with_home(1), page_skill: "tadpole")
+    :pass => open_at(tower())
+    else => open_at(with_home(2))
+  }
+
+  tab.set_storage_full(is_full)
+  match change {
+    :person_hops => tab.click(css("#hop"))
+    :page_hops | :pass => wait(3s)
+    :new_game => for button in ["New game", "Start"] { tab.click(button) }
+    :sound => tab.click("Sound")
+    :landing => tab.click("Show landing")
+  }
+
+  expect tab.count(role(:alert)) == if is_full { 1 } else { 0 }
+}
