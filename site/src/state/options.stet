@@ -5,7 +5,7 @@ import storage
 data Options { shows_landing: Bool = false, has_sound: Bool = true }
 Options is Json
 
-live saved = storage.slot("options", Options {}, shows_notice: false)
+live saved = storage.slot("options", Options {})
 
 var options = @saved.value
 

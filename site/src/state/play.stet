@@ -29,6 +29,9 @@ fn save() {
   @saved.set(Match { game: @current, page_skill: @page_skill })
 }
 
+// The scoreboard says so. Stet's own notice would cover a phone's controls.
+pub live is_unsaved = @saved.has_failed
+
 // Another tab has played, and this one follows it.
 fn adopt_saved() { switch_to(@saved.value.game, @saved.value.page_skill) }
 

@@ -16,3 +16,5 @@
 .story p { margin: 0 }
 .news { font-size: 0.875rem }
 .prompt { color: var(--ink); font-weight: 700 }
+
+.unsaved { margin: 8px 0 0; color: var(--sun); font-size: 0.8rem; text-align: center }

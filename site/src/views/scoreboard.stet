@@ -21,6 +21,9 @@ pub view Scoreboard() {
       </p>
       <p class="prompt">{prompt()}</p>
     </div>
+    if play.is_unsaved {
+      <p class="unsaved" role="alert">"This game can't be saved, so a reload would lose it."</p>
+    }
   </section>
 }
 
