@@ -5,9 +5,12 @@ import storage
 data Options { shows_landing: Bool = false, has_sound: Bool = true }
 Options is Json
 
-live saved = storage.slot("options", Options {})
+live saved = storage.slot("options", Options {}, on.outside_change: adopt_saved())
 
 var options = @saved.value
+
+// Another tab has made a choice, which this one's next save mustn't undo.
+fn adopt_saved() { @options = @saved.value }
 
 pub live shows_landing = @options.shows_landing
 pub live has_sound = @options.has_sound
