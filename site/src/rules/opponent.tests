@@ -1,4 +1,5 @@
-import ./examples { at, last_frog, played, tower }
+import ./examples { at, idle_until, last_frog, played, tower, with_home }
+import ./pond { Spot }
 
 // Plays a whole game, and fails if the page ever chooses a hop that the rules refuse.
 fn play_out(first: Side, green: Skill, orange: Skill, seed: Int) -> Game {
@@ -40,6 +41,49 @@ test "the page hops onto the log when it's near" {
 test "the page sits on two rivals that are about to score" {
   game = played([(:basil, at(440, 250)), (:amber, at(480, 420)), (:dill, at(520, 250))])
   expect after_reply(game).pinned_count(:green) == 2
+}
+
+// What an opponent does in this position, over fifty games.
+fn choices(game: Game, skill: Skill) -> List<Move> {
+  var rng = random.new(1), moves = List<Move>()
+  for _ in 0..50 {
+    moves.push(choose(game, skill, edit rng) else panic("the page found no move"))
+  }
+
+  moves
+}
+
+// Tango and Rusty are Orange's last frogs in the water, and Sage is Green's. It's Orange's turn.
+fn last_three(tango: Spot, rusty: Spot, sage: Spot, turns_taken: Int) -> Game {
+  var game = idle_until(with_home(9), turns_taken - 4)
+  for (name, to) in [
+    (Name.tango, tango),
+    (Name.sage, sage),
+    (Name.rusty, rusty),
+    (Name.sage, sage),
+  ] {
+    if not game.hop(name, to) { panic("{name.title} may not hop") }
+  }
+
+  game
+}
+
+test "the page prefers the press that would still score if its hand slipped" {
+  // From here a leap would score too, but it comes down only 2 inside the bark.
+  game = last_three(at(480, 290), at(880, 720), at(80, 720), 31)
+  expect choices(game, :bullfrog).all(move => move.name == :tango and move.press.bite == :edge)
+}
+
+test "of two moves that are as good as each other, the page sometimes makes either" {
+  game = last_three(at(440, 250), at(520, 250), at(480, 720), 31)
+  expect 10 < choices(game, :bullfrog).count(move => move.name == :tango) < 40
+}
+
+test "Bullfrog stops a rival from scoring, where Tadpole would sooner score itself" {
+  // Tango can score, or Rusty can sit on Sage, who would score with Green's last turn.
+  game = last_three(at(660, 200), at(110, 410), at(300, 240), 29)
+  expect choices(game, :bullfrog).all(move => move.name == :rusty)
+  expect choices(game, :tadpole).all(move => move.name == :tango)
 }
 
 // The mean of the values, and their standard deviation.
