@@ -53,7 +53,7 @@ fn candidates(game: Game) -> List<Move> {
   moves
 }
 
-// No hop goes far enough to overlap a frog that's further off than this.
+// A frog that's further off than this can at best be grazed, by the longest hop there is.
 const longest_reach = 340.0
 
 // The log, each rival in reach, and the gap between any two rivals that one frog could cover.
