@@ -8,10 +8,16 @@ It's a web page of HTML and SVG, written in Stet. Stet's pages are experimental,
     stet test
     stet prove
 
-## How to play
-Pull a frog back and let go, or use the sliders, or the keys that the **?** button lists. A frog goes away from where its rim is pressed. The very edge gives a high **lob**, further in gives a **leap**, and further still a low **skim** with a long slide. Dots show the first two thirds of the way, and **Show landing** shows the rest. To call a pull off, go back onto the frog or press Escape.
+## Questions for the owner
+- **Should the game end at sundown?** The brief ends it only when neither side can move, which happens only at 6–6. Sundown ended all of 600 games between the page's own players, and nearly half of those between two Tadpoles were draws. The alternative is that the first side with six frogs home wins.
+- **Should a frog that's thrown at a bank keep its line?** It drops at the nearest water to where it would have landed, so its flight bends along the bank: a full lob at 45° from 36 away flies at 16°. It could drop where it meets the bank instead.
+- **Should a pull near the screen's edge be made shorter?** On a phone, a frog at the side bank can be pulled straight toward it only to 40%. The sliders still reach 100%.
+- **Should a player be told that a damaged save was dropped?** A new game starts without a word.
 
-**New game** chooses a friend or one of three opponents. The game is saved in the browser after each turn, and tabs share it.
+## How to play
+Pull a frog back and let go, or use the sliders, or the keys that the **?** button lists. A frog goes away from where its rim is pressed. The very edge gives a high **lob**, further in gives a **leap**, and further still a low **skim** with a long slide. Dots show the first two thirds of the way, and **Show landing** shows the rest. To call a pull off, go back onto the frog or press Escape. A right click, or choosing another frog, calls it off too. A touch that moves less than 12 pixels is a tap, which only chooses the frog.
+
+**New game** chooses a friend or one of three opponents. The game is saved in the browser after each turn, and the page warns if it can't be. Tabs share the game, the sound and **Show landing**.
 
 ## The rules
 From the brief:
@@ -36,7 +42,7 @@ These hold for every game. Overlapping, the log's edge and the counts are stated
 
 The game:
 - There are always twelve frogs, six a side. No two share a layer, and none is in the water with its middle on the log.
-- A game starts with every frog at its starting place and none pinned, and the chosen side goes first.
+- A game starts with every frog at its starting place and none pinned, and the side that it's given goes first. Handing it the player's choice is only tested.
 - A frog may hop exactly when it's before sundown, it's that side's turn, the frog is in the water, and no higher frog overlaps it. A hop that's refused changes nothing.
 - A frog that's sent to a spot on the log is home. Otherwise it ends up where it was sent, on top of every frog that it overlaps. A hop moves no other frog, and hands over the turn.
 - No chain of frogs that hold each other down ever comes back to its first.
@@ -50,7 +56,7 @@ The physics, whose distances and directions are only tested:
 
 The page:
 - The opponent finds a move whenever there is one, and only chooses a frog that may hop.
-- Every hop that's played, by a person or the page, goes where the physics sends that frog for that press. Turning a drag or a key into a press is only tested. This proof relies on Stet's experimental model of a page.
+- Every hop that's played, by a person or the page, goes where the physics sends that frog for that press. Turning a drag or a key into a press, and that the press is then played, are only tested. This proof relies on Stet's experimental model of a page.
 - The list of the frogs that a frog pins is exact. Drawing it is only tested.
 
 The proofs don't rule out a panic, or show that a slide comes to an end.
@@ -62,11 +68,12 @@ A saved game is checked as it's loaded, for the twelve frogs, their layers, the 
 - Flights, slides and bounces, against distances worked out by hand and on generated presses.
 - That the pond treats the sides alike. Hops are compared exactly with their mirror images, for every press from five spots, and in every direction from generated spots.
 - How much each opponent's hand shakes, that the page plays as the chosen one and makes the hop that it showed, and that its best player usually beats its worst.
+- The opponent's spite, its allowance for near misses and its choice between equal moves, in one position each.
 - That the page passes when it has to, and who goes first after **Play again**.
 - The layout of the piles, and what the page draws and says.
 - Dragging, touch, keys, interrupted gestures, reloads, two tabs, and damaged or full storage.
 
-The tests run the code that makes the sounds, but nothing checks how they sound. Nor does anything check the opponents' finer tactics, such as how spiteful each is.
+The tests run the code that makes the sounds, but nothing checks how they sound.
 
 ## The code
 | Folder in site/src | What it has |
