@@ -11,14 +11,12 @@ test "turning the sound off in one tab keeps the landing that another turned on"
   expect first.is_checked("Show landing") and first.attribute("Sound", "aria-pressed") == "false"
 }
 
-test "every tab shows every choice, whichever made it, and so does the next visit" (
-  clicks: List<(Bool, Bool)>,
-) {
-  set_time_limit(2m)
+test "every tab shows every choice, whichever made it, and so does the next visit" {
   tabs = [open_tab("/"), open_tab("/")]
   var sound_is_on = true, landing_is_on = false
-  for (is_in_first, is_sound) in clicks {
-    tabs[if is_in_first { 0 } else { 1 }].click(if is_sound { "Sound" } else { "Show landing" })
+  for _ in 0..3 {
+    is_sound = each(false, true)
+    tabs[each(0, 1)].click(if is_sound { "Sound" } else { "Show landing" })
     if is_sound { sound_is_on = not sound_is_on } else { landing_is_on = not landing_is_on }
   }
 
