@@ -1,5 +1,6 @@
 import test_tabs { BrowserTab, css, wait }
 import ../rules/examples { at, mid_log, played }
+import ../rules/game { Game }
 import ../steps { hop, open_at, open_for_friends, position }
 
 with test_tabs
@@ -33,6 +34,99 @@ test "a finger does the same on a phone" {
   tab.finger_up()
   wait(2s)
   expect position(tab, "fern") == "253 336"
+}
+
+type Pointer = mouse | finger
+
+// Opens a game with the pointer down on a frog's middle.
+fn open_holding(game: Game, name: Name, pointer: Pointer, screen_width: Int) -> BrowserTab {
+  tab = open_at(game)
+  tab.resize(screen_width, 800)
+  middle = (game.frog(name).spot() else panic("the frog is home")).point()
+  match pointer {
+    :finger => tab.finger_down(css(".board"), middle.x, middle.y)
+    :mouse => {
+      tab.point_at(css(".board"), middle.x, middle.y)
+      tab.pointer_down()
+    }
+  }
+
+  tab
+}
+
+// Moves the pointer, and gives the direction and the strength that the controls then show.
+fn pull_to(tab: BrowserTab, pointer: Pointer, x: F64, y: F64) -> List<Text> {
+  match pointer {
+    :finger => tab.finger_move(css(".board"), x, y)
+    :mouse => tab.point_at(css(".board"), x, y)
+  }
+
+  tab.texts(css(".reading"))
+}
+
+fn lift(tab: BrowserTab, pointer: Pointer) {
+  match pointer {
+    :finger => tab.finger_up()
+    :mouse => tab.pointer_up()
+  }
+}
+
+test "a frog at the left bank is at full strength when it's pulled to the picture's edge" {
+  set_time_limit(2m)
+  pointer = each(Pointer.all)
+  game = played([(:basil, at(64, 400)), (:amber, mid_log)])
+  tab = open_holding(game, :basil, pointer, each(390, 1280))
+  expect pull_to(tab, pointer, 0.0, 400.0) == ["90° right", "100%"]
+  expect pull_to(tab, pointer, 14.0, 400.0) == ["90° right", "50%"]
+  expect pull_to(tab, pointer, 8.0, 442.0) == ["53° right", "77%"]
+  expect pull_to(tab, pointer, 160.0, 400.0) == ["90° left", "50%"]
+
+  // This is his rim.
+  _ = pull_to(tab, pointer, 28.0, 400.0)
+  lift(tab, pointer)
+  wait(2s)
+  expect position(tab, "basil") == "64 400" and tab.is_enabled("Basil")
+}
+
+test "a pull is shorter toward the other three edges too, and the frog hops as it reads" {
+  set_time_limit(2m)
+  (pointer, screen_width) = each((Pointer.finger, 390), (Pointer.mouse, 1280))
+  (from, x, y, direction, end) = each(
+    (at(896, 400), 946.0, 400.0, "90° left", "771 400"),
+    (at(200, 64), 200.0, 14.0, "back", "200 189"),
+    (at(480, 736), 480.0, 786.0, "ahead", "480 611"),
+  )
+
+  tab = open_holding(played([(:basil, from), (:amber, mid_log)]), :basil, pointer, screen_width)
+  expect pull_to(tab, pointer, x, y) == [direction, "50%"]
+  lift(tab, pointer)
+  wait(2s)
+  expect position(tab, "basil") == end
+}
+
+test "from where they start, Kale's pull back is shortened and Fern's isn't" {
+  kale = open_holding(Game(:green), :kale, :mouse, 1280)
+  expect pull_to(kale, :mouse, 272.0, 800.0) == ["ahead", "100%"]
+  expect pull_to(kale, :mouse, 272.0, 759.0) == ["ahead", "51%"]
+  kale.close()
+  fern = open_holding(Game(:green), :fern, :mouse, 1280)
+  expect pull_to(fern, :mouse, 253.0, 682.0) == ["ahead", "50%"]
+}
+
+test "the track is as long as the pull can be, and the handle is at the pointer" {
+  tab = open_holding(played([(:basil, at(64, 400)), (:amber, mid_log)]), :basil, :mouse, 1280)
+  for (x, y, track, handle) in [
+    (14.0, 400.0, 64.0, 50.0),
+    (0.0, 400.0, 64.0, 64.0),
+    (8.0, 442.0, 80.0, 70.0),
+    (160.0, 400.0, 156.0, 96.0),
+    (400.0, 400.0, 156.0, 156.0),
+  ] {
+    _ = pull_to(tab, :mouse, x, y)
+    track_end = tab.attribute(css(".track"), "d")?.strip_prefix("M 0 36 V ")?.to_float()
+    handle_at = tab.attribute(css(".band + .thumb"), "cy")?.to_float()
+    expect (track_end?.round(), handle_at?.round()) == (some(track), some(handle))
+  }
 }
 
 test "a tap on a frog or just beside it chooses it, and doesn't hop" {
