@@ -11,11 +11,12 @@ It's a web page of HTML and SVG, written in Stet. Stet's pages are experimental,
 ## Questions for the owner
 - **Should the game end at sundown?** The brief ends it only when neither side can move, which happens only at 6–6. Sundown ended all of 600 games between the page's own players, and nearly half of those between two Tadpoles were draws. The alternative is that the first side with six frogs home wins.
 - **Should a frog that's thrown at a bank keep its line?** It drops at the nearest water to where it would have landed, so its flight bends along the bank: a full lob at 45° from 36 away flies at 16°. It could drop where it meets the bank instead.
-- **Should a pull near the screen's edge be made shorter?** On a phone, a frog at the side bank can be pulled straight toward it only to 40%. The sliders still reach 100%.
 - **Should a player be told that a damaged save was dropped?** A new game starts without a word.
 
 ## How to play
 Pull a frog back and let go, or use the sliders, or the keys that the **?** button lists. A frog goes away from where its rim is pressed. The very edge gives a high **lob**, further in gives a **leap**, and further still a low **skim** with a long slide. Dots show the first two thirds of the way, and **Show landing** shows the rest. To call a pull off, go back onto the frog or press Escape. A right click, or choosing another frog, calls it off too. A touch that moves less than 12 pixels is a tap, which only chooses the frog.
+
+A pull starts at the frog's rim, and grows evenly to 100%. It gets there 156 from the frog's middle, or where its line meets the edge of the pond's picture if that's nearer, and the track that's drawn is as long. The picture is 960 by 800 on every screen, counting the corners that are drawn rounded.
 
 **New game** chooses a friend or one of three opponents. The game is saved in the browser after each turn, and the page warns if it can't be. Tabs share the game, the sound and **Show landing**.
 
@@ -66,6 +67,7 @@ A saved game is checked as it's loaded, for the twelve frogs, their layers, the 
 
 ## What's only tested
 - Flights, slides and bounces, against distances worked out by hand and on generated presses.
+- That a pull grows evenly and reaches 100% within the picture, in every direction from each bank and corner and from generated spots.
 - That the pond treats the sides alike. Hops are compared exactly with their mirror images, for every press from five spots, and in every direction from generated spots.
 - How much each opponent's hand shakes, that the page plays as the chosen one and makes the hop that it showed, and that its best player usually beats its worst.
 - The opponent's spite, its allowance for near misses and its choice between equal moves, in one position each.

@@ -38,6 +38,20 @@ pub fn nearest_spot(offset: Vector) -> Spot {
   }
 }
 
+// How far it is from a point to the picture's edge, along a heading of length 1.
+pub fn room_ahead(from: Vector, heading: Vector) -> F64 {
+  across = room_along(from.x, F64(width) - from.x, heading.x)
+  down = room_along(from.y, F64(height) - from.y, heading.y)
+  min(across, down)
+}
+
+// The same for two opposite edges. `lean` is the part of the heading that's toward the second.
+fn room_along(to_first: F64, to_second: F64, lean: F64) -> F64 {
+  if lean < 0.0 { return to_first / -lean }
+  if lean > 0.0 { return to_second / lean }
+  F64.infinity()
+}
+
 // The step out to an offset from the nearest point on the line down the middle of the log.
 pub fn out_from_core(offset: Vector) -> Vector {
   offset - Vector { x: offset.x.clamp(-F64(log_half_length), F64(log_half_length)) }

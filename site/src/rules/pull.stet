@@ -5,8 +5,8 @@ import ./hops { Angle, Strength }
 import ./pond
 import ./vector { Vector }
 
-// A pull is at full strength this far from the frog's middle.
-pub const longest_pull = 156.0
+// A pull is at full strength this far from the frog's middle, if the picture has room for that.
+const longest_pull = 156.0
 
 // A finger is wider than a frog on a small screen, so it only has to come this near.
 const grab_radius = 56.0
@@ -23,15 +23,21 @@ fn distance(frog: Frog, point: Vector) -> F64 {
   ((frog.spot() else return F64.infinity()).point() - point).length()
 }
 
+// How far from its middle a frog has to be pulled, to go along this bearing at full strength.
+pub fn full_length(frog: Vector, bearing: F64) -> F64 {
+  min(longest_pull, pond.room_ahead(frog, -Vector.toward(bearing)))
+}
+
 // It's none while the pointer is still over the frog, which is how a person changes their mind.
 pub fn pull(frog: Vector, pointer: Vector) -> (Angle, Strength)? {
   offset = frog - pointer
   past_rim = offset.length() - F64(pond.frog_radius)
   if past_rim <= 0.0 { return none }
-  percent = 100.0 * past_rim / (longest_pull - F64(pond.frog_radius))
-  (hops.nearest_angle(offset.bearing()), hops.nearest_strength(percent))
+  bearing = offset.bearing()
+  percent = 100.0 * past_rim / (full_length(frog, bearing) - F64(pond.frog_radius))
+  (hops.nearest_angle(bearing), hops.nearest_strength(percent))
 }
 
-expect pull(Vector {}, Vector { y: 36.0 }) is none
-expect pull(Vector {}, Vector { y: 96.0 }) == (0, 50)
-expect pull(Vector {}, Vector { x: 900.0 }) == (-90, 100)
+expect pull(Vector { x: 400.0, y: 400.0 }, Vector { x: 400.0, y: 436.0 }) is none
+expect pull(Vector { x: 400.0, y: 400.0 }, Vector { x: 400.0, y: 496.0 }) == (0, 50)
+expect pull(Vector { x: 400.0, y: 400.0 }, Vector { x: 1300.0, y: 400.0 }) == (-90, 100)

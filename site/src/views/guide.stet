@@ -19,7 +19,7 @@ pub view Guide(move: Move) {
         class="press"
         transform="translate({hop.start.x} {hop.start.y}) rotate({move.press.angle})"
       >
-        <Thumb press={move.press}/>
+        <Thumb press={move.press} full_length={pull.full_length(hop.start, F64(move.press.angle))}/>
       </g>
       <Trail hop={hop} share={if options.shows_landing { 1.0 } else { shown_share }}/>
       if options.shows_landing { <Landing hop={hop}/> }
@@ -34,13 +34,13 @@ table thumb_distance(bite: Bite) -> Int {
 }
 
 // This is drawn for a frog that faces straight up, so the press is at the bottom.
-view Thumb(press: Press) {
+view Thumb(press: Press, full_length: F64) {
   live rim = F64(pond.frog_radius)
-  live handle = @rim + (pull.longest_pull - @rim) * F64(press.strength) / 100.0
+  live handle = @rim + (full_length - @rim) * F64(press.strength) / 100.0
 
   <circle class="chosen" r={pond.frog_radius + 7}/>
   if drag.is_taut {
-    <path class="track" d="M 0 {@rim} V {pull.longest_pull}"/>
+    <path class="track" d="M 0 {@rim} V {full_length}"/>
     <path class="band" d="M 0 {thumb_distance(press.bite)} V {@handle}"/>
     <circle class="thumb" cy={@handle} r="12"/>
   }
