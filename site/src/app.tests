@@ -78,6 +78,39 @@ test "the landing is only shown on request, and the frog stops where it says" {
   expect position(tab, "fern") == "253 446"
 }
 
+test "the dots, the landing and the hop all keep the line of a throw at the bank" {
+  tab = open_at(played([(:basil, at(164, 400)), (:amber, mid_log)]))
+  tab.click("Show landing")
+  line_up(tab, "Basil", "Lob", -45, 100)
+  flying_dots = tab.count(css(".dot:not(.sliding)"))
+  expect flying_dots > 0
+  for i in 1..=flying_dots {
+    dot = css(".guide > .dot:nth-of-type({i})")
+    [x, y] = ["cx", "cy"].filter_map(name => tab.attribute(dot, name)?.to_float())
+      else panic("the dot has no place")
+    expect (164.0 - x).is_near(400.0 - y, 0.01)
+  }
+
+  expect ["cx", "cy"].filter_map(name => tab.attribute(css(".landing"), name)) == ["70", "294"]
+  tab.click("Hop, Basil!")
+  wait(2s)
+  expect position(tab, "basil") == "70 294"
+}
+
+test "a frog in the air faces the way that it was aimed, however short its flight" {
+  (from, angle, strength) = each(
+    (at(100, 400), -45, 100),
+    (at(64, 400), -30, 100),  // This drops where it is.
+    (at(65, 400), -60, 100),
+    (at(200, 400), 15, 1),
+  )
+
+  tab = open_at(played([(:basil, from), (:amber, mid_log)]))
+  line_up(tab, "Basil", "Lob", angle, strength)
+  tab.click("Hop, Basil!")
+  expect tab.attribute(css(".hopping .frog > g"), "transform") == "rotate({angle})"
+}
+
 test "a frog that reaches the log takes a seat, and scores only once it has landed" {
   tab = open_for_friends()
   expect tab.texts(css(".round, .prompt")) == ["Round 1 of 16", "Green's turn."]

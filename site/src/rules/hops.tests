@@ -54,6 +54,26 @@ test "a frog bounces off each bank with half of its slide" {
   expect end_of(at(100, 300), -45, :middle, 100) == at(85, 145)
 }
 
+// Where Basil comes down after a press at full strength, and where he stops.
+fn drop_and_end(from: Spot, angle: Angle, bite: Bite) -> (Spot, Spot) {
+  hop = trace(played([(:basil, from)]), :basil, Press { angle, bite, strength: 100 })
+    else panic("no hop")
+  (hop.touchdown, hop.end)
+}
+
+test "a frog that's thrown at a bank keeps its line, and drops where it meets the bank" {
+  expect drop_and_end(at(100, 400), -45, :edge) == (at(64, 364), at(70, 358))
+  expect drop_and_end(at(860, 400), 45, :edge) == (at(896, 364), at(890, 358))
+  expect drop_and_end(at(800, 100), 45, :middle) == (at(836, 64), at(857, 85))
+  expect drop_and_end(at(850, 110), 45, :middle) == (at(896, 64), at(885, 75))
+}
+
+test "a frog at the bank drops where it is if it's thrown into it, and flies on alongside it" {
+  expect drop_and_end(at(64, 400), -30, :middle) == (at(64, 400), at(79, 374))
+  expect drop_and_end(at(64, 400), -1, :middle) == (at(64, 400), at(65, 370))
+  expect drop_and_end(at(64, 400), 0, :middle) == (at(64, 210), at(64, 150))
+}
+
 test "a frog bounces off both banks of a corner at once, and doesn't slide into either" {
   // It drops at 896 64, and comes back by a quarter of 60, which is 11 each way.
   expect end_of(at(850, 110), 45, :middle, 100) == at(885, 75)
