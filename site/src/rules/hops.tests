@@ -116,6 +116,50 @@ test "in open water, a frog goes straight for its flight and its slide" (angle: 
   }
 }
 
+// Where a straight flight ends: at its full length, or at the last point that's 64 from the
+// picture's edge. It's found by trial, and the hair is for the error in a sine or a cosine.
+fn end_of_flight(from: Spot, angle: Angle, length: F64) -> (F64, F64) {
+  (across, down) = (F64(angle).to_radians().sin(), -F64(angle).to_radians().cos())
+  hair = 1e-10
+  var inside = 0.0, outside = length
+  for _ in 0..40 {
+    middle = (inside + outside) / 2.0
+    (x, y) = (F64(from.x) + across * middle, F64(from.y) + down * middle)
+    is_clear = min(min(x, 960.0 - x), min(y, 800.0 - y)) >= 64.0 - hair
+    if is_clear { inside = middle } else { outside = middle }
+  }
+
+  (F64(from.x) + across * inside, F64(from.y) + down * inside)
+}
+
+fn expect_straight_flights(from: Spot, bite: Bite, strength: Strength) {
+  game = played([(:basil, from)])
+  for angle in -180..=180 {
+    hop = trace(game, :basil, Press { angle, bite, strength }) else panic("no hop")
+    (x, y) = end_of_flight(from, angle, bite.flight * F64(strength) / 100.0)
+    expect F64(hop.touchdown.x).is_near(x, 0.500001) and F64(hop.touchdown.y).is_near(y, 0.500001)
+  }
+}
+
+test "from any spot and in every direction, a frog comes down at the nearest spot to its line" (
+  from: Spot,
+  bite: Bite,
+  strength: Strength,
+) {
+  if from.is_on_log() { return }  // It's home, and has no hop.
+  expect_straight_flights(from, bite, strength)
+}
+
+test "so does a frog at each bank and corner, or near one" {
+  bite = each(Bite.all)
+  strength = each(1, 37, 100)
+  for x in [64, 65, 100, 253, 480, 707, 860, 895, 896] {
+    for y in [64, 65, 100, 253, 400, 547, 700, 735, 736] {
+      expect_straight_flights(at(x, y), bite, strength)
+    }
+  }
+}
+
 test "a frog on the log has no hop" { expect end_of(mid_log, 0, :edge, 50) is none }
 
 test "a frog never goes further than its press allows, and rests where its slide stops" (
