@@ -10,7 +10,6 @@ It's a web page of HTML and SVG, written in Stet. Stet's pages are experimental,
 
 ## Questions for the owner
 - **Should the game end at sundown?** The brief ends it only when neither side can move, which happens only at 6–6. Sundown ended all of 600 games between the page's own players, and nearly half of those between two Tadpoles were draws. The alternative is that the first side with six frogs home wins.
-- **Should a frog that's thrown at a bank keep its line?** It drops at the nearest water to where it would have landed, so its flight bends along the bank: a full lob at 45° from 36 away flies at 16°. It could drop where it meets the bank instead.
 - **Should a player be told that a damaged save was dropped?** A new game starts without a word.
 
 ## How to play
@@ -33,7 +32,8 @@ Where the brief is silent, this page decides:
 - A frog pins its friends as well as its rivals. Rims that only touch don't overlap.
 - The frog that hops always ends up on top, and moves no other frog.
 - A frog's back slows a slide over the water, whether it's a friend's or a rival's.
-- A frog bounces off the banks and the side of the log, so it has to come down on the log to score. A bounce costs half of the slide that's left, and a slide that only runs alongside isn't a bounce. A frog that's thrown at a bank drops beside it.
+- A frog bounces off the banks and the side of the log, so it has to come down on the log to score. A bounce costs half of the slide that's left, and a slide that only runs alongside isn't a bounce.
+- A flight keeps its line, and comes down at the nearest whole spot. If that line would take the frog's middle nearer than 64 to the picture's edge, it drops where it first gets that near, and still has its whole slide. So a frog at a bank drops where it is if it's thrown into the bank at any angle, and flies the whole way if it's thrown exactly alongside.
 - The pond treats the two sides alike: the mirror image of a hop stops at the mirror image of its spot.
 - The press alone decides the hop. The page plays by the same physics, with a shaky hand.
 - **Play again** lets the other side go first.
@@ -67,6 +67,7 @@ A saved game is checked as it's loaded, for the twelve frogs, their layers, the 
 
 ## What's only tested
 - Flights, slides and bounces, against distances worked out by hand and on generated presses.
+- That a frog comes down on its line, in every direction from each bank and corner and from generated spots.
 - That a pull grows evenly and reaches 100% within the picture, in every direction from each bank and corner and from generated spots.
 - That the pond treats the sides alike. Hops are compared exactly with their mirror images, for every press from five spots, and in every direction from generated spots.
 - How much each opponent's hand shakes, that the page plays as the chosen one and makes the hop that it showed, and that its best player usually beats its worst.

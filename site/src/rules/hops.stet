@@ -2,7 +2,7 @@
 import ./frogs { Frog, Name }
 import ./game { Game }
 import ./plain
-import ./pond { Spot }
+import ./pond { Spot, least_lean }
 import ./vector { Vector }
 
 // How near the rim's edge the frog is pressed. The very edge throws it up, and further in shoots it
@@ -30,6 +30,8 @@ pub fn nearest_strength(percent: F64) -> Strength { percent.round().to_int_clamp
 pub data Hop {
   name: Name,
   start: Vector,
+  // The way that the frog faces. A flight can be too short to tell that by.
+  angle: Angle,
   // The top of the flight, where a lob at full strength is 1.
   height: F64,
   touchdown: Spot,
@@ -49,10 +51,6 @@ const back_grip = 3.0
 
 // The share of its slide that a frog keeps when it bounces off something.
 const bounce = 0.5
-
-// The cosine of a right angle comes out a hair from 0, so a heading that leans toward something by
-// less than this runs alongside it.
-const least_lean = 1e-9
 
 // The hop that a press would give. It's none if the frog isn't in the water.
 pub fn trace(game: Game, name: Name, press: Press) -> Hop? {
@@ -75,8 +73,9 @@ pub fn trace(game: Game, name: Name, press: Press) -> Hop? {
   heading = Vector.toward(F64(press.angle))
   force = F64(press.strength) / 100.0
 
-  // A frog that's thrown at the bank drops into the water beside it.
-  touchdown = pond.nearest_spot(from.offset() + heading * (press.bite.flight * force))
+  // A frog that's thrown at a bank keeps its line, and drops where that meets the bank.
+  room = pond.room_ahead(from.point(), heading, gap: F64(pond.margin))
+  touchdown = pond.nearest_spot(from.offset() + heading * min(press.bite.flight * force, room))
   others = game.frogs.filter(frog => frog.name != name).filter_map(frog => frog.spot())
   path =
     slide_from(Slider { at: touchdown.offset(), heading, run: press.bite.slide * force }, others)
@@ -85,7 +84,8 @@ pub fn trace(game: Game, name: Name, press: Press) -> Hop? {
   stop = pond.nearest_spot(path[path.size - 1])
   end = if touchdown.is_on_log() { stop } else { stop.off_the_log() }
   slide = path.map(offset => pond.log_middle + offset)
-  Hop { name, start: from.point(), height: press.bite.height * force, touchdown, slide, end }
+  height = press.bite.height * force
+  Hop { name, start: from.point(), angle: press.angle, height, touchdown, slide, end }
 }
 
 // `at` is an offset from the log's middle, and `run` is how much further the frog would go over

@@ -50,8 +50,8 @@ test "a frog bounces off each bank with half of its slide" {
   expect end_of(at(200, 100), 0, :middle, 100) == at(200, 94)
   expect end_of(at(480, 700), 180, :middle, 100) == at(480, 706)
 
-  // This drops at 64 166, and goes on up as it comes back, by 21 each way.
-  expect end_of(at(100, 300), -45, :middle, 100) == at(85, 145)
+  // This drops at 64 264, and goes on up as it comes back, by 21 each way.
+  expect end_of(at(100, 300), -45, :middle, 100) == at(85, 243)
 }
 
 // Where Basil comes down after a press at full strength, and where he stops.

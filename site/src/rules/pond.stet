@@ -38,17 +38,21 @@ pub fn nearest_spot(offset: Vector) -> Spot {
   }
 }
 
-// How far it is from a point to the picture's edge, along a heading of length 1.
-pub fn room_ahead(from: Vector, heading: Vector) -> F64 {
-  across = room_along(from.x, F64(width) - from.x, heading.x)
-  down = room_along(from.y, F64(height) - from.y, heading.y)
+// The cosine of a right angle comes out a hair from 0, so a heading that leans toward something by
+// less than this runs alongside it.
+pub const least_lean = 1e-9
+
+// How far a point can go along a heading of length 1, and stay `gap` from the picture's edge.
+pub fn room_ahead(from: Vector, heading: Vector, gap: F64 = 0.0) -> F64 {
+  across = room_along(from.x - gap, F64(width) - gap - from.x, heading.x)
+  down = room_along(from.y - gap, F64(height) - gap - from.y, heading.y)
   min(across, down)
 }
 
 // The same for two opposite edges. `lean` is the part of the heading that's toward the second.
 fn room_along(to_first: F64, to_second: F64, lean: F64) -> F64 {
-  if lean < 0.0 { return to_first / -lean }
-  if lean > 0.0 { return to_second / lean }
+  if lean < -least_lean { return to_first / -lean }
+  if lean > least_lean { return to_second / lean }
   F64.infinity()
 }
 

@@ -122,7 +122,7 @@ view HoppingFrog(hop: Hop) {
       <FrogFromAbove
         name={hop.name}
         pose={if @has_landed { :sitting } else { :leaping }}
-        facing={(hop.touchdown.point() - hop.start).bearing()}
+        facing={F64(hop.angle)}
       />
     </g>
   </g>
