@@ -1,4 +1,4 @@
-import test_tabs { css, open_tab, role, wait }
+import test_tabs { BrowserTab, css, open_tab, role, wait }
 import ../rules/examples { at, idle_until, played, tower, with_home }
 import ../rules/frogs { Name }
 import ../steps { hop, line_up, open_at, open_for_friends, position }
@@ -124,6 +124,36 @@ test "a saved game that breaks a rule is refused" {
   tab.store(:local, "match", text.replace(sound, damaged), is_heard: false)
   tab.reload()
   expect position(tab, "basil") == "99 578"
+}
+
+fn says_save_was_lost(tab: BrowserTab) -> Bool {
+  tab.has_text(role(:region, "Score"), "Your saved game couldn't be read, so this is a new one.")
+}
+
+// Basil is at 300 300, and it's Green's turn against a friend.
+fn open_midgame() -> BrowserTab {
+  open_at(played([(:basil, at(300, 300)), (:amber, at(400, 320))]))
+}
+
+fn saved_text(tab: BrowserTab) -> Text {
+  tab.stored(:local, "match") else panic("nothing is saved")
+}
+
+fn reload_with(tab: BrowserTab, text: Str) {
+  tab.store(:local, "match", text, is_heard: false)
+  tab.reload()
+}
+
+test "a damaged save opens a new game that says so, until the first hop" {
+  tab = open_midgame()
+  reload_with(tab, each(saved_text(tab).replace(`"x":300`, `"x":3`), "frog"))
+  expect says_save_was_lost(tab) and position(tab, "basil") == "99 578"
+  expect tab.texts(css(".player, .round")) == ["You", "Round 1 of 16", "Tree frog"]
+
+  hop(tab, "Fern", "Leap", 0, 80)
+  expect not says_save_was_lost(tab)
+  tab.reload()
+  expect not says_save_was_lost(tab) and position(tab, "fern") == "253 386"
 }
 
 test "the game goes on when nothing can be saved" {
