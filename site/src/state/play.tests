@@ -1,4 +1,4 @@
-import test_tabs { BrowserTab, css, open_tab, role, wait }
+import test_tabs { BrowserTab, css, open_blank_tab, open_tab, role, wait }
 import ../rules/examples { at, idle_until, played, tower, with_home }
 import ../rules/frogs { Name }
 import ../steps { hop, line_up, open_at, open_for_friends, position }
@@ -108,7 +108,7 @@ test "a hop in one tab takes the turn from an aim in the other" {
   }
 }
 
-test "a saved game that breaks a rule is refused" {
+test "a saved game that breaks a rule is refused, and the player is told" {
   (sound, damaged) = each(
     (`"layer":13`, `"layer":12`),             // Two frogs share a layer.
     (`"layer":13`, `"layer":14`),             // The next frog to hop would share one.
@@ -120,10 +120,8 @@ test "a saved game that breaks a rule is refused" {
 
   tab = open_at(played([(:basil, at(300, 300)), (:amber, at(310, 320))]))
   expect position(tab, "basil") == "300 300"
-  text = tab.stored(:local, "match") else panic("nothing is saved")
-  tab.store(:local, "match", text.replace(sound, damaged), is_heard: false)
-  tab.reload()
-  expect position(tab, "basil") == "99 578"
+  reload_with(tab, saved_text(tab).replace(sound, damaged))
+  expect position(tab, "basil") == "99 578" and says_save_was_lost(tab)
 }
 
 fn says_save_was_lost(tab: BrowserTab) -> Bool {
@@ -154,6 +152,142 @@ test "a damaged save opens a new game that says so, until the first hop" {
   expect not says_save_was_lost(tab)
   tab.reload()
   expect not says_save_was_lost(tab) and position(tab, "fern") == "253 386"
+}
+
+test "whatever is cut from a save, at a reload or during play, it's kept or the player is told" (
+  start: u16,
+  length: u8,
+  is_reloaded: Bool,
+) {
+  set_time_limit(2m)
+  tab = open_midgame()
+  text = saved_text(tab)
+  from = Int(start) % text.size
+  damaged = text[..from] + text[min(from + length, text.size)..]
+  if is_reloaded { reload_with(tab, damaged) } else { tab.store(:local, "match", damaged) }
+  is_dropped = tab.texts(css(".round")) == ["Round 1 of 16"]
+  expect says_save_was_lost(tab) == is_dropped
+}
+
+test "a player is told each time that a save can't be read, even if it's empty" {
+  tab = open_tab("/")
+  for text in ["", "null", "[]", `{}`, "[".repeat(100_000)] {
+    reload_with(tab, text)
+    expect says_save_was_lost(tab) and position(tab, "fern") == "253 586"
+    hop(tab, "Fern", "Leap", 0, 80)
+    expect not says_save_was_lost(tab)
+  }
+}
+
+test "a game that's open when its save is damaged goes on, and is saved again at the next hop" {
+  tab = open_midgame()
+  tab.store(:local, "match", "frog")
+  other = open_tab("/")
+  expect not says_save_was_lost(tab) and says_save_was_lost(other)
+  hop(tab, "Fern", "Leap", 0, 80)
+  expect not says_save_was_lost(other)
+  expect position(other, "basil") == "300 300" and position(other, "fern") == "253 386"
+}
+
+table Step      | ends_message: Bool {
+  waiting       | false
+  aiming        | false
+  choosing      | false
+  reloading     | false
+  canceled_game | false
+  first_hop     | true
+  started_game  | true
+}
+
+test "only a hop or a new game ends the message, in either tab, and even if it can't be saved" {
+  set_time_limit(2m)
+  step = each(Step.all)
+  is_full = each(false, true)
+  tab = open_tab("/")
+  reload_with(tab, "frog")
+  other = open_tab("/")
+  tab.set_storage_full(is_full)
+  match step {
+    :waiting => {
+      tab.hide()
+      wait(1m)
+      tab.show()
+    }
+    :aiming => line_up(tab, "Fern", "Lob", 10, 50)
+    :choosing => for button in ["Sound", "Show landing"] { tab.click(button) }
+    :reloading => tab.reload()
+    :canceled_game => for button in ["New game", "Cancel"] { tab.click(button) }
+    :first_hop => tab.click(css("#hop"))
+    // This game is just like the one that stood in for the save.
+    :started_game => for button in ["New game", "Start"] { tab.click(button) }
+  }
+
+  expect says_save_was_lost(tab) == not step.ends_message
+
+  // The other tab only hears of what's saved.
+  expect says_save_was_lost(other) == (is_full or not step.ends_message)
+}
+
+test "any new game takes a damaged save's place, in every tab and at the next visit" {
+  set_time_limit(2m)
+  (rival, first, prompt) = each(
+    ("Tree frog", "Green", "Your turn."),
+    ("Tree frog", "Orange", "Tree frog is taking aim…"),
+    ("A friend", "Green", "Green's turn."),
+  )
+
+  tab = open_tab("/")
+  reload_with(tab, "frog")
+  other = open_tab("/")
+  tab.click("New game")
+  tab.click(rival)
+  tab.type("First to hop", first)
+  tab.click("Start")
+  for seen in [tab, other, open_tab("/")] {
+    expect not says_save_was_lost(seen) and seen.texts(css(".prompt")) == [prompt]
+  }
+}
+
+test "a first visit gets no message, and nor does a sound save from any stage of a game" {
+  tab = open_tab("/")
+  expect not says_save_was_lost(tab)
+  for (game, round) in [
+    (Game(:orange), "Round 1 of 16"),
+    (with_home(3), "Round 2 of 16"),
+    (with_home(12), "Round 7 of 16"),
+    (idle_until(with_home(3), 32), "Sundown"),
+  ] {
+    next = open_at(game)
+    next.reload()
+    expect next.texts(css(".round")) == [round]
+    expect not says_save_was_lost(next) and not says_save_was_lost(tab)
+  }
+}
+
+// This is written out, so that a change to the saved types can't change it too.
+const earlier_save = """
+  \{"game":\{"frogs":[
+  \{"name":"basil","place":\{"water":\{"x":64,"y":400}},"layer":12},
+  \{"name":"clover","place":\{"water":\{"x":172,"y":534}},"layer":1},
+  \{"name":"dill","place":\{"water":\{"x":181,"y":637}},"layer":2},
+  \{"name":"fern","place":\{"water":\{"x":253,"y":586}},"layer":3},
+  \{"name":"kale","place":\{"water":\{"x":272,"y":681}},"layer":4},
+  \{"name":"sage","place":\{"water":\{"x":342,"y":621}},"layer":5},
+  \{"name":"amber","place":"log","layer":13},
+  \{"name":"ginger","place":\{"water":\{"x":688,"y":681}},"layer":7},
+  \{"name":"mango","place":\{"water":\{"x":707,"y":586}},"layer":8},
+  \{"name":"peach","place":\{"water":\{"x":779,"y":637}},"layer":9},
+  \{"name":"rusty","place":\{"water":\{"x":788,"y":534}},"layer":10},
+  \{"name":"tango","place":\{"water":\{"x":861,"y":578}},"layer":11}
+  ],"first":"green","turns_taken":2},"page_skill":"bullfrog"}
+  """
+
+test "a game that an earlier version saved still opens" {
+  tab = open_blank_tab()
+  tab.store(:local, "match", earlier_save)
+  tab.visit("/")
+  expect position(tab, "basil") == "64 400" and not says_save_was_lost(tab)
+  expect tab.texts(css(".team")) == ["You 0 home", "Bullfrog 1 home"]
 }
 
 test "the game goes on when nothing can be saved" {
