@@ -10,7 +10,6 @@ It's a web page of HTML and SVG, written in Stet. Stet's pages are experimental,
 
 ## Questions for the owner
 - **Should the game end at sundown?** The brief ends it only when neither side can move, which happens only at 6–6. Sundown ended all of 600 games between the page's own players, and nearly half of those between two Tadpoles were draws. The alternative is that the first side with six frogs home wins.
-- **Should a player be told that a damaged save was dropped?** A new game starts without a word.
 
 ## How to play
 Pull a frog back and let go, or use the sliders, or the keys that the **?** button lists. A frog goes away from where its rim is pressed. The very edge gives a high **lob**, further in gives a **leap**, and further still a low **skim** with a long slide. Dots show the first two thirds of the way, and **Show landing** shows the rest. To call a pull off, go back onto the frog or press Escape. A right click, or choosing another frog, calls it off too. A touch that moves less than 12 pixels is a tap, which only chooses the frog.
@@ -63,7 +62,7 @@ The page:
 The proofs don't rule out a panic, or show that a slide comes to an end.
 
 ## What's checked as it runs
-A saved game is checked as it's loaded, for the twelve frogs, their layers, the banks, the log and the number of turns. If it fails, a new game starts. Nothing checks that its position could have been reached by play.
+A saved game is checked as it's loaded, for the twelve frogs, their layers, the banks, the log and the number of turns. If it fails, a new game starts against Tree frog, and the scoreboard says "Your saved game couldn't be read, so this is a new one." That stays, even after a reload, until the first hop or until a new game is started in any tab. A tab that already has the game open plays on, and saves it again at the next turn. Nothing checks that its position could have been reached by play.
 
 ## What's only tested
 - Flights, slides and bounces, against distances worked out by hand and on generated presses.
@@ -74,6 +73,7 @@ A saved game is checked as it's loaded, for the twelve frogs, their layers, the 
 - The opponent's spite, its allowance for near misses and its choice between equal moves, in one position each.
 - That the page passes when it has to, and who goes first after **Play again**.
 - The layout of the piles, and what the page draws and says.
+- That the player is told whenever a save can't be read, and that a game saved by an earlier version opens.
 - Dragging, touch, keys, interrupted gestures, reloads, two tabs, and damaged or full storage.
 
 The tests run the code that makes the sounds, but nothing checks how they sound.

@@ -32,6 +32,10 @@ fn save() {
 // The scoreboard says so. Stet's own notice would cover a phone's controls.
 pub live is_unsaved = @saved.has_failed
 
+// Whether this game only stands in for a save that couldn't be read. A hop or a new game gives the
+// slot a game of its own, even if that can't be saved.
+pub live has_lost_save = @saved.is_unreadable and @saved.found is none
+
 // Another tab has played, and this one follows it.
 fn adopt_saved() { switch_to(@saved.value.game, @saved.value.page_skill) }
 
@@ -61,6 +65,10 @@ pub fn player_name(side: Side) -> Text {
 }
 
 pub fn start(page_skill: Skill?, first: Side) {
+  // A slot won't save over unreadable text with a value that equals its own, as this game may. So
+  // it's given a different one first, or other tabs and the next visit would still find that text.
+  if @saved.is_unreadable { @saved.set(Match { game: Game(first.rival()), page_skill }) }
+
   switch_to(Game(first), page_skill)
   save()
 }

@@ -17,4 +17,4 @@
 .news { font-size: 0.875rem }
 .prompt { color: var(--ink); font-weight: 700 }
 
-.unsaved { margin: 8px 0 0; color: var(--sun); font-size: 0.8rem; text-align: center }
+.warning { margin: 8px 0 0; color: var(--sun); font-size: 0.8rem; text-align: center }

@@ -21,8 +21,11 @@ pub view Scoreboard() {
       </p>
       <p class="prompt">{prompt()}</p>
     </div>
+    if play.has_lost_save {
+      <p class="warning" role="alert">"Your saved game couldn't be read, so this is a new one."</p>
+    }
     if play.is_unsaved {
-      <p class="unsaved" role="alert">"This game can't be saved, so a reload would lose it."</p>
+      <p class="warning" role="alert">"This game can't be saved, so a reload would lose it."</p>
     }
   </section>
 }
