@@ -8,9 +8,6 @@ It's a web page of HTML and SVG, written in Stet. Stet's pages are experimental,
     stet test
     stet prove
 
-## Questions for the owner
-- **Should the game end at sundown?** The brief ends it only when neither side can move, which happens only at 6–6. Sundown ended all of 600 games between the page's own players, and nearly half of those between two Tadpoles were draws. The alternative is that the first side with six frogs home wins.
-
 ## How to play
 Pull a frog back and let go, or use the sliders, or the keys that the **?** button lists. A frog goes away from where its rim is pressed. The very edge gives a high **lob**, further in gives a **leap**, and further still a low **skim** with a long slide. Dots show the first two thirds of the way, and **Show landing** shows the rest. To call a pull off, go back onto the frog or press Escape. A right click, or choosing another frog, calls it off too. A touch that moves less than 12 pixels is a tap, which only chooses the frog.
 
@@ -24,7 +21,7 @@ From the brief:
 - A side with no free frog passes, and the game ends if neither can move.
 - A frog scores by reaching the log.
 
-Where the brief is silent, this page decides:
+Where the brief is silent:
 - **The game also ends at sundown, after 16 rounds,** and a pass uses up a turn. Some frog is always on top, so otherwise every game would go on until it was 6–6.
 - A frog whose middle stops on the log is home for good, and the very edge of the bark counts. It can't hop, pin or be pinned.
 - The side with more frogs home wins. If that's level, the side with fewer frogs pinned wins, and otherwise it's a draw.
@@ -35,6 +32,7 @@ Where the brief is silent, this page decides:
 - A flight keeps its line, and comes down at the nearest whole spot. If that line would take the frog's middle nearer than 64 to the picture's edge, it drops where it first gets that near, and still has its whole slide. So a frog at a bank drops where it is if it's thrown into the bank at any angle, and flies the whole way if it's thrown exactly alongside.
 - The pond treats the two sides alike: the mirror image of a hop stops at the mirror image of its spot.
 - The press alone decides the hop. The page plays by the same physics, with a shaky hand.
+- The opponents play for points and not just for the win, on their last turn too.
 - **Play again** lets the other side go first.
 
 ## What's proved
