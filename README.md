@@ -60,7 +60,9 @@ The page:
 The proofs don't rule out a panic, or show that a slide comes to an end.
 
 ## What's checked as it runs
-A saved game is checked as it's loaded, for the twelve frogs, their layers, the banks, the log and the number of turns. If it fails, a new game starts against Tree frog, and the scoreboard says "Your saved game couldn't be read, so this is a new one." That stays, even after a reload, until the first hop or until a new game is started in any tab. A tab that already has the game open plays on, and saves it again at the next turn. Nothing checks that its position could have been reached by play.
+A saved game is checked as it's loaded, for the twelve frogs, their layers, the banks, the log and the number of turns. Nothing checks that its position could have been reached by play.
+
+If a save can't be used, a new game starts against Tree frog, and the scoreboard says "Your saved game couldn't be read, so this is a new one." That stays, even after a reload, until the first hop or until a new game is started in any tab. A tab that already has the game open plays on, and saves it again at the next turn.
 
 ## What's only tested
 - Flights, slides and bounces, against distances worked out by hand and on generated presses.
@@ -71,7 +73,7 @@ A saved game is checked as it's loaded, for the twelve frogs, their layers, the 
 - The opponent's spite, its allowance for near misses and its choice between equal moves, in one position each.
 - That the page passes when it has to, and who goes first after **Play again**.
 - The layout of the piles, and what the page draws and says.
-- That the player is told whenever a save can't be read, and that a game saved by an earlier version opens.
+- That the player is told whenever a damaged save is dropped, and that a game saved by an earlier version opens.
 - Dragging, touch, keys, interrupted gestures, reloads, two tabs, and damaged or full storage.
 
 The tests run the code that makes the sounds, but nothing checks how they sound.
