@@ -9,7 +9,7 @@ It's a web page of HTML and SVG, written in Stet. Stet's pages are experimental,
     stet prove
 
 ## How to play
-Pull a frog back and let go, or use the sliders, or the keys that the **?** button lists. A frog goes away from where its rim is pressed. The very edge gives a high **lob**, further in gives a **leap**, and further still a low **skim** with a long slide. Dots show the first two thirds of the way, and **Show landing** shows the rest. To call a pull off, go back onto the frog or press Escape. A right click, or choosing another frog, calls it off too. A touch that moves less than 12 pixels is a tap, which only chooses the frog.
+Pull a frog back and let go, or use the sliders, or the keys that the **?** button lists. A frog goes away from where its rim is pressed. The very edge gives a high **lob**, further in gives a **leap**, and further still a low **skim** with a long slide. A **flop** lands on its belly, and its splash washes a sitter off its hostage. Dots show the first two thirds of the way, and **Show landing** shows the rest, with a splash's reach and where each washed frog will stop. To call a pull off, go back onto the frog or press Escape. A right click, or choosing another frog, calls it off too. A touch that moves less than 12 pixels is a tap, which only chooses the frog.
 
 A pull starts at the frog's rim, and grows evenly to 100%. It gets there 156 from the frog's middle, or where its line meets the edge of the pond's picture if that's nearer, and the track that's drawn is as long. The picture is 960 by 800 on every screen, counting the corners that are drawn rounded.
 
@@ -26,7 +26,7 @@ Where the brief is silent:
 - A frog whose middle stops on the log is home for good, and the very edge of the bark counts. It can't hop, pin or be pinned.
 - The side with more frogs home wins. If that's level, the side with fewer frogs pinned wins, and otherwise it's a draw.
 - A frog pins its friends as well as its rivals. Rims that only touch don't overlap.
-- The frog that hops always ends up on top, and moves no other frog.
+- The frog that hops always ends up on top. A lob, a leap or a skim moves no other frog.
 - A frog's back slows a slide over the water, whether it's a friend's or a rival's.
 - A frog bounces off the banks and the side of the log, so it has to come down on the log to score. A bounce costs half of the slide that's left, and a slide that only runs alongside isn't a bounce.
 - A flight keeps its line, and comes down at the nearest whole spot. If that line would take the frog's middle nearer than 64 to the picture's edge, it drops where it first gets that near, and still has its whole slide. So a frog at a bank drops where it is if it's thrown into the bank at any angle, and flies the whole way if it's thrown exactly alongside.
@@ -34,6 +34,16 @@ Where the brief is silent:
 - The press alone decides the hop. The page plays by the same physics, with a shaky hand.
 - The opponents play for points and not just for the win, on their last turn too.
 - **Play again** lets the other side go first.
+
+The belly flop:
+- A flop flies 180 at full strength, drops at a bank as any hop does, and has no slide. One that comes down on the log is home, and makes no splash.
+- Anywhere else, it washes every other frog in the water, friend or rival, that's uncovered and whose middle is less than 120 from where it comes down. That's judged once, with the flopper in the air, so a frog that it has just left can be washed, and one that the splash uncovers stays put.
+- A washed frog slides 90 straight away from the splash, or the way that the flop was aimed if it's exactly beneath. It bounces as any slide does, and no back slows it. So a splash never moves a frog that's covered or home, and never changes the score.
+- Washed frogs end on top of all that stayed put, and the flopper on top of them all. Of two washed frogs, the one that started nearer the splash is higher, and two that were as near keep their order.
+- A washed rival is dizzy, and can't hop on its side's next turn. That ends with that turn, even if it's a pass. It still pins and can be pinned, and dizziness doesn't count in the tie-break. A side whose uncovered frogs are all dizzy passes.
+- A side has two flops a game, and each counts, whatever it hits. **Flop** can only be chosen on a person's own turn, while their side has one left, and the choice goes back to **Leap** with the next turn or game.
+- Flops and dizziness are saved with the game. A game that was saved before there were flops opens with two each.
+- Every opponent flops when it pays.
 
 ## What's proved
 These hold for every game. Overlapping, the log's edge and the counts are stated afresh in site/src/rules/plain.stet, which shares no function or constant with the code.
