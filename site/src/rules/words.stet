@@ -37,6 +37,14 @@ pub fn hop_news(before: Game, after: Game, name: Name) -> Text {
   "{name.title} {landing}{release}"
 }
 
+// Why the side whose turn it is has to pass.
+pub fn pass_notice(game: Game) -> Text {
+  side = game.turn()
+  team = game.frogs.filter(frog => frog.name.side == side)
+  if team.all(frog => frog.is_home()) { return "{side.title} has every frog home, and passes." }
+  "{side.title} has no free frog, and passes."
+}
+
 // Why a finished game ended, and how it was decided.
 pub fn explanation(game: Game) -> Text {
   ending = if game.is_sundown() { "The sun has set." } else { "Neither side can move." }

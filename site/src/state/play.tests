@@ -1,5 +1,5 @@
 import test_tabs { BrowserTab, css, open_blank_tab, open_tab, role, wait }
-import ../rules/examples { at, idle_until, played, tower, with_home }
+import ../rules/examples { at, idle_until, mid_log, played, tower, with_home }
 import ../rules/frogs { Name }
 import ../steps { hop, line_up, open_at, open_for_friends, position }
 
@@ -13,6 +13,16 @@ test "a side with no free frog is told so, and passes by itself" {
   expect tab.texts(role(:status)) == ["Green had to pass. Orange's turn."]
   tab.reload()
   expect tab.is_enabled("Tango") and tab.is_disabled("Amber, pinned")
+}
+
+test "a side with all six frogs home is told that that's why it passes" {
+  var game = with_home(11)
+  expect game.hop(:tango, at(480, 400))
+  expect open_at(game).texts(css(".prompt")) == ["Green has every frog home, and passes."]
+  expect open_at(played(Name.all[6..].flat_map(name => [
+    (name, mid_log),
+    (Name.sage, at(480, 400)),
+  ]))).texts(css(".prompt")) == ["Orange has every frog home, and passes."]
 }
 
 test "the last turn is announced, and then the result" {

@@ -2,6 +2,7 @@
 import ../rules/frogs { Side }
 import ../rules/game { turns_each }
 import ../rules/vector { Vector }
+import ../rules/words
 import ../state/play
 
 pub view Scoreboard() {
@@ -33,7 +34,7 @@ pub view Scoreboard() {
 fn prompt() -> Text {
   side = play.shown.turn()
   if play.shown.is_over() { return "The game is over." }
-  if play.shown.must_pass() { return "{side.title} has no free frog, and passes." }
+  if play.shown.must_pass() { return words.pass_notice(play.shown) }
   if play.is_page(side) { return "{play.player_name(side)} is taking aim…" }
   owner = if play.page_skill is none { "{side.title}'s" } else { "Your" }
   if play.shown.turns_left(side) == 1 { "{owner} last turn!" } else { "{owner} turn." }
