@@ -34,7 +34,11 @@ pub view SideView(game: Game) {
     if @all.is_empty() {
       <div class="nobody">
         <Picture game={game} pile={at_peace}/>
-        <p>"Nobody, for now. Land on another frog, and the pile will show here from the side."</p>
+        if game.is_over() {
+          <p>"Nobody. The game ended with no frog pinned."</p>
+        } else {
+          <p>"Nobody, for now. Land on another frog, and the pile will show here from the side."</p>
+        }
       </div>
     }
   </section>

@@ -1,5 +1,5 @@
 import test_tabs { css }
-import ../rules/examples { at, played }
+import ../rules/examples { at, idle_until, played, with_home }
 import ../steps { hop, open_at, open_for_friends }
 
 with test_tabs
@@ -34,4 +34,11 @@ test "a frog that lies across two others is drawn between them, with an arm on e
     path = tab.attribute(css(".arm:nth-child({arm} of .arm) .edge"), "d") else panic("no arm")
     expect path.starts_with(line)
   }
+}
+
+test "the side view only invites a landing while the game is on" {
+  tab = open_at(idle_until(with_home(3), 31))
+  expect tab.has_text(css(".nobody"), "Land on another frog")
+  hop(tab, "Tango", "Lob", 0, 50)
+  expect tab.texts(css(".nobody p")) == ["Nobody. The game ended with no frog pinned."]
 }
