@@ -4,12 +4,14 @@ section { flex: 1 0 0; min-height: 170px; overflow-y: auto; scrollbar-width: thi
 
 h2 { margin: 0; font-size: 0.95rem }
 .nobody { display: grid; justify-items: center; gap: 8px; padding: 20px 16px 4px; color: var(--faded); font-size: 0.875rem; text-align: center }
-.nobody svg { max-width: 100% }
 .nobody p { margin: 0 }
 
-.pile { display: flex; align-items: center; gap: 12px; padding-top: 8px }
+/* A picture that leaves too little room for its list gets a row of its own, and grows to fill it. */
+.pile { display: flex; flex-wrap: wrap; align-items: center; gap: 6px 12px; padding-top: 8px }
+.pile svg { flex-grow: 1 }
+.pile ul { flex: 1000 1 44% }
 .pile + .pile { margin-top: 8px; border-top: 1px solid var(--panel-line) }
-svg { flex: none; align-self: start; max-width: 52%; height: auto; max-height: 245px }
+svg { flex: none; align-self: start; max-width: 100%; height: auto; max-height: 245px }
 ul { margin: 0; padding: 0; font-size: 0.85rem; line-height: 1.25; list-style: none }
 li + li { margin-top: 5px }
 b { color: var(--ink) }

@@ -1,5 +1,6 @@
 import test_tabs { css }
 import ../rules/examples { at, idle_until, played, with_home }
+import ../rules/frogs { Name }
 import ../steps { hop, open_at, open_for_friends }
 
 with test_tabs
@@ -41,4 +42,26 @@ test "the side view only invites a landing while the game is on" {
   expect tab.has_text(css(".nobody"), "Land on another frog")
   hop(tab, "Tango", "Lob", 0, 50)
   expect tab.texts(css(".nobody p")) == ["Nobody. The game ended with no frog pinned."]
+}
+
+// This many frogs lie in a row, each on the edge of the one before.
+fn chain(count: Size) -> Game {
+  played(List.filled_by(count, i => (Name.all[i / 2 + i % 2 * 6], at(100 + 65 * i, 400))))
+}
+
+test "a wide pile has the panel's whole width, and a narrow one has its list beside it" {
+  count = each(2, 3, 6, 12)
+  tab = open_at(chain(count))
+  for width in [390, 1280] {
+    tab.resize(width, 800)
+    row = tab.bounding_box(css(".pile"))
+    picture = tab.bounding_box(css(".pile svg"))
+    list = tab.bounding_box(css(".pile ul"))
+    if count == 2 {
+      expect list.x > picture.x + picture.width
+    } else {
+      expect picture.width.is_near(row.width, 1.0) and list.y > picture.y + picture.height
+      expect tab.bounding_box(css(".pile .water")).width.is_near(row.width, 1.0)
+    }
+  }
 }
