@@ -1,5 +1,5 @@
 // Positions that several files' tests share.
-import ./frogs { Name }
+import ./frogs { Name, Side }
 import ./game { Game }
 import ./pond { Across, Down, Spot }
 
@@ -48,4 +48,35 @@ pub fn idle_until(take game: Game, turns: Int) -> Game {
   }
 
   game
+}
+
+// It's Green's turn, after these frogs have hopped to these spots, in this order. Where a side has
+// to play in between, a frog hops on the spot at its starting place.
+pub fn arranged(hops: [(Name, Spot)]) -> Game {
+  var game = Game(hops[0].0.side)
+  for (name, to) in hops {
+    give_turn(edit game, name.side)
+    if not game.hop(name, to) { panic("{name.title} may not hop") }
+  }
+
+  give_turn(edit game, :green)
+  game
+}
+
+fn give_turn(edit game: Game, side: Side) {
+  if game.turn() == side or game.pass() { return }
+  idler = Name.all.last_where(name => game.may_hop(name) and game.frog(name).spot() == name.start)
+    else panic("no frog can wait")
+  _ = game.hop(idler, idler.start)
+}
+
+// Amber pins Basil, and Clover can wash her off by flopping straight ahead at 70%.
+pub fn hostage() -> Game {
+  arranged([(:basil, at(400, 400)), (:amber, at(440, 400)), (:clover, at(440, 600))])
+}
+
+// The same with Tango in Amber's place, and the other orange frogs home.
+pub fn last_sitter() -> Game {
+  homing = Name.all[6..11].map(name => (name, mid_log))
+  arranged(homing + [(:clover, at(440, 600)), (:basil, at(400, 400)), (:tango, at(440, 400))])
 }

@@ -2,7 +2,7 @@
 import json { Json }
 import ./frogs { Frog, Name, Place, Side }
 import ./plain
-import ./pond { Spot }
+import ./pond { Spot, splash_reach }
 
 pub const frog_count = 12
 
@@ -11,10 +11,19 @@ pub const turns_each = 16
 
 pub type TurnCount = Int where 0 <= it <= 2 * turns_each
 
+pub const flops_each = 2
+
+pub type FlopCount = Int where 0 <= it <= flops_each
+
+// A game that was saved before there were flops gets the defaults.
 pub type Game {
   pub readonly frogs: List<Frog>,
   pub readonly first: Side,
   pub readonly turns_taken: TurnCount,
+  green_flops_left: FlopCount = flops_each,
+  orange_flops_left: FlopCount = flops_each,
+  // The frogs that can't hop on this turn, since the last one's splash washed them.
+  pub readonly dizzy: List<Name> = [],
 }
   // Every frog is there exactly once, in the order of the names.
   claim @frogs.size == frog_count
@@ -24,16 +33,22 @@ pub type Game {
   claim every i, a in @frogs {
     every j, b in @frogs { i == j or a.layer != b.layer }
   }
-  claim every frog in @frogs { 0 <= frog.layer < frog_count + @turns_taken }
+  claim every frog in @frogs {
+    0 <= frog.layer < layers_used(@turns_taken, @green_flops_left, @orange_flops_left)
+  }
   // A frog whose middle is on the log is home, so it's never in the water there.
   claim every frog in @frogs {
     if frog.place is :water(spot) { not spot.is_on_log() }
   }
+  // Only the side that's about to play has dizzy frogs, so no dizziness outlasts that turn.
+  claim every name in @dizzy { (name.side == @first) == (@turns_taken % 2 == 0) }
+  claim every name in @dizzy { not @frogs[Int(name)].is_home() }
 
 pub Game is Json
 
 pub fn Game.new(first: Side) -> Game {
   claim result.first == first and result.turns_taken == 0
+  claim result.dizzy.is_empty() and every side: Side { result.flops_left(side) == 2 }
   claim every frog in result.frogs {
     frog.place == :water(frog.name.start) and not plain.is_covered(frog, result.frogs)
   }
@@ -64,8 +79,23 @@ pub fn Game.turns_left(self, side: Side) -> Int {
   turns_each - taken
 }
 
+pub fn Game.flops_left(self, side: Side) -> FlopCount {
+  if side == :green { @green_flops_left } else { @orange_flops_left }
+}
+
+// A turn uses up one layer, and a flop one more for each frog there is. This takes a game's fields,
+// since a claim that called its methods wouldn't be checked as a save is loaded.
+fn layers_used(turns_taken: TurnCount, green_left: FlopCount, orange_left: FlopCount) -> Int {
+  flops_made = 2 * flops_each - green_left - orange_left
+  frog_count + turns_taken + frog_count * flops_made
+}
+
+// This is above every frog.
+fn Game.next_layer(self) -> Int { layers_used(@turns_taken, @green_flops_left, @orange_flops_left) }
+
 pub fn Game.is_free(self, name: Name) -> Bool { @frog(name).is_free(@frogs) }
 
+// A dizzy frog counts, since it only has to wait a turn.
 pub fn Game.can_move(self, side: Side) -> Bool {
   @frogs.any(frog => frog.name.side == side and frog.is_free(@frogs))
 }
@@ -77,13 +107,15 @@ pub fn Game.is_over(self) -> Bool {
 }
 
 pub fn Game.may_hop(self, name: Name) -> Bool {
-  not @is_over() and name.side == @turn() and @is_free(name)
+  not @is_over() and name.side == @turn() and @is_free(name) and not @dizzy.has(name)
 }
+
+pub fn Game.may_flop(self, name: Name) -> Bool { @may_hop(name) and @flops_left(name.side) > 0 }
 
 pub fn Game.must_pass(self) -> Bool {
   claim result == (not @is_over() and every name: Name { not @may_hop(name) })
 
-  not @is_over() and not @can_move(@turn())
+  not @is_over() and not Name.all.any(name => @may_hop(name))
 }
 
 // Moves a frog to where its hop ended, which is home if that's on the log, and otherwise on top of
@@ -98,6 +130,11 @@ pub fn Game.hop(edit self, name: Name, to: Spot) -> Bool {
   claim if result {
     not before.frog(name).is_home() and name.side == before.turn()
   }
+
+  // No dizzy frog hops, and none is dizzy afterward. A plain hop neither costs a flop nor earns
+  // one.
+  claim if result { not before.dizzy.has(name) and @dizzy.is_empty() }
+  claim every side: Side { @flops_left(side) == before.flops_left(side) }
 
   // The frog is home if it was sent to the log, and otherwise ends up where it was sent.
   claim if result {
@@ -126,8 +163,52 @@ pub fn Game.hop(edit self, name: Name, to: Spot) -> Bool {
   }
 
   if not @may_hop(name) { return false }
-  place: Place = if to.is_on_log() { :log } else { :water(to) }
-  @frogs[Int(name)] = Frog { name, place, layer: frog_count + @turns_taken }
+  @frogs[Int(name)] = Frog { name, place: place_at(to), layer: @next_layer() }
+  @dizzy = []
+  @turns_taken += 1
+  true
+}
+
+fn place_at(spot: Spot) -> Place {
+  if spot.is_on_log() { :log } else { :water(spot) }
+}
+
+// The frogs that are washed if this one flops onto a spot, in the order that they'll lie in, from
+// the bottom up.
+pub fn Game.washed_by(self, flopper: Name, at: Spot) -> List<Frog> {
+  if at.is_on_log() { return [] }
+
+  // The flopper is in the air, where it covers nobody.
+  others = @frogs.filter(frog => frog.name != flopper)
+  others
+    .filter(
+      frog => distance_squared(frog, at) < splash_reach * splash_reach and frog.is_free(others)
+    )
+    .sorted_by(frog => (-distance_squared(frog, at), frog.layer))
+}
+
+// No splash reaches a frog that's home.
+fn distance_squared(frog: Frog, at: Spot) -> Int {
+  (frog.spot() else return Int.max_value()).distance_squared(at)
+}
+
+// Moves a frog to where its flop came down, and each frog of `washed_by` to the spot that has its
+// position in `stops`. Returns false if it may not flop.
+pub fn Game.flop(edit self, name: Name, to: Spot, stops: [Spot]) -> Bool {
+  require stops.size == @washed_by(name, to).size
+  require stops.all(stop => not stop.is_on_log())
+
+  if not @may_flop(name) { return false }
+  washed = @washed_by(name, to).map(frog => frog.name)
+  bottom = @next_layer()
+  @frogs = @frogs.map(frog => match washed.find(frog.name) {
+    some(i) => Frog { ..frog, place: :water(stops[i]), layer: bottom + i }
+    none => frog
+  })
+
+  @frogs[Int(name)] = Frog { name, place: place_at(to), layer: bottom + frog_count }
+  @dizzy = washed.filter(other => other.side != name.side)
+  if name.side == :green { @green_flops_left -= 1 } else { @orange_flops_left -= 1 }
   @turns_taken += 1
   true
 }
@@ -138,11 +219,14 @@ pub fn Game.pass(edit self) -> Bool {
   claim result == (not before.is_over() and every name: Name { not before.may_hop(name) })
   claim if not result { identical(self, before) }
   claim @frogs == before.frogs and @first == before.first
+  claim if result { @dizzy.is_empty() }
+  claim every side: Side { @flops_left(side) == before.flops_left(side) }
   claim if result {
     @turns_taken == before.turns_taken + 1 and @turn() != before.turn()
   }
 
   if not @must_pass() { return false }
+  @dizzy = []
   @turns_taken += 1
   true
 }
@@ -179,7 +263,8 @@ pub proof fn only_an_uncovered_frog_hops(game: Game, name: Name) {
     == (game.turns_taken < 32
       and name.side == game.turn()
       and frog.place is :water(_)
-      and not plain.is_covered(frog, game.frogs))
+      and not plain.is_covered(frog, game.frogs)
+      and not game.dizzy.has(name))
 }
 
 // However tangled the piles are, some frog is on top. So they never bring the game to a stop.
@@ -193,7 +278,7 @@ pub proof fn ends_only_at_sundown_or_with_everyone_home(game: Game) {
 proof fn someone_is_free(game: Game, at: Int) {
   require 0 <= at < game.frogs.size and not game.frogs[at].is_home()
   claim game.can_move(:green) or game.can_move(:orange)
-  decreases frog_count + game.turns_taken - game.frogs[at].layer
+  decreases game.next_layer() - game.frogs[at].layer
 
   if game.frogs.find_where(other => other.holds(game.frogs[at])) is some(above) {
     someone_is_free(game, above)

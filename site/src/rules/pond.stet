@@ -7,6 +7,9 @@ pub const width = 960
 pub const height = 800
 pub const frog_radius = 36
 
+// A flop washes the frogs whose middles are nearer than this.
+pub const splash_reach = 120
+
 // A frog's middle never comes nearer than this to the picture's edge, so it stays off the bank.
 pub const margin = 64
 
@@ -103,11 +106,15 @@ pub fn Spot.off_the_log(self) -> Spot {
   spot
 }
 
-// Whether frogs at these two spots overlap. Rims that only touch don't.
-pub fn Spot.overlaps(self, other: Spot) -> Bool {
+pub fn Spot.distance_squared(self, other: Spot) -> Int {
   across = Int(@x) - other.x
   down = Int(@y) - other.y
-  across * across + down * down < 4 * frog_radius * frog_radius
+  across * across + down * down
+}
+
+// Whether frogs at these two spots overlap. Rims that only touch don't.
+pub fn Spot.overlaps(self, other: Spot) -> Bool {
+  @distance_squared(other) < 4 * frog_radius * frog_radius
 }
 
 pub proof fn overlapping_is_mutual(a: Spot, b: Spot) { claim a.overlaps(b) == b.overlaps(a) }

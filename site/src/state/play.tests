@@ -120,12 +120,15 @@ test "a hop in one tab takes the turn from an aim in the other" {
 
 test "a saved game that breaks a rule is refused, and the player is told" {
   (sound, damaged) = each(
-    (`"layer":13`, `"layer":12`),             // Two frogs share a layer.
-    (`"layer":13`, `"layer":14`),             // The next frog to hop would share one.
-    (`"x":310,"y":320`, `"x":480,"y":140`),   // A frog on the log isn't home.
-    (`"x":310`, `"x":63`),                    // A frog is on the bank.
-    (`"name":"amber"`, `"name":"dill"`),      // Green has seven frogs.
-    (`"turns_taken":2`, `"turns_taken":33`),  // It's past sundown.
+    (`"layer":13`, `"layer":12`),                      // Two frogs share a layer.
+    (`"layer":13`, `"layer":14`),                      // The next frog to hop would share one.
+    (`"x":310,"y":320`, `"x":480,"y":140`),            // A frog on the log isn't home.
+    (`"x":310`, `"x":63`),                             // A frog is on the bank.
+    (`"name":"amber"`, `"name":"dill"`),               // Green has seven frogs.
+    (`"turns_taken":2`, `"turns_taken":33`),           // It's past sundown.
+    (`"green_flops_left":2`, `"green_flops_left":3`),  // A side has three flops.
+    (`"orange_flops_left":2`, `"orange_flops_left":3`),
+    (`"dizzy":[]`, `"dizzy":["amber"]`),  // A frog is still dizzy after its side's turn.
   )
 
   tab = open_at(played([(:basil, at(300, 300)), (:amber, at(310, 320))]))
