@@ -53,8 +53,13 @@ pub fn Game.new(first: Side) -> Game {
     frog.place == :water(frog.name.start) and not plain.is_covered(frog, result.frogs)
   }
 
-  frogs = Name.all.map(name => Frog { name, place: :water(name.start), layer: Int(name) })
+  frogs = Name.all.map(name => Frog { name, place: :water(name.start), layer: first_layer(name) })
   Game { frogs, first, turns_taken: 0 }
+}
+
+// A splash can keep two frogs' order, so each camp is the other's mirror image in its layers too.
+fn first_layer(name: Name) -> Int {
+  if name.side == :green { Int(name) } else { 17 - Int(name) }
 }
 
 pub fn Game.frog(self, name: Name) -> Frog {

@@ -6,11 +6,13 @@ import ./pond { Spot, least_lean }
 import ./vector { Vector }
 
 // How near the rim's edge the frog is pressed. The very edge throws it up, and further in shoots it
-// forward. The distances are for a press at full strength, with a slide over open water.
+// forward. A flop lands flat, and makes a splash. The distances are for a press at full strength,
+// with a slide over open water.
 pub table Bite | title: Str | flight: F64 | slide: F64 | height: F64 {
   edge         | "Lob"      | 180.0       | 16.0       | 1.0
   middle       | "Leap"     | 190.0       | 60.0       | 0.6
   inner        | "Skim"     | 110.0       | 170.0      | 0.2
+  flop         | "Flop"     | 180.0       | 0.0        | 0.8
 }
 
 // Where round the rim the frog is pressed, in degrees clockwise from the bottom. It goes the
@@ -29,6 +31,7 @@ pub fn nearest_strength(percent: F64) -> Strength { percent.round().to_int_clamp
 
 pub data Hop {
   name: Name,
+  bite: Bite,
   start: Vector,
   // The way that the frog faces. A flight can be too short to tell that by.
   angle: Angle,
@@ -42,6 +45,13 @@ pub data Hop {
 }
 
 pub fn Hop.stop(self) -> Vector { @slide[@slide.size - 1] }
+
+pub fn Hop.makes_splash(self) -> Bool { @bite == :flop and not @end.is_on_log() }
+
+// A frog's slide away from a splash, from where it was to where it stops.
+pub data Wash { key name: Name, slide: List<Vector>, end: Spot }
+
+const wash_length = 90.0
 
 // The points of a slide are this far apart.
 pub const step_length = 2.0
@@ -85,7 +95,41 @@ pub fn trace(game: Game, name: Name, press: Press) -> Hop? {
   end = if touchdown.is_on_log() { stop } else { stop.off_the_log() }
   slide = path.map(offset => pond.log_middle + offset)
   height = press.bite.height * force
-  Hop { name, start: from.point(), angle: press.angle, height, touchdown, slide, end }
+  Hop {
+    name,
+    bite: press.bite,
+    start: from.point(),
+    angle: press.angle,
+    height,
+    touchdown,
+    slide,
+    end,
+  }
+}
+
+// What a hop's splash does to other frogs, in the order that they'll lie in, from the bottom up.
+pub fn washes(game: Game, hop: Hop) -> List<Wash> {
+  if not hop.makes_splash() { return [] }
+  game.washed_by(hop.name, hop.end).map(frog => wash(frog, hop))
+}
+
+fn wash(frog: Frog, hop: Hop) -> Wash {
+  from = frog.spot() else panic("a washed frog is in the water")
+  away = from.offset() - hop.end.offset()
+  heading = if from == hop.end { Vector.toward(F64(hop.angle)) } else { away / away.length() }
+  path = slide_from(Slider { at: from.offset(), heading, run: wash_length }, [])
+  Wash {
+    name: frog.name,
+    slide: path.map(offset => pond.log_middle + offset),
+    end: pond.nearest_spot(path[path.size - 1]).off_the_log(),
+  }
+}
+
+// Makes a hop that was traced in this game. Returns false if the rules refuse it.
+pub fn Hop.play(self, edit game: Game) -> Bool {
+  if @bite != :flop { return game.hop(@name, @end) }
+  stops = washes(game, self).map(it => it.end)
+  game.flop(@name, @end, stops)
 }
 
 // `at` is an offset from the log's middle, and `run` is how much further the frog would go over

@@ -9,7 +9,7 @@ test "a hop is drawn from where the frog was to where it rests" (from: Spot, pre
   // Basil may be on either, but not both.
   expect game.hop(:amber, mid_log) or game.hop(:tango, mid_log)
   hop = hops.trace(game, :basil, press) else panic("no hop")
-  expect game.hop(:basil, hop.end)
+  expect hop.play(edit game)
   rest = resting_point(game, game.frog(:basil))
   expect frame_at(hop, rest, 0.0) == Frame { at: from.point() }
   expect frame_at(hop, rest, flight_seconds(hop) / 2.0).lift.is_near(hop.height, 0.001)

@@ -44,7 +44,7 @@ fn candidates(game: Game) -> List<Move> {
     for aimed_at, target in targets(game, from) {
       invariant aimed_at == 0 or not moves.is_empty()
 
-      for bite in Bite.all {
+      for bite in [Bite.edge, :middle, :inner] {
         moves.push(Move { name: frog.name, press: aimed(target - from, bite) })
       }
     }
@@ -101,7 +101,7 @@ fn promise(game: Game, move: Move, skill: Skill) -> F64 {
   for (turn, push) in slips {
     hop = hops.trace(game, move.name, shaken(move.press, skill, turn, push)) else continue
     var after = copy game
-    _ = after.hop(move.name, hop.end)
+    _ = hop.play(edit after)
     total += prospects(after, game.turn()) - skill.spite * prospects(after, game.turn().rival())
   }
 

@@ -7,7 +7,7 @@ pub type Action = next_frog | next_bite | left | right | harder | softer | hop
 
 pub const commands: List<Command<Action>> = [
   Command { id: :next_frog, label: "Next free frog", keys: "f" },
-  Command { id: :next_bite, label: "Lob, leap or skim", keys: "r" },
+  Command { id: :next_bite, label: "Lob, leap, skim or flop", keys: "r" },
   Command { id: :left, label: "Turn left", keys: "a" },
   Command { id: :right, label: "Turn right", keys: "d" },
   Command { id: :harder, label: "Press harder", keys: "w" },

@@ -12,7 +12,7 @@ test "the keys choose a frog, aim it and hop, and skip a frog that's pinned" {
   for key in ["f", "f", "f", "f", "d", "d", "a", "w", "w", "s", "r"] { tab.press(key) }
   expect tab.is_visible("Hop, Basil!") and tab.texts(css(".reading")) == ["2° right", "72%"]
   expect tab.attribute("Skim", "aria-pressed") == "true"
-  for key in ["a", "s", "r", "r", "h"] { tab.press(key) }
+  for key in ["a", "s", "r", "r", "r", "h"] { tab.press(key) }
   wait(2s)
   expect position(tab, "basil") == "480 225"
 }

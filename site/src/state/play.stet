@@ -91,7 +91,7 @@ pub fn snap(move: Move) {
   if @flight is not none { return }
   before = copy @current
   hop = hops.trace(before, move.name, move.press) else return
-  if not @current.hop(move.name, hop.end) { return }
+  if not hop.play(edit @current) { return }
   @flight = Flight { before, hop }
   @flight_elapsed = 0.0
   save()

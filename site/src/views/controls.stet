@@ -105,6 +105,7 @@ table bite_words(bite: Bite) -> Str {
   :edge   => "very edge"
   :middle => "mid rim"
   :inner  => "inner rim"
+  :flop   => "the back"
 }
 
 // Each button shows its hop from the side, to scale: the flight, and then the slide.

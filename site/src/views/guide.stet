@@ -31,6 +31,7 @@ table thumb_distance(bite: Bite) -> Int {
   :edge   => 36
   :middle => 29
   :inner  => 22
+  :flop   => 15
 }
 
 // This is drawn for a frog that faces straight up, so the press is at the bottom.
