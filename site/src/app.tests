@@ -121,7 +121,7 @@ test "a frog that reaches the log takes a seat, and scores only once it has land
   tab.click("Hop, Clover!")
   expect tab.texts(css(".score")) == ["0", "0"]
   wait(2s)
-  expect tab.texts(css(".team")) == ["Green 1 home", "Orange 0 home"]
+  expect tab.texts(css(".team")) == ["Green 1 home 2 flops left", "Orange 0 home 2 flops left"]
   expect tab.texts(css(".round, .news")) == ["Round 2 of 16", "Clover reaches the log!"]
   expect position(tab, "clover") == "378 122"
 }

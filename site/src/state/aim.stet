@@ -8,8 +8,13 @@ import ./sound
 
 const first_strength = 70
 
-// This lasts from turn to turn, and the rest of the aim starts afresh.
+// This lasts from turn to turn unless it's a flop, and the rest of the aim starts afresh.
 pub var bite = Bite.middle
+
+// The presses that can be chosen now. A flop is only ever chosen for the turn that's being played.
+pub live bites = Bite.all.filter(
+  it => it != :flop or (play.awaits_person and play.current.flops_left(play.current.turn()) > 0)
+)
 
 data Line { name: Name, angle: Angle, strength: Strength }
 
@@ -24,9 +29,10 @@ pub live move: Move? = @line.map(it => Move {
 })
 
 task forget_after_each_turn {
-  restart on play.current
+  restart on play.current, play.switch_count
 
   @chosen = none
+  if @bite == :flop { @bite = :middle }
 }
 
 // The frog that's nearest to the log, of those that may hop.
@@ -59,7 +65,14 @@ pub fn pick_next() {
   pick(free[(position + 1) % free.size])
 }
 
-pub fn set_bite(to: Bite) { @bite = to }
+pub fn set_bite(to: Bite) {
+  if @bites.has(to) { @bite = to }
+}
+
+pub fn next_bite() {
+  position = @bites.find(@bite) else return
+  @bite = @bites[(position + 1) % @bites.size]
+}
 
 pub fn set_angle(angle: Angle) { @chosen = @line.map(it => Line { ..it, angle }) }
 

@@ -1,6 +1,6 @@
 // The keyboard's shortcuts. They're all letters, so the sliders and buttons keep their own keys.
 import widgets/shortcuts { Command }
-import ../rules/hops { Bite }
+import ../rules/hops
 import ./aim
 
 pub type Action = next_frog | next_bite | left | right | harder | softer | hop
@@ -24,7 +24,7 @@ pub fn press(event: KeyEvent) {
   now = aim.move?.press else return
   match wanted {
     :next_frog => aim.pick_next()
-    :next_bite => aim.set_bite(Bite.all[(Int(now.bite) + 1) % Bite.all.size])
+    :next_bite => aim.next_bite()
     :left => aim.set_angle(hops.nearest_angle(F64(now.angle - step)))
     :right => aim.set_angle(hops.nearest_angle(F64(now.angle + step)))
     :harder => aim.set_strength(hops.nearest_strength(F64(now.strength + step)))

@@ -73,7 +73,11 @@ pub fn start(page_skill: Skill?, first: Side) {
   save()
 }
 
+// This tells a new game from the one before, even if nobody had hopped in that.
+pub var switch_count = 0
+
 fn switch_to(game: Game, page_skill: Skill?) {
+  @switch_count += 1
   @current = game
   @page_skill = page_skill
   @flight = none

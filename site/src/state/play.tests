@@ -89,7 +89,7 @@ test "a new game and its opponent are saved before any hop, and other tabs follo
   first.click("Start")
   first.reload()
   for tab in [first, second] {
-    expect tab.texts(css(".team")) == ["You 0 home", "Bullfrog 0 home"]
+    expect tab.texts(css(".team")) == ["You 0 home 2 flops left", "Bullfrog 0 home 2 flops left"]
   }
 }
 
@@ -300,7 +300,7 @@ test "a game that an earlier version saved still opens" {
   tab.store(:local, "match", earlier_save)
   tab.visit("/")
   expect position(tab, "basil") == "64 400" and not says_save_was_lost(tab)
-  expect tab.texts(css(".team")) == ["You 0 home", "Bullfrog 1 home"]
+  expect tab.texts(css(".team")) == ["You 0 home 2 flops left", "Bullfrog 1 home 2 flops left"]
 }
 
 test "the game goes on when nothing can be saved" {

@@ -6,11 +6,12 @@ section { display: grid; gap: 10px }
 .perch { fill: #8a5a35 }
 svg { display: block; width: 100%; height: auto }
 
-.bites { display: grid; grid-template-columns: repeat(3, 1fr); gap: 6px }
+.bites { display: grid; grid-template-columns: repeat(4, minmax(0, 1fr)); gap: 6px }
 .bites button { display: grid; justify-items: center; padding: 6px 4px 3px; border: 2px solid var(--panel-line); border-radius: 10px }
-.bites svg { width: 84px }
-.bites span { font-size: 0.85rem; text-align: center }
-.bites small { color: var(--faded); font-size: 0.72rem; white-space: nowrap }
+.bites button:disabled { opacity: 0.45 }
+.bites svg { max-width: 72px }
+.bites span { font-size: 0.85rem; line-height: 1.15; text-align: center }
+.bites small { display: block; color: var(--faded); font-size: 0.72rem; white-space: nowrap }
 .arc, .slide { fill: none; stroke-width: 9; stroke-linecap: round }
 .arc { stroke: var(--cream); stroke-dasharray: 0 17 }
 .slide { stroke: #62d3d6 }

@@ -108,17 +108,22 @@ table bite_words(bite: Bite) -> Str {
   :flop   => "the back"
 }
 
-// Each button shows its hop from the side, to scale: the flight, and then the slide.
+// Each button shows its hop from the side, to scale: the flight, and then the slide or splash.
 view BiteButton(bite: Bite) {
   <button
     class="plain"
     aria-label={bite.title}
     aria-pressed={aim.bite == bite}
+    disabled={not aim.bites.has(bite)}
     on.click={aim.set_bite(bite)}
   >
     <svg viewBox="-10 -82 300 94" aria-hidden="true">
       <path class="arc" d="M 0 0 q {bite.flight / 2.0} {-150.0 * bite.height} {bite.flight} 0"/>
-      <path class="slide" d="M {bite.flight} 0 h {bite.slide}"/>
+      if bite == :flop {
+        <path class="slide" d="M {bite.flight} 0 m -26 0 h 52 m 14 -8 l 24 -22 m -44 8 l 10 -26"/>
+      } else {
+        <path class="slide" d="M {bite.flight} 0 h {bite.slide}"/>
+      }
     </svg>
     <span><b>{bite.title}</b>" "<small>{bite_words(bite)}</small></span>
   </button>

@@ -47,6 +47,7 @@ view Team(side: Side) {
   >
     <span class="player">{play.player_name(side)}</span>
     <span><b class="score">{play.shown.score(side)}</b>" home"</span>
+    <span class="flops">{play.shown.flops_left(side).with_noun("flop", "flops")}" left"</span>
   </div>
 }
 
