@@ -1,5 +1,5 @@
 import test_tabs { css, open_tab, role, wait }
-import ./rules/examples { at, mid_log, played, tower }
+import ./rules/examples { at, hostage, mid_log, played, tower }
 import ./rules/frogs { Side }
 import ./steps { hop, line_up, open_at, open_for_friends, position }
 
@@ -181,4 +181,37 @@ test "one side's aim isn't left over for the other" {
   tab = open_for_friends()
   hop(tab, "Fern", "Lob", -40, 20)
   expect tab.is_visible("Hop, Rusty!") and tab.texts(css(".reading")) == ["28° left", "70%"]
+}
+
+test "a splash spreads as a ring once the flopper is down, and the washed frog slides with it" {
+  tab = open_at(hostage())
+  line_up(tab, "Clover", "Flop", 0, 70)
+  tab.click("Hop, Clover!")
+  wait(400ms)
+  expect tab.count(css(".splash")) == 0 and position(tab, "amber") == "440 400"
+
+  var radius = 36.0, y = 400.0
+  wait(150ms)
+  for _ in 0..3 {
+    wait(150ms)
+    new_radius = tab.attribute(css(".splash"), "r")?.to_float() else panic("no ring")
+    new_y = position(tab, "amber").strip_prefix("440 ")?.to_float() else panic("off her line")
+    expect radius < new_radius < 120.0 and y > new_y > 310.0
+    expect tab.count(css(".board .frog")) == 12
+    (radius, y) = (new_radius, new_y)
+  }
+
+  wait(1s)
+  expect tab.count(css(".splash")) == 0 and position(tab, "amber") == "440 310"
+}
+
+test "there's no ring for a flop onto the log, or for a lob" {
+  (press, angle) = each(("Flop", 0), ("Lob", 90))
+  tab = open_at(played([(:clover, at(480, 320)), (:amber, at(560, 220))]))
+  line_up(tab, "Clover", press, angle, 100)
+  tab.click("Hop, Clover!")
+  for _ in 0..15 {
+    wait(100ms)
+    expect tab.count(css(".splash")) == 0 and position(tab, "amber") == "560 220"
+  }
 }

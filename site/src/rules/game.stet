@@ -96,7 +96,9 @@ fn layers_used(turns_taken: TurnCount, green_left: FlopCount, orange_left: FlopC
 }
 
 // This is above every frog.
-fn Game.next_layer(self) -> Int { layers_used(@turns_taken, @green_flops_left, @orange_flops_left) }
+fn Game.next_layer(self) -> Int {
+  layers_used(@turns_taken, @green_flops_left, @orange_flops_left)
+}
 
 pub fn Game.is_free(self, name: Name) -> Bool { @frog(name).is_free(@frogs) }
 

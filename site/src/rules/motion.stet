@@ -1,7 +1,7 @@
 // Where to draw a frog at each moment of its hop, and where it sits once it's home.
 import ./frogs { Frog, Side }
 import ./game { Game }
-import ./hops { Hop }
+import ./hops { Hop, Wash }
 import ./pond
 import ./vector { Vector }
 
@@ -32,7 +32,13 @@ pub fn resting_point(game: Game, frog: Frog) -> Vector {
 pub data Frame { at: Vector, lift: F64 = 0.0, size: F64 = 1.0 }
 
 pub fn flight_seconds(hop: Hop) -> F64 { 0.28 + 0.5 * hop.height }
-fn slide_seconds(hop: Hop) -> F64 { 0.1 + 0.075 * F64(hop.slide.size).sqrt() }
+
+// A flopper lies still while its splash spreads, and the frogs that it washes slide.
+const splash_seconds = 0.7
+
+fn slide_seconds(hop: Hop) -> F64 {
+  if hop.makes_splash() { splash_seconds } else { 0.1 + 0.075 * F64(hop.slide.size).sqrt() }
+}
 
 fn seating_seconds(hop: Hop) -> F64 {
   if hop.end.is_on_log() { 0.45 } else { 0.0 }
@@ -77,14 +83,26 @@ pub fn frame_at(hop: Hop, rest: Vector, elapsed: F64) -> Frame {
 
   sliding = elapsed - flight_seconds(hop)
   if sliding < slide_seconds(hop) {
-    last = hop.slide.size - 1
-    step = ease_out(sliding / slide_seconds(hop)) * F64(last)
-    return Frame { at: hop.slide[step.round().to_int_clamped(0, last)] }
+    return Frame { at: part_way_along(hop.slide, ease_out(sliding / slide_seconds(hop))) }
   }
 
   if not hop.end.is_on_log() { return Frame { at: rest } }
   share = ease_out(min((sliding - slide_seconds(hop)) / seating_seconds(hop), 1.0))
   Frame { at: hop.stop().part_way(rest, share), size: 1.0 - (1.0 - seated_size) * share }
+}
+
+fn part_way_along(slide: [Vector], share: F64) -> Vector {
+  last = slide.size - 1
+  slide[(share * F64(last)).round().to_int_clamped(0, last)]
+}
+
+// How far a flop's splash has got, from 0 as the frog comes down to 1 when all is still.
+pub fn splash_share(hop: Hop, elapsed: F64) -> F64 {
+  ease_out(((elapsed - flight_seconds(hop)) / splash_seconds).clamp(0.0, 1.0))
+}
+
+pub fn washed_point(wash: Wash, hop: Hop, elapsed: F64) -> Vector {
+  part_way_along(wash.slide, splash_share(hop, elapsed))
 }
 
 // Steady friction gives this curve.

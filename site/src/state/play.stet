@@ -3,7 +3,7 @@ import json { Json }
 import storage
 import ../rules/frogs { Side }
 import ../rules/game { Game, turns_each }
-import ../rules/hops { Hop, Move }
+import ../rules/hops { Hop, Move, Wash }
 import ../rules/motion
 import ../rules/opponent { Skill }
 import ../rules/piles
@@ -40,7 +40,7 @@ pub live has_lost_save = @saved.is_unreadable and @saved.found is none
 fn adopt_saved() { switch_to(@saved.value.game, @saved.value.page_skill) }
 
 // A hop counts as soon as it's made, but the page shows the game as it was until the frog stops.
-pub data Flight { before: Game, hop: Hop }
+pub data Flight { before: Game, hop: Hop, washes: List<Wash> }
 
 pub var flight: Flight? = none
 pub var flight_elapsed = 0.0
@@ -96,7 +96,7 @@ pub fn snap(move: Move) {
   before = copy @current
   hop = hops.trace(before, move.name, move.press) else return
   if not hop.play(edit @current) { return }
-  @flight = Flight { before, hop }
+  @flight = Flight { before, hop, washes: hops.washes(before, hop) }
   @flight_elapsed = 0.0
   save()
 }
@@ -104,10 +104,10 @@ pub fn snap(move: Move) {
 task fly {
   run while @flight is not none
 
-  Flight { before, hop } = copy @flight else return
+  Flight { before, hop, .. } = copy @flight else return
   sound.make(:snap)
   await animate_until(motion.flight_seconds(hop))
-  sound.make(if hop.touchdown.is_on_log() { :knock } else { :splash })
+  sound.make(landing_noise(hop))
   await animate_until(motion.seconds(hop))
   if outcome_noise(hop) is some(noise) { sound.make(noise) }
   @news = words.hop_news(before, @current, hop.name)
@@ -123,6 +123,11 @@ fn animate_until(seconds: F64) {
     @flight_elapsed += min(now - last_frame, 250.0) / 1000.0
     last_frame = now
   }
+}
+
+fn landing_noise(hop: Hop) -> sound.Noise {
+  if hop.touchdown.is_on_log() { return :knock }
+  if hop.makes_splash() { :wave } else { :splash }
 }
 
 fn outcome_noise(hop: Hop) -> sound.Noise? {

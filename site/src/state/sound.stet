@@ -2,7 +2,7 @@
 import browser
 import ./options
 
-pub type Noise = snap | splash | knock | croak | home | finale
+pub type Noise = snap | splash | wave | knock | croak | home | finale
 
 // A tone glides between two pitches, in hertz. Its times are in seconds.
 data Tone { from: F64, to: F64, length: F64, delay: F64 = 0.0, is_rough: Bool = false }
@@ -13,6 +13,12 @@ fn tones(noise: Noise) -> List<Tone> {
     :splash => [
       Tone { from: 520.0, to: 140.0, length: 0.12 },
       Tone { from: 300.0, to: 800.0, length: 0.08, delay: 0.09 },
+    ]
+    :wave => [
+      Tone { from: 240.0, to: 45.0, length: 0.3, is_rough: true },
+      Tone { from: 900.0, to: 110.0, length: 0.6 },
+      Tone { from: 350.0, to: 950.0, length: 0.08, delay: 0.3 },
+      Tone { from: 450.0, to: 1200.0, length: 0.07, delay: 0.45 },
     ]
     :knock => [Tone { from: 220.0, to: 90.0, length: 0.08 }]
     :croak =>

@@ -11,6 +11,8 @@
 .ripple.late { animation-delay: 0.12s }
 @keyframes ripple { from { opacity: 0.8 } to { scale: 2.1 } }
 
+.splash { fill: #e6fff833; stroke: #f2fffb; stroke-width: 9 }
+
 .cheering { animation: cheer 0.35s ease-out 12 alternate }
 @keyframes cheer { to { translate: 0 -26px; scale: 1.3 } }
 

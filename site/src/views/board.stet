@@ -1,9 +1,10 @@
 // The pond from above.
 import ../rules/frogs { Frog }
-import ../rules/hops { Hop }
+import ../rules/hops { Hop, Wash }
 import ../rules/motion
 import ../rules/piles
 import ../rules/pond
+import ../rules/vector { Vector }
 import ../state/aim
 import ../state/drag
 import ../state/page_turn
@@ -14,11 +15,24 @@ import ./scenery
 
 live lined_up = if play.awaits_page { page_turn.move } else { aim.move }
 
+live has_landed =
+  play.flight is some(flight) and play.flight_elapsed >= motion.flight_seconds(flight.hop)
+
+// The frogs that a splash is carrying just now.
+live washes: List<Wash> = if @has_landed and play.flight is some(flight) {
+  flight.washes
+} else {
+  []
+}
+
+fn bearing_to_log(from: Vector) -> F64 { (pond.log_core(from) - from).bearing() }
+
 pub view Board() {
   // What's drawn later covers what's drawn earlier, so the picture has the same layers as the
   // rules.
   live resting = play.shown.frogs
     .filter(frog => frog.name != play.flight?.hop.name)
+    .filter(frog => not @washes.any(wash => wash.name == frog.name))
     .sorted_by(frog => frog.layer)
 
   <svg
@@ -44,7 +58,11 @@ pub view Board() {
     }
     if @lined_up is some(move) { <Guide move={move}/> }
     for frog in @resting { <Tally frog={frog}/> }
-    if play.flight is some(flight) { <HoppingFrog hop={flight.hop}/> }
+    if play.flight is some(flight) {
+      if @has_landed and flight.hop.makes_splash() { <Splash hop={flight.hop}/> }
+      for wash in @washes { <WashedFrog wash={wash} hop={flight.hop}/> }
+      <HoppingFrog hop={flight.hop}/>
+    }
   </svg>
 }
 
@@ -67,7 +85,7 @@ view FloatingFrog(frog: Frog) {
   live is_ready = play.awaits_person and play.shown.may_hop(frog.name)
   live facing = match @lined_up {
     some(move) if move.name == frog.name => F64(move.press.angle)
-    else => (pond.log_core(@at) - @at).bearing()
+    else => bearing_to_log(@at)
   }
 
   <g
@@ -99,11 +117,32 @@ view Tally(frog: Frog) {
   }
 }
 
+// The ring spreads from the flopper's rim to the splash's reach, and fades as it gets there.
+view Splash(hop: Hop) {
+  live share = motion.splash_share(hop, play.flight_elapsed)
+
+  <circle
+    class="splash"
+    cx={hop.end.x}
+    cy={hop.end.y}
+    r={F64(pond.frog_radius) + F64(pond.splash_reach - pond.frog_radius) * @share}
+    opacity={1.0 - @share.powi(8)}
+  />
+}
+
+view WashedFrog(wash: Wash, hop: Hop) {
+  live at = motion.washed_point(wash, hop, play.flight_elapsed)
+
+  <g id={wash.name.name} class="washed" transform="translate({@at.x} {@at.y})">
+    <circle class="shadow" cx="2" cy="5" r={pond.frog_radius}/>
+    <FrogFromAbove name={wash.name} facing={bearing_to_log(@at)}/>
+  </g>
+}
+
 // Height shows as a larger frog that has drawn away from its shadow.
 view HoppingFrog(hop: Hop) {
   live rest = motion.resting_point(play.current, play.current.frog(hop.name))
   live frame = motion.frame_at(hop, @rest, play.flight_elapsed)
-  live has_landed = play.flight_elapsed >= motion.flight_seconds(hop)
 
   if @has_landed and not hop.touchdown.is_on_log() {
     <g transform="translate({hop.touchdown.x} {hop.touchdown.y})">
