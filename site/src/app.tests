@@ -1,5 +1,5 @@
 import test_tabs { css, open_tab, role, wait }
-import ./rules/examples { at, hostage, mid_log, played, tower }
+import ./rules/examples { arranged, at, hostage, mid_log, played, tower }
 import ./rules/frogs { Side }
 import ./steps { hop, line_up, open_at, open_for_friends, position }
 
@@ -213,5 +213,31 @@ test "there's no ring for a flop onto the log, or for a lob" {
   for _ in 0..15 {
     wait(100ms)
     expect tab.count(css(".splash")) == 0 and position(tab, "amber") == "560 220"
+  }
+}
+
+test "Show landing adds a splash's reach and where the washed frog will stop, and they stop there" {
+  tab = open_at(hostage())
+  line_up(tab, "Clover", "Flop", 0, 70)
+  expect tab.count(css(".reach, .wash")) == 0
+  tab.click("Show landing")
+  expect ["cx", "cy"].filter_map(name => tab.attribute(css(".landing"), name)) == ["440", "474"]
+  expect ["cx", "cy", "r"].filter_map(name => tab.attribute(css(".reach"), name))
+    == ["440", "474", "120"]
+  expect tab.attribute(css(".wash", text: "A"), "transform") == "translate(440 310)"
+  tab.click("Hop, Clover!")
+  wait(2s)
+  expect ["clover", "amber", "basil"].map(frog => position(tab, frog))
+    == ["440 474", "440 310", "400 400"]
+}
+
+test "Show landing marks every washed frog, and no reach for a hop that makes no splash" {
+  tab = open_at(arranged([(:clover, at(480, 320)), (:amber, at(560, 220)), (:fern, at(400, 250))]))
+  tab.click("Show landing")
+  line_up(tab, "Clover", "Flop", 0, 50)
+  expect tab.texts(css(".wash")) == ["F", "A"] and tab.count(css(".reach")) == 1
+  for (press, strength) in [("Flop", 100), ("Lob", 50)] {
+    line_up(tab, "Clover", press, 0, strength)
+    expect tab.count(css(".landing")) == 1 and tab.count(css(".reach, .wash")) == 0
   }
 }

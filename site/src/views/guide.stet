@@ -22,7 +22,10 @@ pub view Guide(move: Move) {
         <Thumb press={move.press} full_length={pull.full_length(hop.start, F64(move.press.angle))}/>
       </g>
       <Trail hop={hop} share={if options.shows_landing { 1.0 } else { shown_share }}/>
-      if options.shows_landing { <Landing hop={hop}/> }
+      if options.shows_landing {
+        <Landing hop={hop}/>
+        if hop.makes_splash() { <Reach hop={hop}/> }
+      }
     </g>
   }
 }
@@ -69,4 +72,15 @@ view Landing(hop: Hop) {
     cy={hop.end.y}
     r={pond.frog_radius}
   />
+}
+
+// How far the splash will reach, and where it will leave each frog that it washes.
+view Reach(hop: Hop) {
+  <circle class="reach" cx={hop.end.x} cy={hop.end.y} r={pond.splash_reach}/>
+  for wash in hops.washes(play.current, hop) {
+    <g class="wash side-{wash.name.side.name}" transform="translate({wash.end.x} {wash.end.y})">
+      <circle r={pond.frog_radius}/>
+      <text y="8">{wash.name.title.first_bytes(1)}</text>
+    </g>
+  }
 }
