@@ -42,6 +42,7 @@ pub fn pass_notice(game: Game) -> Text {
   side = game.turn()
   team = game.frogs.filter(frog => frog.name.side == side)
   if team.all(frog => frog.is_home()) { return "{side.title} has every frog home, and passes." }
+  if game.can_move(side) { return "{side.title} is too dizzy to hop, and passes." }
   "{side.title} has no free frog, and passes."
 }
 

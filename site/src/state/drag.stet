@@ -52,6 +52,7 @@ fn why_not(name: Name) -> Text {
     return "{name.title} is {name.side.name}, and it's {turn.title}'s turn."
   }
 
+  if play.current.dizzy.has(name) { return "{name.title} is dizzy, and can't hop this turn." }
   "{name.title} can't hop from under another frog."
 }
 

@@ -1,5 +1,5 @@
 import test_tabs { BrowserTab, css, wait }
-import ../rules/examples { at, mid_log, played }
+import ../rules/examples { at, hostage, mid_log, played }
 import ../rules/game { Game }
 import ../steps { hop, open_at, open_for_friends, position }
 
@@ -301,4 +301,21 @@ test "a frog that can't be pulled says why" {
   tab.pointer_down()
   expect tab.is_visible("Fern is green, and it's Orange's turn.")
   expect tab.count(css(".hopping")) == 0
+}
+
+test "a flop is pulled like any hop, and the frog that it makes dizzy can't be pulled" {
+  tab = open_at(hostage())
+  tab.click("Flop")
+  tab.point_at(css(".board"), 440.0, 600.0)
+  tab.pointer_down()
+  tab.point_at(css(".board"), 440.0, 720.0)
+  tab.pointer_up()
+  wait(2s)
+  expect position(tab, "clover") == "440 474"
+  tab.point_at(css(".board"), 440.0, 310.0)
+  tab.pointer_down()
+  tab.point_at(css(".board"), 440.0, 420.0)
+  tab.pointer_up()
+  expect tab.is_visible("Amber is dizzy, and can't hop this turn.")
+    and tab.count(css(".hopping")) == 0
 }

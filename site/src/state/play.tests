@@ -1,5 +1,7 @@
 import test_tabs { BrowserTab, css, open_blank_tab, open_tab, role, wait }
-import ../rules/examples { at, idle_until, mid_log, played, tower, with_home }
+import ../rules/examples {
+  arranged, at, hostage, idle_until, last_sitter, mid_log, played, tower, with_home,
+}
 import ../rules/frogs { Name }
 import ../steps { hop, line_up, open_at, open_for_friends, position }
 
@@ -23,6 +25,51 @@ test "a side with all six frogs home is told that that's why it passes" {
     (name, mid_log),
     (Name.sage, at(480, 400)),
   ]))).texts(css(".prompt")) == ["Orange has every frog home, and passes."]
+}
+
+test "a washed rival is dizzy for one turn, after a reload and in every tab" {
+  set_time_limit(2m)
+  first = open_at(hostage())
+  second = open_tab("/")
+  hop(first, "Clover", "Flop", 0, 70)
+  first.reload()
+  for tab in [first, second, open_tab("/")] {
+    expect tab.texts(css(".flops")) == ["1 flop left", "2 flops left"]
+    expect tab.is_disabled("Amber, dizzy") and position(tab, "amber") == "440 310"
+    expect tab.texts(css(".board .dizzy, button .dizzy")) == ["A", "A"]
+    expect tab.count(css(".stars")) == 2 and tab.count(css(".squashed")) == 0
+  }
+
+  // She was the nearest to the log, but she isn't suggested, and the key passes her by.
+  for _ in 0..6 {
+    expect second.is_enabled(css("#hop")) and not second.is_visible("Hop, Amber!")
+    second.press("f")
+  }
+
+  hop(second, "Tango", "Lob", 0, 50)
+  expect first.count(css(".dizzy, .stars")) == 0
+  hop(first, "Basil", "Lob", -90, 50)
+  hop(first, "Amber", "Lob", 90, 50)
+  expect position(second, "amber") == "538 310"
+}
+
+test "a frog that's both pinned and dizzy looks both, and says so" {
+  tab = open_at(arranged([(:amber, at(64, 400)), (:ginger, at(140, 400)), (:clover, at(360, 400))]))
+  hop(tab, "Clover", "Flop", -90, 100)
+  expect tab.is_disabled("Amber, pinned and dizzy") and tab.is_disabled("Ginger, dizzy")
+  expect tab.texts(css(".board .dizzy")) == ["A", "G"]
+    and tab.texts(css(".board .squashed")) == ["A"]
+  expect tab.texts(css(".pile li")) == ["Ginger pins Amber", "Clover pins Amber"]
+}
+
+test "a side whose only free frog is dizzy passes, and it can hop a round later" {
+  tab = open_at(last_sitter())
+  hop(tab, "Clover", "Flop", 0, 70)
+  expect tab.texts(css(".prompt")) == ["Orange is too dizzy to hop, and passes."]
+  wait(2100ms)
+  expect tab.texts(role(:status)) == ["Orange had to pass. Green's turn."]
+  hop(tab, "Basil", "Lob", -90, 50)
+  expect tab.is_enabled("Tango")
 }
 
 test "the last turn is announced, and then the result" {

@@ -100,6 +100,7 @@ view FloatingFrog(frog: Frog) {
       name={frog.name}
       pose={if frog.is_pinned(play.shown.frogs) { :squashed } else { :sitting }}
       facing={@facing}
+      is_dizzy={play.shown.dizzy.has(frog.name)}
     />
   </g>
 }

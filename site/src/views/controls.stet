@@ -78,9 +78,18 @@ table angle_words(angle: Angle) -> Text {
   else        => "{-angle}° left"
 }
 
+table state_words(is_home: Bool, is_pinned: Bool, is_dizzy: Bool) -> Str {
+  true  | _     | _     => ", on the log"
+  false | true  | true  => ", pinned and dizzy"
+  false | true  | false => ", pinned"
+  false | false | true  => ", dizzy"
+  false | false | false => ""
+}
+
 view FrogButton(frog: Frog) {
   live is_pinned = frog.is_pinned(play.shown.frogs)
-  live state = if frog.is_home() { ", on the log" } else if @is_pinned { ", pinned" } else { "" }
+  live is_dizzy = play.shown.dizzy.has(frog.name)
+  live state = state_words(frog.is_home(), @is_pinned, @is_dizzy)
 
   <button
     class="plain"
@@ -95,7 +104,11 @@ view FrogButton(frog: Frog) {
         <rect class="perch" x="-42" y="-24" width="84" height="48" rx="24"/>
       }
       <g transform="scale({if frog.is_home() { 0.62 } else { 1.0 }})">
-        <FrogFromAbove name={frog.name} pose={if @is_pinned { :squashed } else { :sitting }}/>
+        <FrogFromAbove
+          name={frog.name}
+          pose={if @is_pinned { :squashed } else { :sitting }}
+          is_dizzy={@is_dizzy}
+        />
       </g>
     </svg>
   </button>

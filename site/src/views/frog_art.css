@@ -10,3 +10,8 @@
 text { fill: var(--outline); font: 800 24px var(--font-heading); text-anchor: middle }
 
 .squashed .body, .squashed .lid, .squashed .toes { fill: color-mix(in srgb, var(--shade) 82%, #3c5560) }
+
+.swirl { fill: none; stroke: #18210f; stroke-width: 1.6; stroke-linecap: round }
+.stars { fill: #fff27a; stroke: #4a3405; stroke-width: 1.5; stroke-linejoin: round; animation: reel 4s linear infinite }
+@keyframes reel { to { rotate: 360deg } }
+@media (prefers-reduced-motion: reduce) { .stars { animation: none } }

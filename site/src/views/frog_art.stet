@@ -4,8 +4,13 @@ import ../rules/pond
 
 pub type Pose = sitting | squashed | leaping
 
-pub view FrogFromAbove(name: Name, pose: Pose = :sitting, facing: F64 = 0.0) {
-  <g class="frog side-{name.side.name} {pose.name}">
+pub view FrogFromAbove(
+  name: Name,
+  pose: Pose = :sitting,
+  facing: F64 = 0.0,
+  is_dizzy: Bool = false,
+) {
+  <g class="frog side-{name.side.name} {pose.name}" class.dizzy={is_dizzy}>
     <g transform="rotate({facing.round()})">
       if pose == :leaping { <StretchedLegs/> } else { <Toes/> }
       <circle class="body" r={pond.frog_radius - 1}/>
@@ -15,9 +20,24 @@ pub view FrogFromAbove(name: Name, pose: Pose = :sitting, facing: F64 = 0.0) {
       />
       <Markings side={name.side}/>
       <path class="line" d="M -8 -28 Q 0 -32 8 -28"/>
-      for x in [-17, 17] { <Eye x={x} is_shut={pose == :squashed}/> }
+      for x in [-17, 17] {
+        <Eye x={x} is_shut={pose == :squashed} is_dizzy={is_dizzy}/>
+      }
     </g>
     <text y="8">{name.title.first_bytes(1)}</text>
+    if is_dizzy { <Stars/> }
+  </g>
+}
+
+// These go round the rim, so that some still show when the frog is pinned.
+view Stars() {
+  <g class="stars">
+    for bearing in [0, 72, 144, 216, 288] {
+      <path
+        transform="rotate({bearing}) translate(0 -34)"
+        d="M 0 -9 L 2.6 -3.6 L 8.6 -2.8 L 4.3 1.4 L 5.3 7.3 L 0 4.5 L -5.3 7.3 L -4.3 1.4 L -8.6 -2.8 L -2.6 -3.6 Z"
+      />
+    }
   </g>
 }
 
@@ -59,11 +79,17 @@ view Markings(side: Side) {
   }
 }
 
-view Eye(x: Int, is_shut: Bool) {
+view Eye(x: Int, is_shut: Bool, is_dizzy: Bool) {
   <g transform="translate({x} -23)">
     <circle class="lid" r="10"/>
     if is_shut {
       <path class="line" d="M -4 -4 l 8 8 m 0 -8 l -8 8"/>
+    } else if is_dizzy {
+      <circle class="white" r="8.5"/>
+      <path
+        class="swirl"
+        d="M 0 0 a 1.5 1.5 0 0 1 3 0 a 3 3 0 0 1 -6 0 a 4.5 4.5 0 0 1 9 0 a 6 6 0 0 1 -6 6"
+      />
     } else {
       <circle class="white" r="7"/>
       <circle class="pupil" cy="-2" r="4"/>
