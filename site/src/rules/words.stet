@@ -11,11 +11,23 @@ pub fn listed(names: [Name]) -> Text {
   "{names[..names.size - 1].map(name => name.title).join(", ")} and {last.title}"
 }
 
+// A sentence such as " Basil and Dill are free.", to follow another. It's empty if it names nobody.
+fn remark(names: [Name], state: Str) -> Text {
+  match names.size {
+    0 => ""
+    1 => " {listed(names)} is {state}."
+    else => " {listed(names)} are {state}."
+  }
+}
+
+fn freed(before: Game, after: Game) -> List<Name> {
+  Name.all.filter(name => after.is_free(name) and not before.is_free(name))
+}
+
 // What a frog's hop did.
 pub fn hop_news(before: Game, after: Game, name: Name) -> Text {
   frog = after.frog(name)
   held = piles.hostages(after, name)
-  freed = Name.all.filter(other => after.is_free(other) and not before.is_free(other))
 
   landing = if frog.is_home() {
     "reaches the log!"
@@ -28,13 +40,17 @@ pub fn hop_news(before: Game, after: Game, name: Name) -> Text {
     "stops in open water."
   }
 
-  release = match freed.size {
-    0 => ""
-    1 => " {listed(freed)} is free."
-    else => " {listed(freed)} are free."
-  }
+  "{name.title} {landing}" + remark(freed(before, after), "free")
+}
 
-  "{name.title} {landing}{release}"
+// What a flop into the water did. A frog that it lets go may be dizzy, so it isn't called free.
+pub fn splash_news(before: Game, after: Game, name: Name, washed: [Name]) -> Text {
+  held = piles.hostages(after, name)
+  landing = if held.is_empty() { "flops" } else { "flops on {listed(held)}" }
+  splash = if washed.is_empty() { "washes nobody" } else { "washes {listed(washed)} away" }
+  "{name.title} {landing}, and {splash}."
+    + remark(freed(before, after), "no longer pinned")
+    + remark(after.dizzy, "dizzy")
 }
 
 // Why the side whose turn it is has to pass.

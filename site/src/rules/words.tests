@@ -1,4 +1,4 @@
-import ./examples { at, idle_until, mid_log, played, with_home }
+import ./examples { at, hostage, idle_until, mid_log, played, with_home }
 import ./pond { Spot }
 
 expect listed([:basil]) == "Basil"
@@ -27,6 +27,14 @@ test "a frog that's still under another isn't said to be free" {
     (:dill, at(350, 300)),
     (:amber, mid_log),
   ]) == "Amber reaches the log!"
+}
+
+test "a frog that gets over its dizziness isn't news, since it was never pinned" {
+  var before = hostage()
+  expect before.flop(:clover, at(440, 474), [at(440, 310)])
+  var after = copy before
+  expect after.hop(:tango, mid_log)
+  expect hop_news(before, after, :tango) == "Tango reaches the log!"
 }
 
 test "the end is explained" {

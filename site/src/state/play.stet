@@ -104,13 +104,18 @@ pub fn snap(move: Move) {
 task fly {
   run while @flight is not none
 
-  Flight { before, hop, .. } = copy @flight else return
+  Flight { before, hop, washes } = copy @flight else return
   sound.make(:snap)
   await animate_until(motion.flight_seconds(hop))
   sound.make(landing_noise(hop))
   await animate_until(motion.seconds(hop))
   if outcome_noise(hop) is some(noise) { sound.make(noise) }
-  @news = words.hop_news(before, @current, hop.name)
+  @news = if hop.makes_splash() {
+    words.splash_news(before, @current, hop.name, washes.map(wash => wash.name))
+  } else {
+    words.hop_news(before, @current, hop.name)
+  }
+
   @flight = none
 }
 

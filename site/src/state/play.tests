@@ -72,6 +72,53 @@ test "a side whose only free frog is dizzy passes, and it can hop a round later"
   expect tab.is_enabled("Tango")
 }
 
+test "the news says who was washed, who is no longer pinned, and who is dizzy" {
+  set_time_limit(2m)
+  pile = [Name.basil, :amber, :ginger].map(name => (name, at(480, 400)))
+  (game, flopper, angle, strength, story) = each(
+    (
+      hostage(),
+      "Clover",
+      0,
+      70,
+      "Clover flops, and washes Amber away. Basil is no longer pinned. Amber is dizzy.",
+    ),
+    (
+      arranged([(:clover, at(480, 580)), (:amber, at(528, 364)), (:fern, at(361, 400))]),
+      "Clover",
+      0,
+      100,
+      "Clover flops, and washes Fern and Amber away. Amber is dizzy.",
+    ),
+    (
+      arranged(pile + [(:clover, at(300, 400))]),
+      "Clover",
+      90,
+      100,
+      "Clover flops on Basil and Amber, and washes Ginger away. Ginger is dizzy.",
+    ),
+    (
+      arranged([(:amber, at(400, 430)), (:basil, at(400, 400))]),
+      "Basil",
+      0,
+      25,
+      "Basil flops, and washes Amber away. Amber is no longer pinned. Amber is dizzy.",
+    ),
+    (Game(:green), "Clover", 0, 100, "Clover flops, and washes nobody."),
+    (
+      arranged([(:clover, at(480, 320)), (:amber, at(560, 220))]),
+      "Clover",
+      0,
+      100,
+      "Clover reaches the log!",
+    ),
+  )
+
+  tab = open_at(game)
+  hop(tab, flopper, "Flop", angle, strength)
+  expect tab.texts(css(".news")) == [story]
+}
+
 test "the last turn is announced, and then the result" {
   tab = open_at(idle_until(with_home(3), 31))
   expect tab.texts(css(".round, .prompt")) == ["Round 16 of 16", "Orange's last turn!"]
