@@ -23,7 +23,7 @@ pub fn choose(game: Game, skill: Skill, edit rng: Rng) -> Move? {
   claim (result is none) == every name: Name { not game.may_hop(name) }
   claim if result is some(move) { game.may_hop(move.name) }
 
-  var moves = candidates(game)
+  var moves = candidates(game) + flops(game)
 
   // Of moves that look equally good, any may be chosen, so that games differ.
   rng.shuffle(edit moves)
@@ -78,6 +78,41 @@ fn targets(game: Game, from: Vector) -> List<Vector> {
   found
 }
 
+// The flops that are worth trying. There are few, so they add little to the page's thinking.
+fn flops(game: Game) -> List<Move> {
+  var moves = List<Move>()
+  for frog in game.frogs {
+    if not game.may_flop(frog.name) { continue }
+    from = (frog.spot() else continue).point()
+    for target in splash_targets(game, frog.name, from) {
+      moves.push(Move { name: frog.name, press: aimed(target - from, :flop) })
+    }
+  }
+
+  moves
+}
+
+// A flop that comes down this far from a frog is clear of it, and washes it even if it's a bit off.
+fn beside(frog: Vector, bearing: F64) -> Vector { frog + Vector.toward(bearing) * 85.0 }
+
+// The near side of each rival that could be washed, and every side of a frog that pins a friend.
+fn splash_targets(game: Game, flopper: Name, from: Vector) -> List<Vector> {
+  var found = List<Vector>()
+  for frog in game.frogs {
+    if frog.name == flopper or not game.is_free(frog.name) { continue }
+    point = (frog.spot() else continue).point()
+    near_side = (from - point).bearing()
+    if game.frogs.any(other => other.name.side == flopper.side and frog.holds(other)) {
+      for degrees in 0..360 by 45 { found.push(beside(point, near_side + F64(degrees))) }
+    } else if frog.name.side != flopper.side {
+      found.push(beside(point, near_side))
+    }
+  }
+
+  // A flop that falls a little short may still do.
+  found.filter(target => (target - from).length() < Bite.flop.flight + 20.0)
+}
+
 // The press that would carry a frog this far over open water, or as near to that as it can.
 pub fn aimed(offset: Vector, bite: Bite) -> Press {
   strength = hops.nearest_strength(100.0 * offset.length() / (bite.flight + bite.slide))
@@ -95,6 +130,10 @@ fn shaken(press: Press, skill: Skill, turn: F64, push: F64) -> Press {
 
 const slips = [(0.0, 0.0), (-1.0, -1.0), (-1.0, 1.0), (1.0, -1.0), (1.0, 1.0)]
 
+// A flop that's spent now can't make a rescue later. This is what that costs, for each turn to
+// come.
+const flop_price = 0.015
+
 // The page knows that its hand shakes, so it judges a move by its near misses too.
 fn promise(game: Game, move: Move, skill: Skill) -> F64 {
   var total = 0.0
@@ -103,6 +142,7 @@ fn promise(game: Game, move: Move, skill: Skill) -> F64 {
     var after = copy game
     _ = hop.play(edit after)
     total += prospects(after, game.turn()) - skill.spite * prospects(after, game.turn().rival())
+    if move.press.bite == :flop { total -= flop_price * F64(after.turns_left(game.turn())) }
   }
 
   total
@@ -127,5 +167,6 @@ fn turns_to_log(game: Game, frog: Frog) -> F64? {
   distance = pond.distance_to_log((try frog.spot()).point())
   holders = game.frogs.filter(other => other.holds(frog))
   delay = holders.sum(holder => if holder.name.side == frog.name.side { 0.3 } else { 1.5 })
-  1.1 + max(distance - 110.0, 0.0) / 200.0 + delay
+  dizziness = if game.dizzy.has(frog.name) { 0.5 } else { 0.0 }
+  1.1 + max(distance - 110.0, 0.0) / 200.0 + delay + dizziness
 }

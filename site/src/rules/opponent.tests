@@ -1,18 +1,28 @@
-import ./examples { at, idle_until, last_frog, played, tower, with_home }
+import ./examples { arranged, at, idle_until, last_frog, mid_log, played, tower, with_home }
 import ./pond { Spot }
 
-// Plays a whole game, and fails if the page ever chooses a hop that the rules refuse.
-fn play_out(first: Side, green: Skill, orange: Skill, seed: Int) -> Game {
-  var game = Game(first), rng = random.new(seed)
+// Plays a whole game, and gives its start and the position after each turn. It fails if the page
+// ever chooses a hop that the rules refuse.
+fn positions(first: Side, green: Skill, orange: Skill, seed: Int) -> List<Game> {
+  var game = Game(first), rng = random.new(seed), turns: List<Game> = [Game(first)]
   while not game.is_over() {
-    if game.pass() { continue }
+    if game.pass() {
+      turns.push(copy game)
+      continue
+    }
+
     skill = if game.turn() == :green { green } else { orange }
     move = choose(game, skill, edit rng) else panic("the page found no move")
     hop = hops.trace(game, move.name, move.press) else panic("the frog is home")
-    if not game.hop(move.name, hop.end) { panic("the hop was refused") }
+    if not hop.play(edit game) { panic("the hop was refused") }
+    turns.push(copy game)
   }
 
-  game
+  turns
+}
+
+fn play_out(first: Side, green: Skill, orange: Skill, seed: Int) -> Game {
+  positions(first, green, orange, seed).last() else panic("a game has a start")
 }
 
 // The game after the best player has made its move.
@@ -20,7 +30,7 @@ fn after_reply(take game: Game) -> Game {
   var rng = random.new(1)
   move = choose(game, :bullfrog, edit rng) else panic("the page found no move")
   hop = hops.trace(game, move.name, move.press) else panic("the frog is home")
-  _ = game.hop(move.name, hop.end)
+  _ = hop.play(edit game)
   game
 }
 
@@ -119,4 +129,70 @@ test "the page has no move when all its frogs are pinned" {
 test "Bullfrog usually beats Tadpole, even when it goes second" {
   winners = List.filled_by(10, seed => play_out(:green, :tadpole, :bullfrog, seed).leader())
   expect winners.count(winner => winner == :orange) >= 8
+}
+
+// Whether this turn was a flop that freed a friend, other than one that the flopper had been on.
+fn is_rescue(before: Game, after: Game) -> Bool {
+  side = before.turn()
+  if after.flops_left(side) == before.flops_left(side) { return false }
+  flopper = after.frogs.max_by(frog => frog.layer) else panic("no frogs")
+  others = before.frogs.filter(frog => frog.name != flopper.name)
+  others.any(frog => frog.name.side == side and frog.is_pinned(others) and after.is_free(frog.name))
+}
+
+fn has_rescue(turns: [Game]) -> Bool {
+  for i in 1..turns.size {
+    if is_rescue(turns[i - 1], turns[i]) { return true }
+  }
+
+  false
+}
+
+test "in at least half of Tree frog's games against itself, a flop frees a friend" {
+  set_time_limit(2m)
+  games = List.filled_by(20, seed => positions(Side.all[seed % 2], :treefrog, :treefrog, seed))
+  expect games.count(turns => has_rescue(turns)) >= 10
+}
+
+// Amber pins Basil and Dill. Clover is near enough to wash her off, and has no other rival to sit
+// on.
+const standoff = [
+  (Name.basil, at(180, 250)),
+  (Name.dill, at(280, 250)),
+  (Name.amber, at(230, 250)),
+  (Name.clover, at(230, 490)),
+]
+
+test "every opponent flops to make a rescue, with its usual shaky hand" {
+  skill = each(Skill.all)
+
+  // It's halfway through the game. Earlier, Tadpole would as soon keep the flop, since it may miss.
+  moves = choices(idle_until(arranged(standoff), 16), skill)
+  expect moves.all(move => move.name == :clover and move.press.bite == :flop)
+  (_, spread) = mean_and_spread(moves.map(move => F64(move.press.angle)))
+  expect spread.is_near(skill.angle_error, 0.3 * skill.angle_error)
+}
+
+test "no opponent spends a flop that gains it little" {
+  game = arranged([(:amber, at(560, 560)), (:clover, at(420, 600))])
+  expect not flops(game).is_empty()
+  expect choices(game, each(Skill.all)).all(move => move.press.bite != :flop)
+}
+
+test "the page doesn't try to flop once it has none left" {
+  var game = Game(:green)
+  expect game.flop(:sage, mid_log, []) and game.hop(:tango, mid_log)
+  expect game.flop(:fern, mid_log, []) and game.hop(:rusty, mid_log)
+  for (name, to) in [
+    standoff[0],
+    (Name.mango, mid_log),
+    standoff[1],
+    standoff[2],
+    standoff[3],
+    (Name.peach, mid_log),
+  ] {
+    expect game.hop(name, to)
+  }
+
+  expect choices(game, :bullfrog).all(move => move.press.bite != :flop)
 }

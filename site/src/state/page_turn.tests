@@ -43,6 +43,19 @@ test "the page makes the hop that it showed" {
   expect Name.all.count(name => name.side == :orange and position(tab, name.name) == landing) == 1
 }
 
+test "the page flops to free its frogs, and the person's washed frog is dizzy" {
+  game = played([
+    (:amber, at(780, 250)), (:kale, at(80, 720)), (:mango, at(680, 250)), (:basil, at(730, 250)),
+    (:rusty, at(730, 490)), (:kale, at(80, 720)),
+  ])
+  tab = open_at(game, page_skill: "bullfrog")
+  wait(4s)
+  expect tab.texts(css(".flops")) == ["2 flops left", "1 flop left"]
+    and tab.is_disabled("Basil, dizzy")
+  expect tab.has_text(css(".news"), "no longer pinned")
+    and tab.attribute("Leap", "aria-pressed") == "true"
+}
+
 test "the opponent that was chosen is the one whose hand shakes, and differently each time" {
   set_time_limit(2m)
   (skill, low, high) = each(("tadpole", 6.0, 14.0), ("bullfrog", 0.5, 2.5))
