@@ -241,3 +241,29 @@ test "Show landing marks every washed frog, and no reach for a hop that makes no
     expect tab.count(css(".landing")) == 1 and tab.count(css(".reach, .wash")) == 0
   }
 }
+
+test "the help explains the flop, and lists it with the key that chooses it" {
+  tab = open_tab("/")
+  tab.click("How to play")
+  for words in [
+    "Each side has 2 flops a game.",
+    "A washed rival is dizzy",
+    "Lob, leap, skim or flop",
+  ] {
+    expect tab.has_text(css("dialog"), words)
+  }
+}
+
+test "the four presses fit side by side on a phone, with their words inside them" {
+  tab = open_tab("/")
+  for width in [320, 390] {
+    tab.resize(width, 800)
+    buttons = tab.bounding_boxes(css(".bites button"))
+    expect buttons.size == 4
+    for i, label in tab.bounding_boxes(css(".bites small")) {
+      button = buttons[i]
+      expect button.y == buttons[0].y and button.width >= 44.0 and button.height >= 44.0
+      expect button.x <= label.x and label.x + label.width <= button.x + button.width <= F64(width)
+    }
+  }
+}

@@ -1,7 +1,7 @@
 // The rules, for the player.
 import widgets/dialog
 import widgets/shortcuts
-import ../rules/game { turns_each }
+import ../rules/game { flops_each, turns_each }
 import ../state/keys
 
 pub view Help(on.close) {
@@ -26,7 +26,19 @@ pub view Help(on.close) {
         <h3>"Pin"</h3>
         <p>
           "A frog can't hop while any other, even a friend, lies on any part of it. Backs are "
-          "sticky, so slides tend to end on them. If you have no free frog, you pass."
+          "sticky, so slides tend to end on them. If none of yours can hop, you pass."
+        </p>
+        <h3>"Flop"</h3>
+        <p>
+          "Each side has {flops_each} flops a game. A "
+          <b>"flop"</b>
+          " doesn't slide, and its splash "
+          "washes away every uncovered frog nearby, friend or rival. Land beside a sitter to free "
+          "its hostage. A flop onto the log is home, and makes no splash."
+        </p>
+        <p>
+          "A washed rival is " <b>"dizzy"</b> ", and can't hop on its side's next turn. It still "
+          "pins, and can be pinned."
         </p>
       </div>
       <div>
