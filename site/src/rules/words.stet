@@ -46,9 +46,9 @@ pub fn hop_news(before: Game, after: Game, name: Name) -> Text {
 // What a flop into the water did. A frog that it lets go may be dizzy, so it isn't called free.
 pub fn splash_news(before: Game, after: Game, name: Name, washed: [Name]) -> Text {
   held = piles.hostages(after, name)
-  landing = if held.is_empty() { "flops" } else { "flops on {listed(held)}" }
   splash = if washed.is_empty() { "washes nobody" } else { "washes {listed(washed)} away" }
-  "{name.title} {landing}, and {splash}."
+  deeds = if held.is_empty() { "and {splash}" } else { "{splash}, and sits on {listed(held)}" }
+  "{name.title} flops, {deeds}."
     + remark(freed(before, after), "no longer pinned")
     + remark(after.dizzy, "dizzy")
 }

@@ -95,7 +95,7 @@ test "the news says who was washed, who is no longer pinned, and who is dizzy" {
       "Clover",
       90,
       100,
-      "Clover flops on Basil and Amber, and washes Ginger away. Ginger is dizzy.",
+      "Clover flops, washes Ginger away, and sits on Basil and Amber. Ginger is dizzy.",
     ),
     (
       arranged([(:amber, at(400, 430)), (:basil, at(400, 400))]),
@@ -115,6 +115,7 @@ test "the news says who was washed, who is no longer pinned, and who is dizzy" {
   )
 
   tab = open_at(game)
+  tab.click("Sound")  // Without sound, this can run in the simulated browser, which is quicker.
   hop(tab, flopper, "Flop", angle, strength)
   expect tab.texts(css(".news")) == [story]
 }
