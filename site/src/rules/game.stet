@@ -43,6 +43,10 @@ pub type Game {
   // Only the side that's about to play has dizzy frogs, so no dizziness outlasts that turn.
   claim every name in @dizzy { (name.side == @first) == (@turns_taken % 2 == 0) }
   claim every name in @dizzy { not @frogs[Int(name)].is_home() }
+  // No flop is ever given back, so no side makes more than two.
+  claim every method {
+    @green_flops_left <= old @green_flops_left and @orange_flops_left <= old @orange_flops_left
+  }
 
 pub Game is Json
 
@@ -183,6 +187,16 @@ fn place_at(spot: Spot) -> Place {
 // The frogs that are washed if this one flops onto a spot, in the order that they'll lie in, from
 // the bottom up.
 pub fn Game.washed_by(self, flopper: Name, at: Spot) -> List<Frog> {
+  claim every frog: Frog {
+    result.has(frog) == (@frogs.has(frog) and plain.is_washed(frog, @frogs, flopper, at.x, at.y))
+  }
+
+  claim every j in 0..result.size {
+    every i in 0..j { plain.ends_lower(result[i], result[j], at.x, at.y) }
+  }
+
+  claim result.size <= frog_count
+
   if at.is_on_log() { return [] }
 
   // The flopper is in the air, where it covers nobody.
@@ -199,14 +213,96 @@ fn distance_squared(frog: Frog, at: Spot) -> Int {
   (frog.spot() else return Int.max_value()).distance_squared(at)
 }
 
+spec fn is_washed(game: Game, name: Name, flopper: Name, at: Spot) -> Bool {
+  plain.is_washed(game.frog(name), game.frogs, flopper, at.x, at.y)
+}
+
 // Moves a frog to where its flop came down, and each frog of `washed_by` to the spot that has its
 // position in `stops`. Returns false if it may not flop.
 pub fn Game.flop(edit self, name: Name, to: Spot, stops: [Spot]) -> Bool {
   require stops.size == @washed_by(name, to).size
   require stops.all(stop => not stop.is_on_log())
+  spec before = old self
+  claim result == (before.may_hop(name) and before.flops_left(name.side) > 0)
+  claim if not result { identical(self, before) }
+  claim @first == before.first
+  claim if result {
+    @turns_taken == before.turns_taken + 1 and @turn() != before.turn()
+  }
+
+  // It costs its side one flop, whatever it hits.
+  claim every side: Side {
+    before.flops_left(side) - @flops_left(side) == if result and side == name.side { 1 } else { 0 }
+  }
+
+  // The flopper is home if it was sent to the log, and otherwise ends there, on top of every frog.
+  claim if result {
+    @frog(name).place == if plain.is_within_bark(to.x, to.y) { Place.log } else { :water(to) }
+  }
+
+  claim if result {
+    every other: Name { other == name or @frog(other).layer < @frog(name).layer }
+  }
+
+  // Each washed frog goes to its stop, and every other frog stays as it was.
+  claim if result {
+    every i, frog in before.washed_by(name, to) { @frog(frog.name).place == :water(stops[i]) }
+  }
+
+  claim every other: Name {
+    other == name or is_washed(before, other, name, to) or @frog(other) == before.frog(other)
+  }
+
+  // A washed frog ends above all that stayed put, and above one that was washed from further off.
+  claim if result {
+    every a: Name {
+      every b: Name {
+        if a != name
+            and is_washed(before, b, name, to)
+            and (not is_washed(before, a, name, to)
+              or plain.ends_lower(before.frog(a), before.frog(b), to.x, to.y)) {
+          @frog(a).layer < @frog(b).layer
+        }
+      }
+    }
+  }
+
+  // The washed rivals are dizzy, and nobody else is.
+  claim if result {
+    every other: Name {
+      @dizzy.has(other) == (other.side != name.side and is_washed(before, other, name, to))
+    }
+  }
+
+  // A splash never moves a frog that's home or under any frog but the flopper, or changes the
+  // score.
+  claim every frog in before.frogs {
+    if frog.is_home()
+        or (any above in before.frogs { above.name != name and plain.lies_on(above, frog) }) {
+      @frog(frog.name) == frog
+    }
+  }
+
+  claim every side: Side {
+    @score(side) - before.score(side)
+      == if result and side == name.side and @frog(name).is_home() { 1 } else { 0 }
+  }
 
   if not @may_flop(name) { return false }
   washed = @washed_by(name, to).map(frog => frog.name)
+  prove every j in 0..washed.size {
+    every i in 0..j { washed[i] != washed[j] }
+  }
+
+  prove every i, other in washed { washed.find(other) == i }
+  prove every i, other in washed { before.washed_by(name, to)[i] == before.frog(other) }
+  prove every other: Name { washed.has(other) == is_washed(before, other, name, to) }
+  prove every i, a in washed {
+    every j, b in washed {
+      i < j or not plain.ends_lower(before.frog(a), before.frog(b), to.x, to.y)
+    }
+  }
+
   bottom = @next_layer()
   @frogs = @frogs.map(frog => match washed.find(frog.name) {
     some(i) => Frog { ..frog, place: :water(stops[i]), layer: bottom + i }
@@ -217,6 +313,17 @@ pub fn Game.flop(edit self, name: Name, to: Spot, stops: [Spot]) -> Bool {
   @dizzy = washed.filter(other => other.side != name.side)
   if name.side == :green { @green_flops_left -= 1 } else { @orange_flops_left -= 1 }
   @turns_taken += 1
+  prove every i, other in washed { @frog(other).layer == bottom + i }
+  prove every other: Name {
+    other == name or washed.has(other) or @frog(other) == before.frog(other)
+  }
+
+  prove every other: Name { before.frog(other).layer < bottom }
+  prove every frog in before.frogs { before.frog(frog.name) == frog }
+  prove every i in 0..frog_count {
+    i == Int(name) or @frogs[i].is_home() == before.frogs[i].is_home()
+  }
+
   true
 }
 

@@ -109,6 +109,13 @@ pub fn trace(game: Game, name: Name, press: Press) -> Hop? {
 
 // What a hop's splash does to other frogs, in the order that they'll lie in, from the bottom up.
 pub fn washes(game: Game, hop: Hop) -> List<Wash> {
+  // No back slows a washed frog, and no splash puts one on the log.
+  claim before slide_from(_, backs) { backs.is_empty() }
+  claim every it in result { not plain.is_within_bark(it.end.x, it.end.y) }
+  claim if hop.bite == :flop {
+    result.map(it => it.name) == game.washed_by(hop.name, hop.end).map(frog => frog.name)
+  }
+
   if not hop.makes_splash() { return [] }
   game.washed_by(hop.name, hop.end).map(frog => wash(frog, hop))
 }

@@ -22,6 +22,7 @@ pub fn choose(game: Game, skill: Skill, edit rng: Rng) -> Move? {
   // The page never holds the game up, or chooses a frog that may not hop.
   claim (result is none) == every name: Name { not game.may_hop(name) }
   claim if result is some(move) { game.may_hop(move.name) }
+  claim if result is some(move) and move.press.bite == :flop { game.flops_left(move.name.side) > 0 }
 
   var moves = candidates(game) + flops(game)
 
@@ -33,7 +34,7 @@ pub fn choose(game: Game, skill: Skill, edit rng: Rng) -> Move? {
 
 fn candidates(game: Game) -> List<Move> {
   claim result.is_empty() == every name: Name { not game.may_hop(name) }
-  claim every move in result { game.may_hop(move.name) }
+  claim every move in result { game.may_hop(move.name) and move.press.bite != :flop }
 
   var moves = List<Move>()
   for done, frog in game.frogs {
@@ -80,6 +81,8 @@ fn targets(game: Game, from: Vector) -> List<Vector> {
 
 // The flops that are worth trying. There are few, so they add little to the page's thinking.
 fn flops(game: Game) -> List<Move> {
+  claim every move in result { game.may_flop(move.name) }
+
   var moves = List<Move>()
   for frog in game.frogs {
     if not game.may_flop(frog.name) { continue }

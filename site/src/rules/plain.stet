@@ -1,6 +1,6 @@
 // The rules' words in plain measurements, for claims to use. These share no function or constant
 // with the code that they judge, so a slip in the code can't change both.
-import ./frogs { Frog, Side }
+import ./frogs { Frog, Name, Side }
 
 // A frog is 72 across, and rims that only touch don't overlap.
 pub spec fn lies_on(above: Frog, below: Frog) -> Bool {
@@ -13,6 +13,29 @@ pub spec fn lies_on(above: Frog, below: Frog) -> Bool {
 // It makes no difference whose frog is on top, or how many are.
 pub spec fn is_covered(frog: Frog, frogs: [Frog]) -> Bool {
   any other in frogs { lies_on(other, frog) }
+}
+
+pub spec fn squared_gap(frog: Frog, x: Int, y: Int) -> Int {
+  if frog.place is :water(spot) {
+    (spot.x - x) * (spot.x - x) + (spot.y - y) * (spot.y - y)
+  } else {
+    0
+  }
+}
+
+// Whether a flop onto this point washes the frog. The flopper is in the air, and covers nobody.
+pub spec fn is_washed(frog: Frog, frogs: [Frog], flopper: Name, x: Int, y: Int) -> Bool {
+  not is_within_bark(x, y)
+    and frog.name != flopper
+    and frog.place is :water(_)
+    and squared_gap(frog, x, y) < 120 * 120
+    and not (any other in frogs { other.name != flopper and lies_on(other, frog) })
+}
+
+// Whether `a` is to end under `b`, if a splash at this point washes both.
+pub spec fn ends_lower(a: Frog, b: Frog, x: Int, y: Int) -> Bool {
+  squared_gap(a, x, y) > squared_gap(b, x, y)
+    or (squared_gap(a, x, y) == squared_gap(b, x, y) and a.layer < b.layer)
 }
 
 // The log is a rectangle with a disk on each end.

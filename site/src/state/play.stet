@@ -90,6 +90,17 @@ pub fn snap(move: Move) {
     name == move.name
       and last hops.trace(position, name, move.press) returned some(traced)
       and traced.end == to
+      and move.press.bite != :flop
+  }
+
+  // Only a flop moves other frogs, and they too go where the physics sends them.
+  claim before Game.flop(position, name, to, stops) {
+    name == move.name
+      and move.press.bite == :flop
+      and last hops.trace(position, name, move.press) returned some(traced)
+      and traced.end == to
+      and last hops.washes(position, traced) returned washes
+      and stops == washes.map(wash => wash.end)
   }
 
   if @flight is not none { return }
