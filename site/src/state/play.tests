@@ -396,6 +396,12 @@ test "a game that an earlier version saved still opens" {
   tab.visit("/")
   expect position(tab, "basil") == "64 400" and not says_save_was_lost(tab)
   expect tab.texts(css(".team")) == ["You 0 home 2 flops left", "Bullfrog 1 home 2 flops left"]
+  expect tab.count(css(".dizzy")) == 0
+
+  // It can be played on with a flop, and saved again.
+  hop(tab, "Clover", "Flop", 0, 10)
+  tab.reload()
+  expect tab.texts(css(".flops")) == ["1 flop left", "2 flops left"] and not says_save_was_lost(tab)
 }
 
 test "the game goes on when nothing can be saved" {
