@@ -46,13 +46,17 @@ The belly flop:
 - Every opponent flops when it pays.
 
 ## What's proved
-These hold for every game. Overlapping, the log's edge and the counts are stated afresh in site/src/rules/plain.stet, which shares no function or constant with the code.
+These hold for every game. Overlapping, the log's edge, whom a splash washes and the counts are stated afresh in site/src/rules/plain.stet, which shares no function or constant with the code.
 
 The game:
 - There are always twelve frogs, six a side. No two share a layer, and none is in the water with its middle on the log.
-- A game starts with every frog at its starting place and none pinned, and the side that it's given goes first. Handing it the player's choice is only tested.
-- A frog may hop exactly when it's before sundown, it's that side's turn, the frog is in the water, and no higher frog overlaps it. A hop that's refused changes nothing.
-- A frog that's sent to a spot on the log is home. Otherwise it ends up where it was sent, on top of every frog that it overlaps. A hop moves no other frog, and hands over the turn.
+- A game starts with every frog at its starting place, none pinned or dizzy, and two flops a side. The side that it's given goes first. Handing it the player's choice is only tested.
+- A frog may hop exactly when it's before sundown, it's that side's turn, the frog is in the water and isn't dizzy, and no higher frog overlaps it. It may flop exactly when it may hop and its side has a flop left. A hop or a flop that's refused changes nothing.
+- A frog that's sent to a spot on the log is home. Otherwise it ends up where it was sent, on top of every frog that it overlaps. Every hop hands over the turn, and only a flop moves another frog.
+- A flop that isn't on the log washes exactly the other frogs in the water that are less than 120 away and under no frog but the flopper. Every other frog stays as it was, so a splash never moves one that's covered or home. Nobody scores by being washed.
+- The flopper ends above every frog, and the washed frogs above all that stayed put. Of two washed frogs the nearer is higher, and two that were as near keep their order.
+- After a flop the washed rivals are dizzy, and nobody else is. After any other hop, or a pass, nobody is. Only the side whose turn it is can have a dizzy frog.
+- Each flop costs its side one of its two, and nothing gives one back.
 - No chain of frogs that hold each other down ever comes back to its first.
 - A pass is allowed exactly when the game isn't over and the side has no frog that may hop. It uses up the turn, and moves no frog.
 - The game is over exactly when the sun has set or every frog is home, so piles never bring it to a stop.
@@ -60,17 +64,18 @@ The game:
 
 The physics, whose distances and directions are only tested:
 - A frog that doesn't come down on the log doesn't end on it. The code makes sure of that last, by moving a frog off the log if rounding put it there. That the bounce has already kept it off is only tested.
-- A slide is worked out among the backs of all the other frogs in the water, and no others. How they slow it is only tested.
+- A hopping frog's slide is worked out among the backs of all the other frogs in the water, and no others. How they slow it is only tested.
+- A washed frog's slide is worked out among no backs, and doesn't end on the log. The code makes sure of that last in the same way.
 
 The page:
-- The opponent finds a move whenever there is one, and only chooses a frog that may hop.
-- Every hop that's played, by a person or the page, goes where the physics sends that frog for that press. Turning a drag or a key into a press, and that the press is then played, are only tested. This proof relies on Stet's experimental model of a page.
+- The opponent finds a move whenever there is one, only chooses a frog that may hop, and only flops if it has a flop left.
+- Every hop that's played, by a person or the page, goes where the physics sends that frog for that press, and so does each frog that it washes. It's played as a flop exactly when that's the press. Turning a drag or a key into a press, and that the press is then played, are only tested. This proof relies on Stet's experimental model of a page.
 - The list of the frogs that a frog pins is exact. Drawing it is only tested.
 
 The proofs don't rule out a panic, or show that a slide comes to an end.
 
 ## What's checked as it runs
-A saved game is checked as it's loaded, for the twelve frogs, their layers, the banks, the log and the number of turns. Nothing checks that its position could have been reached by play.
+A saved game is checked as it's loaded, for the twelve frogs, their layers, the banks, the log, the number of turns and of flops, and that any dizzy frog is in the water and on the side that's to play. Nothing checks that its position could have been reached by play.
 
 If a save can't be used, a new game starts against Tree frog, and the scoreboard says "Your saved game couldn't be read, so this is a new one." That stays, even after a reload, until the first hop or until a new game is started in any tab. A tab that already has the game open plays on, and saves it again at the next turn.
 
@@ -78,9 +83,12 @@ If a save can't be used, a new game starts against Tree frog, and the scoreboard
 - Flights, slides and bounces, against distances worked out by hand and on generated presses.
 - That a frog comes down on its line, in every direction from each bank and corner and from generated spots.
 - That a pull grows evenly and reaches 100% within the picture, in every direction from each bank and corner and from generated spots.
-- That the pond treats the sides alike. Hops are compared exactly with their mirror images, for every press from five spots, and in every direction from generated spots.
+- That the pond treats the sides alike. Hops are compared exactly with their mirror images, for every press from five spots, and in every direction from generated spots. Games of flops in a crowded pond are compared with their mirror images too.
+- How far and which way a frog is washed, in cases worked out by hand and against a model in generated games.
 - How much each opponent's hand shakes, that the page plays as the chosen one and makes the hop that it showed, and that its best player usually beats its worst.
 - The opponent's spite, its allowance for near misses and its choice between equal moves, in one position each.
+- That each opponent flops to make a rescue and keeps a flop that would gain little, in one position each, and that a flop frees a friend in at least 10 of Tree frog's 20 games against itself.
+- When **Flop** can be chosen, and that the choice goes back to **Leap**.
 - That the page passes when it has to, and who goes first after **Play again**.
 - The layout of the piles, and what the page draws and says.
 - That the player is told whenever a damaged save is dropped, and that a game saved by an earlier version opens.
