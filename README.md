@@ -9,13 +9,15 @@ It's a web page of HTML and SVG, written in Stet. Stet's pages are experimental,
     stet prove
 
 ## How to play
-Pull a frog back and let go, or use the sliders, or the keys that the **?** button lists. A frog goes away from where its rim is pressed. The very edge gives a high **lob**, further in gives a **leap**, and further still a low **skim** with a long slide. A **flop** lands on its belly, and its splash washes a sitter off its hostage. Dots show the first two thirds of the way, and **Show landing** shows the rest, with a splash's reach and where each washed frog will stop. To call a pull off, go back onto the frog or press Escape. A right click, or choosing another frog, calls it off too. A touch that moves less than 12 pixels is a tap, which only chooses the frog.
+Pull a frog back and let go, or use the sliders, or the keys that the **?** button lists. A frog goes away from where its rim is pressed. The very edge gives a high **lob**, further in gives a **leap**, and further still a low **skim** with a long slide, which slips under friends. A **flop** lands on its belly, and its splash washes a sitter off its hostage. Dots show the first two thirds of the way, and **Show landing** shows the rest, with a splash's reach and where each washed frog will stop. To call a pull off, go back onto the frog or press Escape. A right click, or choosing another frog, calls it off too. A touch that moves less than 12 pixels is a tap, which only chooses the frog.
 
 A pull starts at the frog's rim, and grows evenly to 100%. It gets there 156 from the frog's middle, or where its line meets the edge of the pond's picture if that's nearer, and the track that's drawn is as long. The picture is 960 by 800 on every screen, counting the corners that are drawn rounded.
 
 **New game** chooses a friend or one of three opponents. The game is saved in the browser after each turn, and the page warns if it can't be. Tabs share the game, the sound and **Show landing**.
 
 ## The rules
+**An open question for the owner:** where should a skimmer lie if it overlaps both a rival and a friend that this rival is holding down? It can't be over the rival and under the friend, since the layers would make a cycle. For now it ends on top of both (see "The skim").
+
 From the brief:
 - A frog can hop only if no other frog overlaps it from above, and the layers never contain a cycle.
 - A side with no free frog passes, and the game ends if neither can move.
@@ -26,7 +28,7 @@ Where the brief is silent:
 - A frog whose middle stops on the log is home for good, and the very edge of the bark counts. It can't hop, pin or be pinned.
 - The side with more frogs home wins. If that's level, the side with fewer frogs pinned wins, and otherwise it's a draw.
 - A frog pins its friends as well as its rivals. Rims that only touch don't overlap.
-- The frog that hops always ends up on top. A lob, a leap or a skim moves no other frog.
+- A frog that lobs, leaps or flops ends up on top of everything. A lob, a leap or a skim moves no other frog.
 - A frog's back slows a slide over the water, whether it's a friend's or a rival's.
 - A frog bounces off the banks and the side of the log, so it has to come down on the log to score. A bounce costs half of the slide that's left, and a slide that only runs alongside isn't a bounce.
 - A flight keeps its line, and comes down at the nearest whole spot. If that line would take the frog's middle nearer than 64 to the picture's edge, it drops where it first gets that near, and still has its whole slide. So a frog at a bank drops where it is if it's thrown into the bank at any angle, and flies the whole way if it's thrown exactly alongside.
@@ -34,6 +36,12 @@ Where the brief is silent:
 - The press alone decides the hop. The page plays by the same physics, with a shaky hand.
 - The opponents play for points and not just for the win, on their last turn too.
 - **Play again** lets the other side go first.
+
+The skim:
+- A frog that skims ends under each friend that it overlaps where it stops, and on top of each rival, whichever of them hopped last. A friend that it lay on before counts like any other.
+- It never changes who lies on whom among the others, and the layers never contain a cycle. So it stays on top of a friend that's beneath a rival that it overlaps, whether that rival lies on the friend or on a chain of frogs that leads down to it. It still slips under its other friends.
+- A skimmer that's under a friend is pinned like any other frog, and still pins the frogs beneath it.
+- The friends that it slips under, and the frogs on top of those, count as having landed just after it. So their pile comes first in the side view, and that's the order that they keep if a splash is just as near to one of them as to another frog.
 
 The belly flop:
 - A flop flies 180 at full strength, drops at a bank as any hop does, and has no slide. One that comes down on the log is home, and makes no splash.
