@@ -3,6 +3,7 @@ import json { Json }
 import ./frogs { Frog, Name, Place, Side }
 import ./plain
 import ./pond { Spot, splash_reach }
+import ./skims
 
 pub const frog_count = 12
 
@@ -177,6 +178,13 @@ pub fn Game.hop(edit self, name: Name, to: Spot) -> Bool {
   @frogs[Int(name)] = Frog { name, place: place_at(to), layer: @next_layer() }
   @dizzy = []
   @turns_taken += 1
+  true
+}
+
+// The same for a skim, which ends under the friends that are there.
+pub fn Game.skim(edit self, name: Name, to: Spot) -> Bool {
+  if not @hop(name, to) { return false }
+  @frogs = skims.slip_under(@frogs, @frog(name))
   true
 }
 
