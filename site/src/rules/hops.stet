@@ -134,6 +134,7 @@ fn wash(frog: Frog, hop: Hop) -> Wash {
 
 // Makes a hop that was traced in this game. Returns false if the rules refuse it.
 pub fn Hop.play(self, edit game: Game) -> Bool {
+  if @bite == :inner { return game.skim(@name, @end) }
   if @bite != :flop { return game.hop(@name, @end) }
   stops = washes(game, self).map(it => it.end)
   game.flop(@name, @end, stops)

@@ -14,6 +14,15 @@ pub fn hostages(game: Game, name: Name) -> List<Name> {
   Name.all.filter(other => game.frog(name).holds(game.frog(other)))
 }
 
+// The frogs that are holding this one down.
+pub fn holders(game: Game, name: Name) -> List<Name> {
+  claim every other: Name {
+    result.has(other) == plain.lies_on(game.frog(other), game.frog(name))
+  }
+
+  Name.all.filter(other => game.frog(other).holds(game.frog(name)))
+}
+
 // A frog's place in the picture. Level 0 is the water, and the pile's leftmost frog has an x of 0.
 pub data Perch { key name: Name, x: F64, level: Int }
 

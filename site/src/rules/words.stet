@@ -28,9 +28,13 @@ fn freed(before: Game, after: Game) -> List<Name> {
 pub fn hop_news(before: Game, after: Game, name: Name) -> Text {
   frog = after.frog(name)
   held = piles.hostages(after, name)
+  holders = piles.holders(after, name)
 
   landing = if frog.is_home() {
     "reaches the log!"
+  } else if not holders.is_empty() {
+    "slips under {listed(holders)}"
+      + if held.is_empty() { "." } else { ", and sits on {listed(held)}." }
   } else if not held.is_empty() {
     "sits on {listed(held)}."
   } else if frog.spot() is some(spot)

@@ -149,7 +149,8 @@ fn landing_noise(hop: Hop) -> sound.Noise {
 fn outcome_noise(hop: Hop) -> sound.Noise? {
   if @current.is_over() { return :finale }
   if hop.end.is_on_log() { return :home }
-  if piles.hostages(@current, hop.name).is_empty() { none } else { :croak }
+  is_piled = not @current.is_free(hop.name) or not piles.hostages(@current, hop.name).is_empty()
+  if is_piled { :croak } else { none }
 }
 
 // The pause is for reading why the turn is lost.
