@@ -196,3 +196,13 @@ test "the page doesn't try to flop once it has none left" {
 
   expect choices(game, :bullfrog).all(move => move.press.bite != :flop)
 }
+
+test "the page skims under two friends to sit on a rival, where a leap would pin them both" {
+  gate: List<(Name, Spot)> = [(:amber, at(480, 360)), (:basil, at(420, 400)), (:dill, at(540, 400))]
+  game = idle_until(arranged(gate + [(:clover, at(480, 600))]), 9)
+  moves = choices(game, each(Skill.treefrog, Skill.bullfrog))
+  expect moves.all(move => move.name == :clover and move.press.bite == :inner)
+
+  after = after_reply(game)
+  expect after.is_free(:basil) and after.is_free(:dill) and not after.is_free(:amber)
+}
