@@ -1,5 +1,5 @@
-// Whole games in a crowded pond, against a model of the flop's rules and against their mirror
-// images.
+// Whole games in a crowded pond, with and without skims, against a model of the flop's rules and
+// against their mirror images.
 import random { Rng }
 import ./examples { at, mirrored }
 import ./frogs { Name, Side }
@@ -84,6 +84,7 @@ test "a game of flops keeps to the model, and its mirror image ends in the mirro
 ) {
   // These are open water, the log and its top bank, a corner, and Green's camp.
   corner = each(at(390, 330), at(250, 64), at(716, 64), at(64, 556))
+  has_skims = each(false, true)
   var rng = random.new(seed), game = Game(first), image = Game(first.rival()), flops = [2, 2]
   while not game.is_over() {
     before = copy game
@@ -103,7 +104,14 @@ test "a game of flops keeps to the model, and its mirror image ends in the mirro
     name = ready[rng.below(ready.size)]
     if rng.below(32) >= before.turns_taken {
       to = gathering_spot(corner, edit rng)
-      expect game.hop(name, to) and image.hop(twin(name), mirrored(to)) and game.dizzy.is_empty()
+      if has_skims and rng.below(2) == 0 {
+        expect game.skim(name, to) and image.skim(twin(name), mirrored(to))
+      } else {
+        expect game.hop(name, to) and image.hop(twin(name), mirrored(to))
+      }
+
+      expect game.dizzy.is_empty()
+      expect_mirror_image(game, image)
       continue
     }
 
