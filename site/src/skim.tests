@@ -114,3 +114,9 @@ test "a splash washes the friend off a skimmer, who stays put and can hop" {
     == ["570 400", "390 400", "480 449"]
   expect tab.is_disabled("Basil, dizzy") and tab.is_enabled("Clover")
 }
+
+test "the help says that a skim slips under friends" {
+  tab = open_tab("/")
+  tab.click("How to play")
+  expect tab.has_text(css("dialog"), "A skim slips under the friends where it stops")
+}

@@ -28,6 +28,10 @@ pub view Help(on.close) {
           "A frog can't hop while any other, even a friend, lies on any part of it. Backs are "
           "sticky, so slides tend to end on them. If none of yours can hop, you pass."
         </p>
+        <p>
+          "A skim slips under the friends where it stops, unless a rival that it sits on is "
+          "holding them down."
+        </p>
         <h3>"Flop"</h3>
         <p>
           "Each side has {flops_each} flops a game. A "
