@@ -70,7 +70,8 @@ fn give_turn(edit game: Game, side: Side) {
   _ = game.hop(idler, idler.start)
 }
 
-// After these hops Clover is at 480 600, and a skim straight ahead at 70% reaches a frog at 480 400.
+// After these hops Clover is at 480 600, and a skim straight ahead at 70% reaches a frog at
+// 480 400.
 pub fn before_skim(hops: [(Name, Spot)]) -> Game { arranged([(Name.clover, at(480, 600))] + hops) }
 
 // Amber pins Basil, and Clover can wash her off by flopping straight ahead at 70%.

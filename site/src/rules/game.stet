@@ -183,8 +183,87 @@ pub fn Game.hop(edit self, name: Name, to: Spot) -> Bool {
 
 // The same for a skim, which ends under the friends that are there.
 pub fn Game.skim(edit self, name: Name, to: Spot) -> Bool {
-  if not @hop(name, to) { return false }
-  @frogs = skims.slip_under(@frogs, @frog(name))
+  spec before = old self
+  claim result == before.may_hop(name)
+  claim if not result { identical(self, before) }
+  claim @first == before.first and every side: Side { @flops_left(side) == before.flops_left(side) }
+  claim if result {
+    @turns_taken == before.turns_taken + 1 and @turn() != before.turn() and @dizzy.is_empty()
+  }
+
+  claim if result {
+    @frog(name).place == if plain.is_within_bark(to.x, to.y) { Place.log } else { :water(to) }
+  }
+
+  claim every side: Side {
+    @score(side) - before.score(side)
+      == if result and side == name.side and @frog(name).is_home() { 1 } else { 0 }
+  }
+
+  // It moves no other frog, and never changes who lies on whom among them.
+  claim every other: Name {
+    other == name or @frog(other).place == before.frog(other).place
+  }
+
+  claim every a: Name {
+    every b: Name {
+      a == name
+        or b == name
+        or plain.lies_on(@frog(a), @frog(b)) == plain.lies_on(before.frog(a), before.frog(b))
+    }
+  }
+
+  // It ends on top of every rival that it overlaps.
+  claim if result {
+    every rival: Name {
+      if rival.side != name.side and plain.meets(@frog(rival), @frog(name)) {
+        plain.lies_on(@frog(name), @frog(rival))
+      }
+    }
+  }
+
+  // It ends under every friend that it overlaps, unless that would make a cycle.
+  spec others = before.frogs.filter(frog => frog.name != name)
+  claim if result {
+    every friend: Name {
+      if friend != name and friend.side == name.side and plain.meets(@frog(friend), @frog(name)) {
+        plain.lies_on(@frog(friend), @frog(name))
+          or plain.is_kept_down(before.frog(friend), others, @frog(name))
+      }
+    }
+  }
+
+  // It never pins a friend that nobody else was pinning.
+  claim if result {
+    every friend: Name {
+      if friend.side == name.side and plain.lies_on(@frog(name), @frog(friend)) {
+        plain.is_covered(before.frog(friend), others)
+      }
+    }
+  }
+
+  if not @may_hop(name) { return false }
+  skimmer = Frog { name, place: place_at(to), layer: @next_layer() }
+  @frogs[Int(name)] = skimmer
+  spec landed = @frogs
+  prove landed.filter(frog => frog.name != name) == others
+  prove every other: Name { other == name or landed[Int(other)] == before.frog(other) }
+  @frogs = skims.slip_under(@frogs, skimmer)
+  @dizzy = []
+  @turns_taken += 1
+  prove every other: Name { @frog(other).place == landed[Int(other)].place }
+  prove every a: Name {
+    every b: Name {
+      if a != name and b != name and before.frog(a).holds(before.frog(b)) {
+        @frog(a).layer > @frog(b).layer
+      }
+    }
+  }
+
+  prove every a: Name {
+    every b: Name { a == b or before.frog(a).layer != before.frog(b).layer }
+  }
+
   true
 }
 

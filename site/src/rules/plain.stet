@@ -15,6 +15,29 @@ pub spec fn is_covered(frog: Frog, frogs: [Frog]) -> Bool {
   any other in frogs { lies_on(other, frog) }
 }
 
+// Whether either frog would lie on the other, whatever their layers are.
+pub spec fn meets(frog: Frog, other: Frog) -> Bool {
+  frog.place is :water(a)
+    and other.place is :water(b)
+    and (a.x - b.x) * (a.x - b.x) + (a.y - b.y) * (a.y - b.y) < 72 * 72
+}
+
+// Whether `frog` is `top`, or a chain of frogs that lie on each other leads down to it from `top`.
+pub spec fn bears_on(top: Frog, frog: Frog, frogs: [Frog]) -> Bool {
+  decreases top.layer - frog.layer
+
+  frog == top or any above in frogs {
+    lies_on(above, frog) and above.layer <= top.layer and bears_on(top, above, frogs)
+  }
+}
+
+// Whether one of the rivals that the skimmer meets bears on the frog.
+pub spec fn is_kept_down(frog: Frog, others: [Frog], skimmer: Frog) -> Bool {
+  any rival in others {
+    rival.name.side != skimmer.name.side and meets(rival, skimmer) and bears_on(rival, frog, others)
+  }
+}
+
 pub spec fn squared_gap(frog: Frog, x: Int, y: Int) -> Int {
   if frog.place is :water(spot) {
     (spot.x - x) * (spot.x - x) + (spot.y - y) * (spot.y - y)

@@ -90,7 +90,15 @@ pub fn snap(move: Move) {
     name == move.name
       and last hops.trace(position, name, move.press) returned some(traced)
       and traced.end == to
-      and move.press.bite != :flop
+      and move.press.bite is :edge | :middle
+  }
+
+  // Only a skim slips under friends.
+  claim before Game.skim(position, name, to) {
+    name == move.name
+      and last hops.trace(position, name, move.press) returned some(traced)
+      and traced.end == to
+      and move.press.bite == :inner
   }
 
   // Only a flop moves other frogs, and they too go where the physics sends them.
