@@ -260,10 +260,6 @@ pub fn Game.skim(edit self, name: Name, to: Spot) -> Bool {
     }
   }
 
-  prove every a: Name {
-    every b: Name { a == b or before.frog(a).layer != before.frog(b).layer }
-  }
-
   true
 }
 

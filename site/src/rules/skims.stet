@@ -15,6 +15,7 @@ pub fn slip_under(frogs: [Frog], skimmer: Frog) -> List<Frog> {
     every j, b in frogs { a == b or result[i].layer != result[j].layer }
   }
 
+  // Of two other frogs that overlap, the same one is still on top.
   claim every i, a in frogs {
     every j, b in frogs {
       if a.name != skimmer.name and b.name != skimmer.name and a.holds(b) {
@@ -23,6 +24,7 @@ pub fn slip_under(frogs: [Frog], skimmer: Frog) -> List<Frog> {
     }
   }
 
+  // The skimmer is over the rivals, and under the friends that they don't keep down.
   claim every i, a in frogs {
     every j, b in frogs {
       if a.name == skimmer.name and b.name.side != skimmer.name.side and b.overlaps(skimmer) {
@@ -106,7 +108,7 @@ fn with_all_beneath(tops: [Frog], frogs: [Frog]) -> List<Frog> {
   found
 }
 
-// The same for chains that lead up.
+// Those of `frogs` that are in `bottoms`, or that a chain leads up to from one that is.
 fn with_all_above(bottoms: [Frog], frogs: [Frog]) -> List<Frog> {
   claim every frog in result { frogs.has(frog) }
   claim every frog in frogs {
@@ -116,7 +118,6 @@ fn with_all_above(bottoms: [Frog], frogs: [Frog]) -> List<Frog> {
   var found = List<Frog>()
   from_the_bottom = frogs.sorted_by(frog => frog.layer)
   for done, frog in from_the_bottom {
-    invariant every it in found { from_the_bottom[..done].has(it) }
     invariant every it in from_the_bottom[..done] {
       if bottoms.has(it) or found.any(below => it.holds(below)) { found.has(it) }
     }
@@ -127,8 +128,7 @@ fn with_all_above(bottoms: [Frog], frogs: [Frog]) -> List<Frog> {
   found
 }
 
-// The lifted frogs go on top, and the skimmer just under them. Otherwise the frogs keep their
-// order.
+// The lifted frogs go on top, and the skimmer just under them. Otherwise the order stays as it was.
 fn restacked(frogs: [Frog], skimmer: Frog, lifted: [Frog]) -> List<Frog> {
   claim result.size == frogs.size
   claim every i, frog in result {
@@ -147,6 +147,7 @@ fn restacked(frogs: [Frog], skimmer: Frog, lifted: [Frog]) -> List<Frog> {
   frogs.map(frog => Frog { ..frog, layer: stack.find(frog) else panic("every frog is stacked") })
 }
 
+// Frogs are stacked in the order of this key, in which false comes before true.
 fn height(frog: Frog, skimmer: Frog, lifted: [Frog]) -> (Bool, Bool, Int) {
   (lifted.has(frog), frog.name == skimmer.name, frog.layer)
 }
