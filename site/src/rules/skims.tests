@@ -63,8 +63,16 @@ test "the pile that a skimmer joins is listed first, as the one that was landed 
     == [[Name.basil, :clover], [Name.amber, :dill]]
 }
 
-test "a skim onto the log takes the next seat, and leaves the others theirs" {
+test "of two frogs that are as near to a splash, a skim only reorders one that it slipped under" {
+  (stop, order) = each((at(300, 600), [Name.basil, :amber]), (at(350, 400), [Name.amber, :basil]))
+  var game = arranged([(:basil, at(400, 400)), (:amber, at(560, 400))])
+  expect game.skim(:clover, stop)
+  expect game.washed_by(:tango, at(480, 400)).map(frog => frog.name) == order
+}
+
+test "a skim onto the log takes the next seat, and no skim changes the others' seats" {
   var game = arranged([(:fern, mid_log), (:basil, mid_log)])
+  expect game.skim(:kale, Name.dill.start) and game.hop(:tango, mid_log)
   expect game.skim(:clover, mid_log) and game.score(:green) == 3
   expect [Name.fern, :basil, :clover].map(name => motion.resting_point(game, game.frog(name)))
     == [Vector { x: 378.0, y: 122.0 }, Vector { x: 378.0, y: 159.0 }, Vector { x: 418.0, y: 122.0 }]

@@ -404,6 +404,19 @@ test "a game that an earlier version saved still opens" {
   expect tab.texts(css(".flops")) == ["1 flop left", "2 flops left"] and not says_save_was_lost(tab)
 }
 
+test "a friend that was skimmed onto in an earlier version is still underneath" {
+  on_dill = earlier_save.replace(`"x":64,"y":400`, `"x":170,"y":660`)
+  tab = open_blank_tab()
+  tab.store(:local, "match", on_dill)
+  tab.visit("/")
+  expect tab.texts(css(".pile li")) == ["Basil pins Dill"]
+
+  // A skim under another friend numbers the layers afresh, and leaves that pile as it was.
+  hop(tab, "Clover", "Skim", 120, 12)
+  tab.reload()
+  expect tab.texts(css(".pile li")) == ["Fern pins Clover", "Basil pins Dill"]
+}
+
 test "the game goes on when nothing can be saved" {
   tab = open_for_friends()
   tab.set_storage_full(true)
