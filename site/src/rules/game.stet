@@ -248,7 +248,14 @@ pub fn Game.skim(edit self, name: Name, to: Spot) -> Bool {
   spec landed = @frogs
   prove landed.filter(frog => frog.name != name) == others
   prove every other: Name { other == name or landed[Int(other)] == before.frog(other) }
-  @frogs = skims.slip_under(@frogs, skimmer)
+
+  // Most skims meet no friend, and the opponents try out hundreds for each move.
+  if @frogs.any(
+    frog => frog.name != name and frog.name.side == name.side and frog.overlaps(skimmer)
+  ) {
+    @frogs = skims.slip_under(@frogs, skimmer)
+  }
+
   @dizzy = []
   @turns_taken += 1
   prove every other: Name { @frog(other).place == landed[Int(other)].place }
