@@ -54,13 +54,15 @@ The belly flop:
 - Every opponent flops when it pays.
 
 ## What's proved
-These hold for every game. Overlapping, the log's edge, whom a splash washes and the counts are stated afresh in site/src/rules/plain.stet, which shares no function or constant with the code.
+These hold for every game. Overlapping, the log's edge, whom a splash washes, the chains that keep a friend down and the counts are stated afresh in site/src/rules/plain.stet, which shares no function or constant with the code.
 
 The game:
 - There are always twelve frogs, six a side. No two share a layer, and none is in the water with its middle on the log.
 - A game starts with every frog at its starting place, none pinned or dizzy, and two flops a side. The side that it's given goes first. Handing it the player's choice is only tested.
 - A frog may hop exactly when it's before sundown, it's that side's turn, the frog is in the water and isn't dizzy, and no higher frog overlaps it. It may flop exactly when it may hop and its side has a flop left. A hop or a flop that's refused changes nothing.
-- A frog that's sent to a spot on the log is home. Otherwise it ends up where it was sent, on top of every frog that it overlaps. Every hop hands over the turn, and only a flop moves another frog.
+- A frog that's sent to a spot on the log is home. Otherwise it ends up where it was sent, and unless it skimmed, on top of every frog that it overlaps. Every hop hands over the turn, and only a flop moves another frog.
+- A skimmer ends on top of every rival that it overlaps. It ends under every friend that it overlaps, unless one of those rivals lies on that friend, or on a chain of frogs that leads down to it. So it never pins a friend that no other frog was pinning.
+- A skim never changes who lies on whom among the other frogs. The order that it leaves among frogs that don't overlap is only tested.
 - A flop that isn't on the log washes exactly the other frogs in the water that are less than 120 away and under no frog but the flopper. Every other frog stays as it was, so a splash never moves one that's covered or home. Nobody scores by being washed.
 - The flopper ends above every frog, and the washed frogs above all that stayed put. Of two washed frogs the nearer is higher, and two that were as near keep their order.
 - After a flop the washed rivals are dizzy, and nobody else is. After any other hop, or a pass, nobody is. Only the side whose turn it is can have a dizzy frog.
@@ -77,8 +79,8 @@ The physics, whose distances and directions are only tested:
 
 The page:
 - The opponent finds a move whenever there is one, only chooses a frog that may hop, and only flops if it has a flop left.
-- Every hop that's played, by a person or the page, goes where the physics sends that frog for that press, and so does each frog that it washes. It's played as a flop exactly when that's the press. Turning a drag or a key into a press, and that the press is then played, are only tested. This proof relies on Stet's experimental model of a page.
-- The list of the frogs that a frog pins is exact. Drawing it is only tested.
+- Every hop that's played, by a person or the page, goes where the physics sends that frog for that press, and so does each frog that it washes. It's played as a skim or a flop exactly when that's the press. Turning a drag or a key into a press, and that the press is then played, are only tested. This proof relies on Stet's experimental model of a page.
+- The lists of the frogs that a frog pins, and of those that pin it, are exact. Drawing them and putting them in the news are only tested.
 
 The proofs don't rule out a panic, or show that a slide comes to an end.
 
@@ -91,15 +93,17 @@ If a save can't be used, a new game starts against Tree frog, and the scoreboard
 - Flights, slides and bounces, against distances worked out by hand and on generated presses.
 - That a frog comes down on its line, in every direction from each bank and corner and from generated spots.
 - That a pull grows evenly and reaches 100% within the picture, in every direction from each bank and corner and from generated spots.
-- That the pond treats the sides alike. Hops are compared exactly with their mirror images, for every press from five spots, and in every direction from generated spots. Games of flops in a crowded pond are compared with their mirror images too.
+- That the pond treats the sides alike. Hops are compared exactly with their mirror images, for every press from five spots, and in every direction from generated spots. Games of flops and skims in a crowded pond are compared with their mirror images too.
 - How far and which way a frog is washed, in cases worked out by hand and against a model in generated games.
 - How much each opponent's hand shakes, that the page plays as the chosen one and makes the hop that it showed, and that its best player usually beats its worst.
 - The opponent's spite, its allowance for near misses and its choice between equal moves, in one position each.
 - That each opponent flops to make a rescue and keeps a flop that would gain little, in one position each, and that a flop frees a friend in at least 10 of Tree frog's 20 games against itself.
+- That Tree frog and Bullfrog skim under two friends to sit on a rival, in one position. Every opponent tries its moves out by the game's own rules.
+- That a skim's pile comes first in the side view, that no skim changes the seats on the log, and the order in which a splash then takes two frogs that are as near, in one position each.
 - When **Flop** can be chosen, and that the choice goes back to **Leap**.
 - That the page passes when it has to, and who goes first after **Play again**.
 - The layout of the piles, and what the page draws and says.
-- That the player is told whenever a damaged save is dropped, and that a game saved by an earlier version opens.
+- That the player is told whenever a damaged save is dropped, and that a game saved by an earlier version opens with its piles as they were.
 - Dragging, touch, keys, interrupted gestures, reloads, two tabs, and damaged or full storage.
 
 The tests run the code that makes the sounds, but nothing checks how they sound.
