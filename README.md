@@ -54,35 +54,39 @@ The belly flop:
 - Every opponent flops when it pays.
 
 ## What's proved
-These hold for every game. Overlapping, the log's edge, whom a splash washes, the chains that keep a friend down and the counts are stated afresh in site/src/rules/plain.stet, which shares no function or constant with the code.
+These rules hold in every game, from one turn to the next. The proofs have three gaps:
+- **What you see.** That the pond, the side view, the scoreboard, the news and the result show the game truly is only tested.
+- **Saving.** That a reload or another tab gets the same game is only tested. If a turn couldn't be saved, a reload takes it back, with any point that it scored or flop that it spent.
+- **Getting stuck.** Nothing proves that the page never stops with an error, or that a slide comes to an end.
 
 The game:
 - There are always twelve frogs, six a side. No two share a layer, and none is in the water with its middle on the log.
-- A game starts with every frog at its starting place, none pinned or dizzy, and two flops a side. The side that it's given goes first. Handing it the player's choice is only tested.
+- A game starts with every frog at its starting place, none pinned or dizzy, and two flops a side. That the side you chose goes first is only tested.
 - A frog may hop exactly when it's before sundown, it's that side's turn, the frog is in the water and isn't dizzy, and no higher frog overlaps it. It may flop exactly when it may hop and its side has a flop left. A hop or a flop that's refused changes nothing.
-- A frog that's sent to a spot on the log is home. Otherwise it ends up where it was sent, and unless it skimmed, on top of every frog that it overlaps. Every hop hands over the turn, and only a flop moves another frog.
+- A frog that stops on the log is home. One that stops in the water lies on top of every frog that it overlaps, unless it skimmed.
+- Every hop hands over the turn, and only a flop moves another frog.
 - A skimmer ends on top of every rival that it overlaps. It ends under every friend that it overlaps, unless one of those rivals lies on that friend, or on a chain of frogs that leads down to it. So it never pins a friend that no other frog was pinning.
-- A skim never changes who lies on whom among the other frogs. The order that it leaves among frogs that don't overlap is only tested.
+- A skim never changes who lies on whom among the other frogs. It can change the order of frogs that don't overlap, and how it does that is only tested.
 - A flop that isn't on the log washes exactly the other frogs in the water that are less than 120 away and under no frog but the flopper. Every other frog stays as it was, so a splash never moves one that's covered or home. Nobody scores by being washed.
 - The flopper ends above every frog, and the washed frogs above all that stayed put. Of two washed frogs the nearer is higher, and two that were as near keep their order.
 - After a flop the washed rivals are dizzy, and nobody else is. After any other hop, or a pass, nobody is. Only the side whose turn it is can have a dizzy frog.
 - Each flop costs its side one of its two, and nothing gives one back.
 - No chain of frogs that hold each other down ever comes back to its first.
-- A pass is allowed exactly when the game isn't over and the side has no frog that may hop. It uses up the turn, and moves no frog.
+- A pass is allowed exactly when the game isn't over and the side has no frog that may hop. It uses up the turn, and moves no frog. That the page then passes for you is only tested.
 - The game is over exactly when the sun has set or every frog is home, so piles never bring it to a stop.
 - A side's score is the number of its frogs that are home, and it never falls. The higher score wins, and then the side with fewer frogs under any other frog. Otherwise it's a draw.
 
-The physics, whose distances and directions are only tested:
-- A frog that doesn't come down on the log doesn't end on it. The code makes sure of that last, by moving a frog off the log if rounding put it there. That the bounce has already kept it off is only tested.
-- A hopping frog's slide is worked out among the backs of all the other frogs in the water, and no others. How they slow it is only tested.
-- A washed frog's slide is worked out among no backs, and doesn't end on the log. The code makes sure of that last in the same way.
+The physics:
+- A frog has to come down on the log to score, and a washed frog never ends on it. This holds because a last step moves such a frog off the log if it's there. That it bounces off first is only tested.
+- A hop's slide is worked out from the backs of all the other frogs in the water, and a washed frog's slide from none. That a back slows a slide is only tested.
+- Nothing else about where a frog stops is proved. How far it goes, which way, and even that a good hop stays on the log are only tested.
 
 The page:
 - The opponent finds a move whenever there is one, only chooses a frog that may hop, and only flops if it has a flop left.
-- Every hop that's played, by a person or the page, goes where the physics sends that frog for that press, and so does each frog that it washes. It's played as a skim or a flop exactly when that's the press. Turning a drag or a key into a press, and that the press is then played, are only tested. This proof relies on Stet's experimental model of a page.
-- The lists of the frogs that a frog pins, and of those that pin it, are exact. Drawing them and putting them in the news are only tested.
+- A person and the page play by the same physics. A hop stops where the physics says for its press, and so does each frog that it washes. It counts as a skim or a flop exactly when that's the press. That your drag or key gives the right press, and that the hop is then made, are only tested.
+- The lists of whom each frog pins, and who pins it, are exact.
 
-The proofs don't rule out a panic, or show that a slide comes to an end.
+The proof about hops on the page relies on Stet's experimental model of a page. The proofs take their measurements, such as a frog's width and the log's edge, from site/src/rules/plain.stet, which shares no function or constant with the code that it checks.
 
 ## What's checked as it runs
 A saved game is checked as it's loaded, for the twelve frogs, their layers, the banks, the log, the number of turns and of flops, and that any dizzy frog is in the water and on the side that's to play. Nothing checks that its position could have been reached by play.
