@@ -16,8 +16,6 @@ A pull starts at the frog's rim, and grows evenly to 100%. It gets there 156 fro
 **New game** chooses a friend or one of three opponents. The game is saved in the browser after each turn, and the page warns if it can't be. Tabs share the game, the sound and **Show landing**.
 
 ## The rules
-**An open question for the owner:** where should a skimmer lie if it overlaps both a rival and a friend that this rival is holding down? It can't be over the rival and under the friend, since the layers would make a cycle. For now it ends on top of both (see "The skim").
-
 From the brief:
 - A frog can hop only if no other frog overlaps it from above, and the layers never contain a cycle.
 - A side with no free frog passes, and the game ends if neither can move.
