@@ -1,4 +1,5 @@
 // That the pond and the scoreboard stay in sight on a small screen.
+import random
 import test_tabs { BoundingBox, BrowserTab, css, open_blank_tab, wait }
 import ./steps { position }
 
@@ -46,4 +47,48 @@ test "a finger pulls a frog on a phone that's on its side" {
   tab.finger_up()
   wait(1500ms)
   expect position(tab, "fern") == "253 424"
+}
+
+// Screens within README.md's limits: the least ones, each side of every size at which the layout
+// changes, and some that are drawn at random.
+fn screens() -> List<Screen> {
+  var rng = random.new(1)
+  drawn =
+    List.filled_by(60, _ => Screen { width: 375 + rng.below(1100), height: 360 + rng.below(700) })
+  edges = [375, 552, 553, 639, 640, 667, 900, 901, 2560].flat_map(
+    width => [360, 552, 553, 667, 668, 900, 1440].map(height => Screen { width, height })
+  )
+
+  (edges + drawn).filter(screen => {
+    least = if screen.is_sideways() { least_sideways } else { least_upright }
+    screen.width >= least.width and screen.height >= least.height
+  })
+}
+
+fn Screen.is_sideways(self) -> Bool { @width > @height }
+
+test "every screen within the limits shows the pond and the scoreboard, even with a warning" {
+  set_time_limit(2m)
+  tab = open_blank_tab()
+
+  // A touch screen gets larger buttons, and a warning makes the scoreboard taller.
+  (has_touch, has_warning) = each((false, false), (true, false), (true, true))
+  if has_touch { tab.add_touch_screen() }
+  tab.visit("/")
+  if has_warning {
+    tab.set_storage_full(true)
+    tab.click("New game")
+    tab.click("Start")
+    expect tab.count(css(".warning")) == 1
+  }
+
+  for screen in screens() {
+    tab.resize(screen.width, screen.height)
+    expect (screen, out_of_sight(tab, screen)) == (screen, [])
+    pond = tab.bounding_box(css(".board"))
+    expect pond.height >= (if screen.is_sideways() { 280.0 } else { 240.0 })
+    expect pond.width.is_near(pond.height * 1.2, 0.1)
+    expect not pond.overlaps(tab.bounding_box(css(`[aria-label="Score"]`)))
+    expect not tab.overflows_horizontally(css("html, .panel, .team"))
+  }
 }
