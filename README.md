@@ -15,6 +15,9 @@ A pull starts at the frog's rim, and grows evenly to 100%. It gets there 156 fro
 
 **New game** chooses a friend or one of three opponents. The game is saved in the browser after each turn, and the page warns if it can't be. Tabs share the game, the sound and **Show landing**.
 
+## The screen
+At ordinary text size, the page opens with the whole pond and the scoreboard in view together, on any screen from **667 by 360** on its side or **375 by 553** upright. On its side the pond is at least 280 high. The controls and the side view may need scrolling.
+
 ## The rules
 From the brief:
 - A frog can hop only if no other frog overlaps it from above, and the layers never contain a cycle.
@@ -104,6 +107,7 @@ If a save can't be used, a new game starts against Tree frog, and the scoreboard
 - That a skim's pile comes first in the side view, that no skim changes the seats on the log, and the order in which a splash then takes two frogs that are as near, in one position each.
 - When **Flop** can be chosen, and that the choice goes back to **Leap**.
 - That the page passes when it has to, and who goes first after **Play again**.
+- That the pond and the scoreboard open in view, on about a hundred screens within the limits, with a mouse and with a touch screen.
 - The layout of the piles, and what the page draws and says.
 - That the player is told whenever a damaged save is dropped, and that a game saved by an earlier version opens with its piles as they were.
 - Dragging, touch, keys, interrupted gestures, reloads, two tabs, and damaged or full storage.

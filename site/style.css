@@ -13,7 +13,7 @@
   --sun: #ffd45e;
 }
 
-body { background: var(--night); color: var(--cream) }
+body { display: flex; flex-direction: column; min-height: 100dvh; background: var(--night); color: var(--cream) }
 
 /* The sides differ in lightness and in markings too, for people who can't tell these hues apart. */
 .side-green { --skin: #b2e65a; --shade: #7db638; --outline: #2b5216; --ink: #c2f070 }

@@ -1,25 +1,40 @@
-/* The pond is as large as the window's height allows, and the panels stand beside it. */
+/* The pond is as large as the window's height allows, but at least 280 high, and the panels stand
+   beside it. */
 main {
   display: grid;
-  grid-template: "header header" 44px "stage beside" auto / minmax(0, max(480px, (100dvh - 84px) * 1.2)) 372px;
-  place-content: center;
+  grid-template: "header header" 44px "stage above" auto "stage below" 1fr / minmax(0, max(336px, (100dvh - 84px) * 1.2)) 372px;
+  justify-content: center;
   gap: 8px 16px;
-  min-height: 100dvh;
+  margin-block: auto;
   padding: 12px 16px 20px;
   background: var(--night);
   color: var(--cream);
 }
 
+.game { display: contents }
 header { grid-area: header; display: flex; align-items: center; gap: 4px }
 h1 { margin: 0 auto 0 0; font-size: 1.5rem; white-space: nowrap }
 .stage { grid-area: stage; position: relative; container-type: inline-size; align-self: start }
-.beside { grid-area: beside; display: flex; flex-direction: column; gap: 10px }
+.above { grid-area: above; margin-bottom: 2px }
+.below { grid-area: below; display: flex; flex-direction: column; gap: 10px }
 
 @media (max-width: 900px) {
-  main { display: flex; flex-direction: column; justify-content: start; gap: 8px; padding: 8px }
+  main { grid-template-columns: minmax(0, calc((100dvh - 68px) * 1.2)) minmax(18rem, 1fr); gap: 8px; margin: 0; padding: 8px }
   h1 { font-size: 1rem; line-height: 1.1; white-space: normal }
-  header button { flex: none }
-  .stage { align-self: center; width: min(100%, (100dvh - 16px) * 1.2) }
-  .beside { display: contents }
+  .above { margin: 0 }
+  .below { gap: 8px }
+}
+
+/* With no room beside the pond, the scoreboard goes above it and the other panels below. */
+@media (max-width: 900px) and (orientation: portrait), (width < 640px) {
+  main, .game { display: flex; flex-direction: column; gap: 8px }
   header, .above { order: -1 }
+  .stage { align-self: center; width: min(100%, (100dvh - 16px) * 1.2) }
+
+  /* The pond shrinks to what the scoreboard leaves of the screen. A narrow screen has room anyway,
+     and a very short one would have too little left. */
+  @media (min-aspect-ratio: 1 / 2) and (min-height: 34.5em) {
+    .game { container-type: inline-size; max-height: calc(100dvh - 16px) }
+    .stage { flex: 0 1 calc(100cqw / 1.2); width: auto; min-height: 0; aspect-ratio: 1.2 }
+  }
 }

@@ -29,30 +29,32 @@ view Page() {
     class="dark"
     on.keydown={if event.key == "Escape" { drag.cancel() } else { keys.press(event) }}
   >
-    <header>
-      <h1>"Frogs Sitting on Frogs"</h1>
-      <button
-        class="icon"
-        aria-label="Sound"
-        title="Sound"
-        aria-pressed={options.has_sound}
-        on.click={options.toggle_sound()}
-      >
-        <Icon name={if options.has_sound { icons.volume_2 } else { icons.volume_x }}/>
-      </button>
-      <button
-        class="icon"
-        aria-label="How to play"
-        title="How to play"
-        on.click={@is_reading_help = true}
-      >
-        <Icon name={icons.circle_question_mark}/>
-      </button>
-      <button on.click={@is_choosing_game = true}>"New game"</button>
-    </header>
-    <div class="stage"><Stage/></div>
-    <div class="beside">
+    <div class="game">
+      <header>
+        <h1>"Frogs Sitting on Frogs"</h1>
+        <button
+          class="icon"
+          aria-label="Sound"
+          title="Sound"
+          aria-pressed={options.has_sound}
+          on.click={options.toggle_sound()}
+        >
+          <Icon name={if options.has_sound { icons.volume_2 } else { icons.volume_x }}/>
+        </button>
+        <button
+          class="icon"
+          aria-label="How to play"
+          title="How to play"
+          on.click={@is_reading_help = true}
+        >
+          <Icon name={icons.circle_question_mark}/>
+        </button>
+        <button on.click={@is_choosing_game = true}>"New game"</button>
+      </header>
+      <div class="stage"><Stage/></div>
       <div class="above"><Scoreboard/></div>
+    </div>
+    <div class="below">
       if play.shown.is_over() { <Ending/> } else { <Controls/> }
       <SideView game={play.shown}/>
     </div>

@@ -1,4 +1,6 @@
+section { container-type: inline-size }
 .scores { display: grid; grid-template-columns: 1fr auto 1fr; align-items: center; gap: 10px }
+@container (width < 17.5rem) { .scores { gap: 2px } }
 
 .team { display: grid; padding: 3px 4px; border: 2px solid transparent; border-radius: 12px; color: var(--faded); font-size: 0.8rem; text-align: center }
 .team.playing { border-color: var(--ink); background: #ffffff14 }
