@@ -1,7 +1,9 @@
 // That the pond and the scoreboard stay in sight on a small screen.
 import random
-import test_tabs { BoundingBox, BrowserTab, css, open_blank_tab, wait }
-import ./steps { position }
+import test_tabs { BoundingBox, BrowserTab, becomes_true, css, open_blank_tab, wait }
+import ./rules/examples { idle_until }
+import ./rules/game { Game }
+import ./steps { open_at, position }
 
 with test_tabs
 
@@ -11,8 +13,8 @@ const sideways = Screen { width: 844, height: 390 }
 const least_sideways = Screen { width: 667, height: 360 }
 const least_upright = Screen { width: 375, height: 553 }
 
-fn open_on(screen: Screen) -> BrowserTab {
-  tab = open_blank_tab()
+fn open_on(screen: Screen, game: Game = Game(:green)) -> BrowserTab {
+  tab = open_at(game, page_skill: "treefrog")
   tab.resize(screen.width, screen.height)
   tab.visit("/")
   tab
@@ -90,5 +92,38 @@ test "every screen within the limits shows the pond and the scoreboard, even wit
     expect pond.width.is_near(pond.height * 1.2, 0.1)
     expect not pond.overlaps(tab.bounding_box(css(`[aria-label="Score"]`)))
     expect not tab.overflows_horizontally(css("html, .panel, .team"))
+  }
+}
+
+fn pull_fern(tab: BrowserTab) {
+  tab.finger_down(css(".board"), 253.0, 586.0)
+  tab.finger_move(css(".board"), 253.0, 700.0)
+  tab.finger_up()
+}
+
+test "the end of a game leaves the pond and the scoreboard in view, and Enter plays again" {
+  set_time_limit(2m)
+  screen = each(sideways, least_upright)
+  tab = open_on(screen, idle_until(Game(:green), 30))
+  tab.set_frame_rate(10)
+  pull_fern(tab)
+  wait(6s)
+  expect out_of_sight(tab, screen) == [] and screen.holds(tab.bounding_box(css(".banner")))
+
+  tab.press("enter")
+  expect tab.texts(css(".round, .prompt")) == ["Round 1 of 16", "Tree frog is taking aim…"]
+  expect becomes_true(3s, () => tab.count(css(".hopping")) == 1)
+  expect out_of_sight(tab, screen) == []
+}
+
+test "Play again and Start bring the pond and the scoreboard back from the bottom of the page" {
+  set_time_limit(2m)
+  screen = each(sideways, least_upright)
+  tab = open_on(screen, idle_until(Game(:green), 32))
+  for buttons in [["Play again"][..], ["New game", "Start"][..]] {
+    tab.scroll_by(css("main"), 0.0, 2000.0)
+    expect out_of_sight(tab, screen) != []
+    for button in buttons { tab.tap(button) }
+    expect out_of_sight(tab, screen) == []
   }
 }
