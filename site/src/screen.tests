@@ -1,7 +1,8 @@
 // That the pond and the scoreboard stay in sight on a small screen.
 import random
-import test_tabs { BoundingBox, BrowserTab, becomes_true, css, open_blank_tab, wait }
-import ./rules/examples { idle_until }
+import test_tabs { BoundingBox, BrowserTab, becomes_true, css, open_blank_tab, open_tab, wait }
+import ./rules/examples { idle_until, with_home }
+import ./rules/frogs { Name }
 import ./rules/game { Game }
 import ./steps { open_at, position }
 
@@ -126,4 +127,64 @@ test "Play again and Start bring the pond and the scoreboard back from the botto
     for button in buttons { tab.tap(button) }
     expect out_of_sight(tab, screen) == []
   }
+}
+
+type LastTurn = by_button | by_key | by_page | by_pass | in_another_tab
+
+// The last turn is a person's, unless it's the page's or a pass.
+fn before(last_turn: LastTurn) -> Game {
+  if last_turn == :by_page { return idle_until(Game(:green), 31) }
+  if last_turn != :by_pass { return idle_until(Game(:orange), 31) }
+  var game = idle_until(with_home(10), 30)
+  expect game.hop(:sage, Name.tango.start)
+  game
+}
+
+test "however a game ends, the page doesn't scroll down, and Enter begins the next in view" {
+  set_time_limit(2m)
+  last_turn = each(LastTurn.all)
+  (screen, scroll) = each((least_sideways, 0.0), (least_upright, 30.0), (least_upright, 2000.0))
+  tab = open_on(screen, before(last_turn))
+  tab.set_frame_rate(4)
+  if last_turn == :by_button { tab.focus(css("#hop")) }
+  tab.scroll_by(css("main"), 0.0, -2000.0)
+  tab.scroll_by(css("main"), 0.0, scroll)
+  top = tab.bounding_box(css("header")).y
+  match last_turn {
+    :by_button => tab.press("enter")
+    :by_key => tab.press("h")
+    :in_another_tab => open_tab("/").press("h")
+    :by_page | :by_pass => {}
+  }
+
+  wait(4s)
+  expect tab.is_focused("Play again") and tab.bounding_box(css("header")).y >= top
+  tab.press("enter")
+  expect tab.texts(css(".round")) == ["Round 1 of 16"] and out_of_sight(tab, screen) == []
+}
+
+test "a finished game opens in view, and so does a game that's started from anywhere on the page" {
+  set_time_limit(2m)
+  screen = each(least_sideways, least_upright)
+  tab = open_on(screen, idle_until(Game(:green), 32))
+  expect out_of_sight(tab, screen) == [] and tab.is_focused("Play again")
+
+  // The second of these games is just like the first.
+  for scroll in [70.0, 2000.0] {
+    tab.focus("New game")
+    tab.scroll_by(css("main"), 0.0, scroll)
+    tab.press("enter")
+    expect out_of_sight(tab, screen) != []
+    tab.click("Start")
+    expect out_of_sight(tab, screen) == []
+  }
+}
+
+test "a hop in another tab leaves the page where it was scrolled to" {
+  tab = open_on(least_upright)
+  tab.scroll_by(css("main"), 0.0, 100.0)
+  other = open_tab("/")
+  other.press("h")
+  wait(100ms)
+  expect tab.is_visible("Tree frog is taking aim…") and tab.bounding_box(css("header")).y == -92.0
 }
