@@ -18,6 +18,8 @@ A pull starts at the frog's rim, and grows evenly to 100%. It gets there 156 fro
 ## The screen
 At ordinary text size, the page opens with the whole pond and the scoreboard in view together, on any screen from **667 by 360** on its side or **375 by 553** upright. On its side the pond is at least 280 high. The controls and the side view may need scrolling.
 
+The end of a game never scrolls the pond or the scoreboard away. **Play again** takes the focus even if it's out of sight, so Enter plays again. **Play again** and **Start** go back to the top of the page, so every game that you start begins with both in view. A reload, or a turn or a new game in another tab, leaves the page where you'd scrolled it.
+
 ## The rules
 From the brief:
 - A frog can hop only if no other frog overlaps it from above, and the layers never contain a cycle.
@@ -108,6 +110,7 @@ If a save can't be used, a new game starts against Tree frog, and the scoreboard
 - When **Flop** can be chosen, and that the choice goes back to **Leap**.
 - That the page passes when it has to, and who goes first after **Play again**.
 - That the pond and the scoreboard open in view, on about a hundred screens within the limits, with a mouse and with a touch screen.
+- That no way of ending a game scrolls the page down, and that **Play again** and **Start** begin in view.
 - The layout of the piles, and what the page draws and says.
 - That the player is told whenever a damaged save is dropped, and that a game saved by an earlier version opens with its piles as they were.
 - Dragging, touch, keys, interrupted gestures, reloads, two tabs, and damaged or full storage.

@@ -71,6 +71,9 @@ pub fn start(page_skill: Skill?, first: Side) {
 
   switch_to(Game(first), page_skill)
   save()
+
+  // The pond and the scoreboard are at the top of the page, and the button may have been far below.
+  Window.scroll("html", 0, 0)
 }
 
 // This tells a new game from the one before, even if nobody had hopped in that.

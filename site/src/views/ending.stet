@@ -1,4 +1,5 @@
 // The result of a finished game.
+import browser
 import ../rules/words
 import ../state/play
 
@@ -12,9 +13,10 @@ pub view Ending() {
   <section class="panel" aria-label="Result">
     <h2>{@verdict}</h2>
     <p>{words.explanation(play.shown)}</p>
+    // This takes the focus so that Enter plays again. `autofocus` would scroll the pond away.
     <button
       class="primary"
-      autofocus
+      on.mount={element.focus(prevent_scroll: true)}
       on.click={play.start(play.page_skill, play.current.first.rival())}
     >
       "Play again"
