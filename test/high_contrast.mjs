@@ -1,22 +1,11 @@
 #!/usr/bin/env node
-// With forced colors on, in both schemes, the words and icons outside the pond can be read. They're
-// measured in pictures of the page.
+// With forced colors on, in both schemes, the words and icons outside the pond can be read, and
+// it's plain what's chosen. They're measured in pictures of the page.
 import { report, withTab } from "./support/chromium.mjs"
+import { screens, wordBoxes } from "./support/screens.mjs"
 
 // These are WCAG's least contrasts.
 const forWords = 4.5, forIcons = 3
-
-// In the page: the boxes of the words in the elements that match.
-function wordBoxes(selector) {
-  return [...document.querySelectorAll(selector)]
-    .flatMap(element => [...element.childNodes])
-    .filter(node => node.nodeType == Node.TEXT_NODE && node.data.trim())
-    .flatMap(node => {
-      const range = new Range()
-      range.selectNode(node)
-      return [...range.getClientRects()].map(box => ({ name: `"${node.data.trim()}"`, ...box.toJSON() }))
-    })
-}
 
 // In the page: the boxes of the shapes that match.
 function shapeBoxes(selector) {
@@ -26,9 +15,9 @@ function shapeBoxes(selector) {
   })
 }
 
-// In the page: for each box, the greatest contrast between a pixel and its ground. That's the same
-// pixel in a second picture, if there is one, and otherwise the box's commonest shade.
-async function contrasts(pictures, boxes) {
+// In the page: for each box, the contrast with their ground that this share of its pixels reach. A
+// pixel's ground is in the second picture, if there is one, or else is the box's commonest shade.
+async function contrasts(pictures, boxes, share) {
   const pens = await Promise.all(pictures.map(async picture => {
     const bitmap = await createImageBitmap(new Blob([Uint8Array.from(atob(picture), c => c.charCodeAt(0))]))
     const pen = new OffscreenCanvas(bitmap.width, bitmap.height).getContext("2d", { willReadFrequently: true })
@@ -44,7 +33,8 @@ async function contrasts(pictures, boxes) {
   return boxes.map(({ x, y, width, height }) => {
     const area = [x, y, Math.max(width, 1), Math.max(height, 1)].map(length => length * devicePixelRatio)
     const [ink, ground = ink.slice().fill(commonest(ink))] = pens.map(pen => shades(pen.getImageData(...area)))
-    return ink.reduce((most, shade, i) => Math.max(most, shade / ground[i], ground[i] / shade), 1)
+    const ratios = ink.map((shade, i) => Math.max(shade / ground[i], ground[i] / shade))
+    return ratios.sort((a, b) => b - a)[Math.floor(share * ratios.length)]
   })
 }
 
@@ -52,24 +42,26 @@ async function contrasts(pictures, boxes) {
 async function picture(tab, css = "") {
   await tab.run(css => {
     window.added ??= document.head.appendChild(document.createElement("style"))
-    added.textContent = `.stage { visibility: hidden } * { transition: none !important; animation: none !important } ${css}`
+    added.textContent = `.board { visibility: hidden } * { transition: none !important; animation: none !important } ${css}`
   }, css)
 
-  const { data } = await tab.send("Page.captureScreenshot", { optimizeForSpeed: true })
-  await tab.run(() => { added.textContent = "" })
-  return data
+  return (await tab.send("Page.captureScreenshot", { optimizeForSpeed: true })).data
 }
 
 // The names of the boxes whose contrast is too low.
-async function faint(tab, pictures, boxes, least) {
-  const found = await tab.run(contrasts, pictures, boxes)
+async function faint(tab, pictures, boxes, least, share = 0) {
+  const found = await tab.run(contrasts, pictures, boxes, share)
   return boxes.flatMap((box, i) => found[i] < least ? [`${box.name} has a contrast of ${found[i].toFixed(1)}`] : [])
 }
 
-async function unreadable(tab, words, ...shapes) {
+// Each of these is hidden in its turn, to find its ground. Those in one group don't overlap.
+const icons = [".glyph, .arc, .course", ".slide, .horizon, .frogs .frog, .profile", ".sun, .frogs text, .profile text"]
+
+async function unreadable(tab) {
   const shown = await picture(tab)
-  const faults = await faint(tab, [shown], await tab.run(wordBoxes, words), forWords)
-  for (const selector of shapes) {
+  const faults = await faint(tab, [shown], await tab.run(wordBoxes), forWords)
+  const top = await tab.run(() => document.querySelector("dialog") ? "dialog" : "main")
+  for (const selector of icons.map(group => `${top} :is(${group})`)) {
     const without = await picture(tab, `${selector} { opacity: 0 !important }`)
     faults.push(...await faint(tab, [shown, without], await tab.run(shapeBoxes, selector), forIcons))
   }
@@ -77,18 +69,31 @@ async function unreadable(tab, words, ...shapes) {
   return faults
 }
 
+// A click has to change a fifth of the button, which a thin edge of another color wouldn't.
+async function unmarked(tab, button) {
+  await tab.hover(button)
+  const before = await picture(tab)
+  await tab.click(button)
+  return faint(tab, [before, await picture(tab)], await tab.run(shapeBoxes, button), forIcons, 0.2)
+}
+
 await withTab(async tab => {
+  // The whole page and each dialog fit in this, and thin strokes get whole pixels.
+  await tab.resize(390, 1600, 2)
   for (const scheme of ["light", "dark"]) {
     await tab.send("Emulation.setEmulatedMedia", {
       features: [{ name: "forced-colors", value: "active" }, { name: "prefers-color-scheme", value: scheme }],
     })
 
-    await tab.resize(390, 1000, 2)
+    for (const [name, show] of Object.entries(screens)) {
+      await show(tab)
+      report(`${scheme}, at ${name}`, await unreadable(tab))
+    }
+
     await tab.open()
-    for (const press of ["Lob", "Leap", "Skim", "Flop"]) {
-      await tab.click(`[aria-label="${press}"]`)
-      await tab.click(`[aria-label="Sound"]`)
-      report(`${scheme}, with ${press} chosen`, await unreadable(tab, ".bites *", ":is(.arc, header svg)"))
+    for (const name of ["Lob", "Leap", "Skim", "Flop", "Fern", "Sound", "Sound"]) {
+      report(`${scheme}, as ${name} changes`, await unmarked(tab, `[aria-label="${name}"]`))
+      report(`${scheme}, after a click on ${name}`, await unreadable(tab))
     }
   }
 })

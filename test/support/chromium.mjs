@@ -52,7 +52,10 @@ class Tab {
   }
 
   async waitFor(selector) {
-    while (!await this.run(selector => !!document.querySelector(selector), selector)) await sleep(20)
+    for (let tries = 0; !await this.run(it => !!document.querySelector(it), selector); tries++) {
+      if (tries == 1000) throw Error(`The page never showed ${selector}`)
+      await sleep(20)
+    }
   }
 
   resize(width, height, deviceScaleFactor = 1) {
@@ -116,7 +119,12 @@ export async function withTab(steps) {
     const { targetId } = await send("Target.createTarget", { url: "about:blank" })
     const { sessionId } = await send("Target.attachToTarget", { targetId, flatten: true })
     const address = `http://127.0.0.1:${server.address().port}`
-    await steps(new Tab((method, params) => send(method, params, sessionId), address))
+    const tab = new Tab((method, params) => send(method, params, sessionId), address)
+
+    // With no timers, the page never takes its turn and a toast never goes, so each screen stays.
+    await tab.send("Page.enable")
+    await tab.send("Page.addScriptToEvaluateOnNewDocument", { source: "setTimeout = () => 0" })
+    await steps(tab)
   } finally {
     send("Browser.close")
     await exited
