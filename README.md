@@ -5,7 +5,7 @@ Tiddlywinks in a pond, for two friends or for one against the page. Each side sn
 It's a web page of HTML and SVG, written in Stet. Stet's pages are experimental, and this one has only been tried in Chromium.
 
     stet run --watch    # serves it at http://127.0.0.1:8080
-    stet test
+    stet test --scripts
     stet prove
 
 ## How to play
@@ -19,6 +19,8 @@ A pull starts at the frog's rim, and grows evenly to 100%. It gets there 156 fro
 At ordinary text size, the page opens with the whole pond and the scoreboard in view together, on any screen from **667 by 360** on its side or **375 by 553** upright. On its side the pond is at least 280 high. The controls and the side view may need scrolling.
 
 The end of a game never scrolls the pond or the scoreboard away. **Play again** takes the focus even if it's out of sight, so Enter plays again. **Play again** and **Start** go back to the top of the page, so every game that you start begins with both in view. A reload, or a turn or a new game in another tab, leaves the page where you'd scrolled it.
+
+In high contrast (forced colors), every word and icon outside the pond is easy to read, in the light scheme and the dark. The chosen frog and press, and **Sound** while it's on, are filled with the system's highlight color. A button that can't be used has a dashed edge.
 
 ## The rules
 From the brief:
@@ -114,6 +116,9 @@ If a save can't be used, a new game starts against Tree frog, and the scoreboard
 - The layout of the piles, and what the page draws and says.
 - That the player is told whenever a damaged save is dropped, and that a game saved by an earlier version opens with its piles as they were.
 - Dragging, touch, keys, interrupted gestures, reloads, two tabs, and damaged or full storage.
+
+A page test can't turn on high contrast, so a script in test/ drives Chromium itself. It needs node, and `stet test --scripts` runs it.
+- **test/high_contrast.mjs** emulates forced colors in both schemes, and measures pictures of nine screens, with the dialogs and a toast. Each word needs a contrast of 4.5 and each icon 3, and choosing a frog, a press or the sound has to change a fifth of its button. No real system's high contrast theme has been tried.
 
 The tests run the code that makes the sounds, but nothing checks how they sound.
 

@@ -21,6 +21,11 @@ body { display: flex; flex-direction: column; min-height: 100dvh; background: va
 
 .panel { padding: 12px; border-radius: 16px; background: var(--panel) }
 
-header button, dialog button:not(.primary), select { background-color: #2a5041 }
-header button:hover, dialog button:not(.primary):hover { background-color: #376452 }
 dialog, .toast { border-color: var(--panel-line); background: var(--panel); color: var(--cream) }
+
+/* In high contrast, Stet's look gives a pressed button the system's colors, and the browser no
+   longer replaces any of ours there. So a color that could reach one is only set outside that mode. */
+@media (forced-colors: none) {
+  header button, dialog button:not(.primary), select { background-color: #2a5041 }
+  header button:hover, dialog button:not(.primary):hover { background-color: #376452 }
+}

@@ -2,21 +2,16 @@ section { display: grid; gap: 10px }
 
 .frogs { display: grid; grid-template-columns: repeat(6, minmax(0, 56px)); justify-content: space-between; gap: 4px }
 .frogs button { padding: 2px; border: 2px solid transparent; border-radius: 50% }
-.frogs button:disabled { opacity: 0.6 }
 .perch { fill: #8a5a35 }
 svg { display: block; width: 100%; height: auto }
 
 .bites { display: grid; grid-template-columns: repeat(4, minmax(0, 1fr)); gap: 6px }
 .bites button { display: grid; justify-items: center; padding: 6px 4px 3px; border: 2px solid var(--panel-line); border-radius: 10px }
-.bites button:disabled { opacity: 0.45 }
 .bites svg { max-width: 72px }
 .bites span { font-size: 0.85rem; line-height: 1.15; text-align: center }
-.bites small { display: block; color: var(--faded); font-size: 0.72rem; white-space: nowrap }
-.arc, .slide { fill: none; stroke-width: 9; stroke-linecap: round }
-.arc { stroke: var(--cream); stroke-dasharray: 0 17 }
-.slide { stroke: #62d3d6 }
-
-.frogs [aria-pressed="true"], .bites [aria-pressed="true"] { border-color: var(--ink); background: #ffffff14 }
+.bites small { display: block; font-size: 0.72rem; white-space: nowrap }
+.arc, .slide { fill: none; stroke: currentColor; stroke-width: 9; stroke-linecap: round }
+.arc { stroke-dasharray: 0 17 }
 
 .sliders { display: grid; grid-template-columns: auto 1fr 4.9em; align-items: center; gap: 2px 10px; font-size: 0.875rem }
 .sliders input { width: 100%; min-width: 0; --primary: var(--skin); accent-color: var(--skin) }
@@ -24,5 +19,19 @@ svg { display: block; width: 100%; height: auto }
 
 .go { display: flex; align-items: center; justify-content: space-between; gap: 12px }
 #hop { flex: 1; border: 0; background: var(--skin); color: #1c1a08; font-weight: 700 }
-#hop[aria-disabled="true"] { opacity: 0.35 }
 .go label { font-size: 0.875rem; white-space: nowrap }
+
+@media (forced-colors: none) {
+  .frogs [aria-pressed="true"], .bites [aria-pressed="true"] { border-color: var(--ink); background: #ffffff14 }
+  .frogs button:disabled { opacity: 0.6 }
+  .bites button:disabled { opacity: 0.45 }
+  .bites small { color: var(--faded) }
+  .slide { stroke: #62d3d6 }
+  #hop[aria-disabled="true"] { opacity: 0.35 }
+}
+
+/* In high contrast, a button that can't be used has a dashed edge, and doesn't fade. */
+@media (forced-colors: active) {
+  .frogs button, .bites button, #hop { border: 2px solid ButtonText; opacity: 1 }
+  .frogs button:disabled, .bites button:disabled, #hop[aria-disabled="true"] { border: 2px dashed GrayText; color: GrayText }
+}

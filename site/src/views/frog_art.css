@@ -8,6 +8,7 @@
 .white { fill: #fffdf2 }
 .pupil { fill: #18210f }
 text { fill: var(--outline); font: 800 24px var(--font-heading); text-anchor: middle }
+@media (forced-colors: active) { text { fill: black } }
 
 .squashed .body, .squashed .lid, .squashed .toes { fill: color-mix(in srgb, var(--shade) 82%, #3c5560) }
 

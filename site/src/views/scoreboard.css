@@ -20,3 +20,9 @@ section { container-type: inline-size }
 .prompt { color: var(--ink); font-weight: 700 }
 
 .warning { margin: 8px 0 0; color: var(--sun); font-size: 0.8rem; text-align: center }
+
+@media (forced-colors: active) {
+  .team:not(.playing) { border-color: Canvas }
+  .course, .horizon { stroke: CanvasText }
+  .sun { fill: CanvasText }
+}
