@@ -1,7 +1,7 @@
 import test_tabs { BrowserTab, css, wait }
 import ../rules/examples { at, hostage, mid_log, played }
 import ../rules/game { Game }
-import ../steps { hop, open_at, open_for_friends, position }
+import ../steps { hop, line_up, open_at, open_for_friends, position }
 
 with test_tabs
 
@@ -318,4 +318,61 @@ test "a flop is pulled like any hop, and the frog that it makes dizzy can't be p
   tab.pointer_up()
   expect tab.is_visible("Amber is dizzy, and can't hop this turn.")
     and tab.count(css(".hopping")) == 0
+}
+
+type CallOff = by_escape | by_going_back | by_right_click | by_lost_touch | by_other_window
+
+fn point_to(tab: BrowserTab, at: Vector) { tab.point_at(css(".board"), at.x, at.y) }
+
+// Calls off the pull on a frog that's at this point, and lets go.
+fn call_off(tab: BrowserTab, way: CallOff, frog: Vector) {
+  match way {
+    :by_escape => tab.press("escape")
+    :by_going_back => point_to(tab, frog)
+    :by_right_click => tab.fire_event(css(".board"), "contextmenu")
+    :by_lost_touch => tab.fire_event(css(".board"), "pointercancel")
+    :by_other_window => {
+      tab.hide()
+      tab.show()
+    }
+  }
+
+  tab.pointer_up()
+}
+
+// Clover is aimed ahead at 83%, and then this frog is pulled 60 to the left and 80 back.
+fn open_aimed_and_pull(name: Name) -> BrowserTab {
+  tab = open_at(Game(:green))
+  line_up(tab, "Clover", "Leap", 0, 83)
+  point_to(tab, name.start.point())
+  tab.pointer_down()
+  expect pull_to(tab, :mouse, F64(name.start.x - 60), F64(name.start.y + 80))
+    == ["37° right", "53%"]
+  tab
+}
+
+test "a pull that's called off gives the chosen frog her aim back" {
+  set_time_limit(2m)
+  tab = open_aimed_and_pull(:clover)
+  call_off(tab, each(CallOff.all), Name.clover.start.point())
+  expect tab.texts(css(".reading")) == ["ahead", "83%"]
+  expect tab.attribute(css(".dot:last-child"), "cx") == "172"
+  tab.click("Hop, Clover!")
+  wait(2s)
+  expect position(tab, "clover") == "172 326"
+}
+
+test "a pull that's called off leaves another frog chosen, with her first aim" {
+  tab = open_aimed_and_pull(:fern)
+  call_off(tab, :by_escape, Name.fern.start.point())
+  expect tab.is_visible("Hop, Fern!") and tab.texts(css(".reading")) == ["16° right", "70%"]
+}
+
+test "a pull that goes back onto the frog and out again still hops" {
+  tab = open_aimed_and_pull(:clover)
+  _ = pull_to(tab, :mouse, 172.0, 534.0)
+  _ = pull_to(tab, :mouse, 112.0, 614.0)
+  tab.pointer_up()
+  wait(2s)
+  expect position(tab, "clover") == "252 429"
 }
