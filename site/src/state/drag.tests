@@ -1,4 +1,5 @@
-import test_tabs { BrowserTab, css, wait }
+import random
+import test_tabs { BrowserTab, css, open_tab, wait }
 import ../rules/examples { at, hostage, mid_log, played }
 import ../rules/game { Game }
 import ../steps { hop, line_up, open_at, open_for_friends, position }
@@ -375,4 +376,55 @@ test "a pull that goes back onto the frog and out again still hops" {
   tab.pointer_up()
   wait(2s)
   expect position(tab, "clover") == "252 429"
+}
+
+// The turn, and the aim as the controls and the pond show it.
+fn aim_shown(tab: BrowserTab) -> List<Text> {
+  tab.texts(css(".prompt, #hop, .reading"))
+    + ["cx", "cy"].filter_map(name => tab.attribute(css(".dot:last-child"), name))
+}
+
+test "whatever a pull does, and however it's called off, it leaves just what a tap would have" {
+  set_time_limit(2m)
+  var rng = random.new(each(1, 2))
+  pulled = open_tab("/")
+  tapped = open_tab("/", browser: "another")
+  for round in 0..15 {
+    // With so few frogs, the one that's held is often the one that was chosen.
+    frogs = [Name.clover, :fern]
+    if rng.below(3) > 0 {
+      (aimed, angle, strength) = (frogs[rng.below(2)], rng.below(361) - 180, 1 + rng.below(100))
+      for tab in [pulled, tapped] { line_up(tab, aimed.title, "Leap", angle, strength) }
+    }
+
+    frog = frogs[rng.below(2)].start.point()
+    point_to(tapped, frog)
+    tapped.pointer_down()
+    tapped.pointer_up()
+
+    point_to(pulled, frog)
+    pulled.pointer_down()
+    for _ in 0..=rng.below(3) {
+      if rng.below(3) == 0 { point_to(pulled, frog) }
+      point_to(pulled, frog + Vector.toward(360.0 * rng.float()) * (40.0 + 130.0 * rng.float()))
+      if rng.below(2) == 0 { pulled.press(["a", "d", "w", "s"][rng.below(4)]) }
+    }
+
+    expect pulled.count(css(".band")) == 1
+    call_off(pulled, CallOff.all[round % CallOff.all.size], frog)
+    expect aim_shown(pulled) == aim_shown(tapped) and pulled.count(css(".hopping")) == 0
+  }
+}
+
+test "during a pull, choosing another frog gives that one's first aim, and a key adjusts the pull" {
+  tab = open_aimed_and_pull(:clover)
+  tab.press("f")
+  tab.pointer_up()
+  expect tab.texts(css(".reading, #hop")) == ["22° right", "70%", "Hop, Dill!"]
+
+  pull_fern(tab)
+  for _ in 0..5 { tab.press("w") }
+  tab.pointer_up()
+  wait(2s)
+  expect position(tab, "fern") == "253 436"
 }
