@@ -11,6 +11,8 @@ It's a web page of HTML and SVG, written in Stet. Stet's pages are experimental,
 ## How to play
 Pull a frog back and let go, or use the sliders, or the keys that the **?** button lists. A frog goes away from where its rim is pressed. The very edge gives a high **lob**, further in gives a **leap**, and further still a low **skim** with a long slide, which slips under friends. A **flop** lands on its belly, and its splash washes a sitter off its hostage. Dots show the first two thirds of the way, and **Show landing** shows the rest, with a splash's reach and where each washed frog will stop. To call a pull off, go back onto the frog or press Escape. A right click, or choosing another frog, calls it off too. A touch that moves less than 12 pixels is a tap, which only chooses the frog.
 
+A pull that's called off makes no hop, and leaves the aim that a tap on that frog would have. A frog that was already chosen gets back her direction and strength, and any other has her usual first aim. That aim shows again as soon as you're back on the frog. A key or a slider that turns or strengthens a pull is called off with it, but a press that's chosen meanwhile stays.
+
 A pull starts at the frog's rim, and grows evenly to 100%. It gets there 156 from the frog's middle, or where its line meets the edge of the pond's picture if that's nearer, and the track that's drawn is as long. The picture is 960 by 800 on every screen, counting the corners that are drawn rounded.
 
 **New game** chooses a friend or one of three opponents. The game is saved in the browser after each turn, and the page warns if it can't be. Tabs share the game, the sound and **Show landing**.
@@ -115,6 +117,7 @@ If a save can't be used, a new game starts against Tree frog, and the scoreboard
 - That no way of ending a game scrolls the page down, and that **Play again** and **Start** begin in view.
 - The layout of the piles, and what the page draws and says.
 - That the player is told whenever a damaged save is dropped, and that a game saved by an earlier version opens with its piles as they were.
+- That a pull that's called off makes no hop and leaves what a tap would have, for 30 drawn pulls and every way of calling one off.
 - Dragging, touch, keys, interrupted gestures, reloads, two tabs, and damaged or full storage.
 
 A page test can't turn on high contrast, so a script in test/ drives Chromium itself. It needs node, and `stet test --scripts` runs it.

@@ -20,7 +20,16 @@ data Line { name: Name, angle: Angle, strength: Strength }
 
 var chosen: Line? = none
 
-live line: Line? = if not play.awaits_person { none } else { @chosen else suggestion(play.current) }
+// A pull's aim only covers the chosen one, so there's nothing to put back when it's called off.
+var pulled: Line? = none
+
+pub live is_pulled = @pulled is not none
+
+live line: Line? = if not play.awaits_person {
+  none
+} else {
+  @pulled else @chosen else suggestion(play.current)
+}
 
 // It's none while no person can hop.
 pub live move: Move? = @line.map(it => Move {
@@ -32,6 +41,7 @@ task forget_after_each_turn {
   restart on play.current, play.switch_count
 
   @chosen = none
+  @pulled = none
   if @bite == :flop { @bite = :middle }
 }
 
@@ -57,6 +67,7 @@ fn toward_log(game: Game, name: Name) -> Line? {
 pub fn pick(name: Name) {
   if not play.awaits_person or not play.current.may_hop(name) or @line?.name == name { return }
   @chosen = toward_log(play.current, name)
+  @pulled = none
 }
 
 pub fn pick_next() {
@@ -74,14 +85,21 @@ pub fn next_bite() {
   @bite = @bites[(position + 1) % @bites.size]
 }
 
-pub fn set_angle(angle: Angle) { @chosen = @line.map(it => Line { ..it, angle }) }
+pub fn set_angle(angle: Angle) { adjust(Line { ..(@line else return), angle }) }
 
-pub fn set_strength(strength: Strength) { @chosen = @line.map(it => Line { ..it, strength }) }
+pub fn set_strength(strength: Strength) { adjust(Line { ..(@line else return), strength }) }
 
-// Sets the aim by a frog and a pull on it.
-pub fn point(name: Name, angle: Angle, strength: Strength) {
-  @chosen = Line { name, angle, strength }
+// During a pull, a key or a slider changes the pull's aim.
+fn adjust(to: Line) {
+  if @is_pulled { @pulled = to } else { @chosen = to }
 }
+
+// Sets the aim by a frog and a pull on it, until `slacken` is called.
+pub fn pull(name: Name, angle: Angle, strength: Strength) {
+  @pulled = Line { name, angle, strength }
+}
+
+pub fn slacken() { @pulled = none }
 
 pub fn release() {
   sound.wake()

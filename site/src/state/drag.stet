@@ -11,20 +11,14 @@ import ./play
 // the screen's, since a finger slips just as far when the pond is drawn small.
 const least_move = 12.0
 
-data Grip {
-  pointer_id: Int,
-  name: Name,
-  first_pixel: Vector,
-  has_moved: Bool = false,
-  is_taut: Bool = false,
-}
+data Grip { pointer_id: Int, name: Name, first_pixel: Vector, has_moved: Bool = false }
 
 var grip: Grip? = none
 
 pub live is_held = @grip is not none
 
 // Whether letting go now would make a hop.
-pub live is_taut = @grip?.is_taut else false
+pub live is_taut = aim.is_pulled
 
 fn pixel_of(event: PointerEvent) -> Vector { Vector { x: event.x, y: event.y } }
 
@@ -62,9 +56,11 @@ pub fn follow(event: PointerEvent) {
   if not held.has_moved and (pixel_of(event) - held.first_pixel).length() < least_move { return }
 
   frog = play.current.frog(held.name).spot() else return
-  stretch = pull.pull(frog.point(), point_of(event))
-  if stretch is some((angle, strength)) { aim.point(held.name, angle, strength) }
-  @grip = Grip { ..held, has_moved: true, is_taut: stretch is not none }
+  @grip = Grip { ..held, has_moved: true }
+  match pull.pull(frog.point(), point_of(event)) {
+    some((angle, strength)) => aim.pull(held.name, angle, strength)
+    none => aim.slacken()
+  }
 }
 
 pub fn let_go(event: PointerEvent) {
@@ -73,7 +69,10 @@ pub fn let_go(event: PointerEvent) {
   cancel()
 }
 
-pub fn cancel() { @grip = none }
+pub fn cancel() {
+  @grip = none
+  aim.slacken()
+}
 
 // The browser's menu swallows a release. A finger that rests on the pond sends this event too, but
 // gets no menu, and may still go on to pull.

@@ -381,7 +381,7 @@ test "a pull that goes back onto the frog and out again still hops" {
 // The turn, and the aim as the controls and the pond show it.
 fn aim_shown(tab: BrowserTab) -> List<Text> {
   tab.texts(css(".prompt, #hop, .reading"))
-    + ["cx", "cy"].filter_map(name => tab.attribute(css(".dot:last-child"), name))
+    + ["cx", "cy"].filter_map(name => tab.attribute(css(".landing"), name))
 }
 
 test "whatever a pull does, and however it's called off, it leaves just what a tap would have" {
@@ -389,6 +389,7 @@ test "whatever a pull does, and however it's called off, it leaves just what a t
   var rng = random.new(each(1, 2))
   pulled = open_tab("/")
   tapped = open_tab("/", browser: "another")
+  for tab in [pulled, tapped] { tab.click("Show landing") }
   for round in 0..15 {
     // With so few frogs, the one that's held is often the one that was chosen.
     frogs = [Name.clover, :fern]
