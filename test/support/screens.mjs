@@ -39,11 +39,11 @@ export const screens = {
   },
 }
 
-// In the page: each word outside the drawings, with its box. While a dialog is open, only its own
-// words count.
+// In the page: each word outside the drawings, with its box and the box of the button or panel that
+// it belongs to. A dialog or a toast covers the page, so then only its own words count.
 export function wordBoxes() {
-  const top = document.querySelector("dialog") ?? document.querySelector("main")
-  return [...top.querySelectorAll(":not(svg *, option, .sr-only, .sr-only *)")]
+  const top = document.querySelector("dialog, .toast") ?? document.querySelector("main")
+  return [top, ...top.querySelectorAll(":not(svg *, option, .sr-only, .sr-only *)")]
     .filter(element => element.checkVisibility({ visibilityProperty: true }))
     .flatMap(element => [...element.childNodes])
     .filter(node => node.nodeType == Node.TEXT_NODE)
@@ -51,6 +51,13 @@ export function wordBoxes() {
       const range = new Range()
       range.setStart(node, word.index)
       range.setEnd(node, word.index + word[0].length)
-      return { name: `"${word[0]}"`, ...range.getBoundingClientRect().toJSON() }
+      const owner = node.parentElement.closest("button, .team, .rival, .panel, .stage, header, dialog, .toast")
+      return {
+        name: `"${word[0]}"`,
+        ...range.getBoundingClientRect().toJSON(),
+        isSplit: range.getClientRects().length > 1,
+        owner: owner.getBoundingClientRect().toJSON(),
+        ownerScrolls: getComputedStyle(owner).overflowY == "auto",
+      }
     }))
 }
