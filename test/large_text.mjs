@@ -2,7 +2,7 @@
 // With the browser's text at up to twice its size, words stay inside their panels and buttons, and
 // apart, and nothing scrolls sideways.
 import { report, withTab } from "./support/chromium.mjs"
-import { wordBoxes } from "./support/screens.mjs"
+import { screens, wordBoxes } from "./support/screens.mjs"
 
 // A word's box has room above and below its letters, which close lines share.
 function letters({ left, right, top, bottom, height }) {
@@ -20,10 +20,7 @@ function misplacedWords(words) {
     const isInside = owner.left <= left && right <= owner.right
       && (word.ownerScrolls || owner.top <= top && bottom <= owner.bottom)
 
-    // A comma after a bold word is meant to touch it.
-    const crowding = words.slice(i + 1)
-      .filter(other => other.name != `","` && areNear(letters(word), letters(other), 2))
-
+    const crowding = words.slice(i + 1).filter(other => areNear(letters(word), letters(other), 2))
     return [
       ...isInside ? [] : [`${word.name} spills out`],
       ...word.isSplit ? [`${word.name} is split`] : [],
@@ -48,11 +45,27 @@ function misplacedBoxes() {
   ]
 }
 
+const windows = [[320, 640], [375, 553], [390, 800], [667, 360], [844, 390], [901, 700], [1024, 768], [1280, 800], [1920, 1080]]
+
 await withTab(async tab => {
-  await tab.send("Page.setFontSizes", { fontSizes: { standard: 32 } })
-  await tab.open()
-  for (const width of [1280, 390]) {
-    await tab.resize(width, 800)
-    report(`${width} wide`, [...misplacedWords(await tab.run(wordBoxes)), ...await tab.run(misplacedBoxes)])
+  for (const [name, show] of Object.entries(screens)) {
+    await tab.send("Emulation.setTouchEmulationEnabled", { enabled: false })
+    await show(tab)
+    await tab.run(() => document.getAnimations().forEach(animation => animation.cancel()))
+
+    // A touch screen gets larger words and buttons.
+    for (const enabled of [false, true]) {
+      await tab.send("Emulation.setTouchEmulationEnabled", { enabled })
+      for (const standard of [16, 20, 24, 28, 32]) {
+        await tab.send("Page.setFontSizes", { fontSizes: { standard } })
+        for (const [width, height] of windows) {
+          await tab.resize(width, height)
+          report(
+            `${name}, at ${width} by ${height} with text of ${standard}${enabled ? " and touch" : ""}`,
+            [...misplacedWords(await tab.run(wordBoxes)), ...await tab.run(misplacedBoxes)],
+          )
+        }
+      }
+    }
   }
 })

@@ -47,7 +47,7 @@ export function wordBoxes() {
     .filter(element => element.checkVisibility({ visibilityProperty: true }))
     .flatMap(element => [...element.childNodes])
     .filter(node => node.nodeType == Node.TEXT_NODE)
-    .flatMap(node => [...node.data.matchAll(/\S+/g)].map(word => {
+    .flatMap(node => [...node.data.matchAll(/\w\S*/g)].map(word => {
       const range = new Range()
       range.setStart(node, word.index)
       range.setEnd(node, word.index + word[0].length)
