@@ -24,6 +24,8 @@ The end of a game never scrolls the pond or the scoreboard away. **Play again** 
 
 In high contrast (forced colors), every word and icon outside the pond is easy to read, in the light scheme and the dark. The chosen frog and press, and **Sound** while it's on, are filled with the system's highlight color. A button that can't be used has a dashed edge.
 
+With the browser's text at up to twice its size, in a window at least 320 wide, words stay inside their panels and buttons, and nothing scrolls sideways. The pond may then need scrolling down to. The advice on the pond only grows as far as there's room, and the banner and the frogs' letters keep to their picture's size.
+
 ## The rules
 From the brief:
 - A frog can hop only if no other frog overlaps it from above, and the layers never contain a cycle.
@@ -120,8 +122,9 @@ If a save can't be used, a new game starts against Tree frog, and the scoreboard
 - That a pull that's called off makes no hop and leaves what a tap would have, for 30 drawn pulls and every way of calling one off.
 - Dragging, touch, keys, interrupted gestures, reloads, two tabs, and damaged or full storage.
 
-A page test can't turn on high contrast, so a script in test/ drives Chromium itself. It needs node, and `stet test --scripts` runs it.
+A page test can't turn on high contrast or set the text's size, so two scripts in test/ drive Chromium themselves. They need node, and `stet test --scripts` runs them.
 - **test/high_contrast.mjs** emulates forced colors in both schemes, and measures pictures of nine screens, with the dialogs and a toast. Each word needs a contrast of 4.5 and each icon 3, and choosing a frog, a press or the sound has to change a fifth of its button. No real system's high contrast theme has been tried.
+- **test/large_text.mjs** sets the browser's text to five sizes from 16 to 32 pixels, and measures each word of those screens in nine windows, with a mouse and with a touch screen. It uses the fonts of the machine that it runs on.
 
 The tests run the code that makes the sounds, but nothing checks how they sound.
 

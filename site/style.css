@@ -23,6 +23,9 @@ body { display: flex; flex-direction: column; min-height: 100dvh; background: va
 
 dialog, .toast { border-color: var(--panel-line); background: var(--panel); color: var(--cream) }
 
+/* A dialog's padding would grow with large text, and leave a phone no room for the words. */
+@media (width < 20em) { dialog { --spacing: 4px } }
+
 /* In high contrast, Stet's look gives a pressed button the system's colors, and the browser no
    longer replaces any of ours there. So a color that could reach one is only set outside that mode. */
 @media (forced-colors: none) {

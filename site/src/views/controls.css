@@ -1,4 +1,4 @@
-section { display: grid; gap: 10px }
+section { display: grid; gap: 10px; container-type: inline-size }
 
 .frogs { display: grid; grid-template-columns: repeat(6, minmax(0, 56px)); justify-content: space-between; gap: 4px }
 .frogs button { padding: 2px; border: 2px solid transparent; border-radius: 50% }
@@ -17,9 +17,17 @@ svg { display: block; width: 100%; height: auto }
 .sliders input { width: 100%; min-width: 0; --primary: var(--skin); accent-color: var(--skin) }
 .reading { color: var(--faded); text-align: right; white-space: nowrap; font-variant-numeric: tabular-nums }
 
-.go { display: flex; align-items: center; justify-content: space-between; gap: 12px }
+.go { display: flex; flex-wrap: wrap; align-items: center; justify-content: space-between; gap: 12px }
 #hop { flex: 1; border: 0; background: var(--skin); color: #1c1a08; font-weight: 700 }
 .go label { font-size: 0.875rem; white-space: nowrap }
+
+/* Large text gets two presses to a row, and a row for each slider and for Hop. */
+@container (width < 16rem) {
+  .bites { grid-template-columns: repeat(2, minmax(0, 1fr)) }
+  .sliders { grid-template-columns: 1fr auto; grid-auto-flow: dense }
+  .sliders input { grid-column: 1 / -1 }
+  #hop { flex-basis: 100% }
+}
 
 @media (forced-colors: none) {
   .frogs [aria-pressed="true"], .bites [aria-pressed="true"] { border-color: var(--ink); background: #ffffff14 }

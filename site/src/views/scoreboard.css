@@ -1,6 +1,5 @@
 section { container-type: inline-size }
 .scores { display: grid; grid-template-columns: 1fr auto 1fr; align-items: center; gap: 10px }
-@container (width < 17.5rem) { .scores { gap: 2px } }
 
 .team { display: grid; padding: 3px 4px; border: 2px solid transparent; border-radius: 12px; color: var(--faded); font-size: 0.8rem; text-align: center }
 .team.playing { border-color: var(--ink); background: #ffffff14 }
@@ -20,6 +19,15 @@ section { container-type: inline-size }
 .prompt { color: var(--ink); font-weight: 700 }
 
 .warning { margin: 8px 0 0; color: var(--sun); font-size: 0.8rem; text-align: center }
+
+@container (width < 17.5rem) { .scores { gap: 2px } }
+
+/* With no room between the sides, the sun goes beneath them. */
+@container (width < 16rem) {
+  .scores { display: flex; flex-wrap: wrap; align-items: stretch }
+  .team { flex: 1 }
+  .clock { order: 1; width: 100% }
+}
 
 @media (forced-colors: active) {
   .team:not(.playing) { border-color: Canvas }

@@ -1,6 +1,7 @@
 .advice, .banner { position: absolute; left: 50%; width: max-content; max-width: 92%; margin: 0; translate: -50% 0; text-align: center; pointer-events: none }
 
-.advice { top: 28%; padding: 0.6em 1.2em; border-radius: 14px; background: #0c2d33c4; font-size: clamp(0.75rem, 2.1cqw, 1.1rem) }
+/* The advice only grows with large text as far as the pond has room, or it would cover the frogs. */
+.advice { top: 28%; padding: 0.6em 1.2em; border-radius: 14px; background: #0c2d33c4; font-size: clamp(min(0.75rem, 4cqw), 2.1cqw, 1.1rem) }
 .advice b { display: block; color: var(--sun); font-size: 1.15em }
 
 /* The banner fades, so that it doesn't hide how the frogs ended up. */
