@@ -62,6 +62,13 @@ The belly flop:
 - Flops and dizziness are saved with the game. A game that was saved before there were flops opens with two each.
 - Every opponent flops when it pays.
 
+## Known limits
+- With two windows in view, the page's reply may play in the other one.
+- A reload while the page is aiming gives it a new try.
+- The page's hops are silent until a person has hopped.
+- Clearing the site's storage replaces an open game, with no message. So does a hop in a tab that lost the save, or that's been open since before there were flops.
+- A save that's edited by hand can stall the page.
+
 ## What's proved
 These rules hold in every game, from one turn to the next. The proofs have three gaps:
 - **What you see.** That the pond, the side view, the scoreboard, the news and the result show the game truly is only tested.
