@@ -43,3 +43,7 @@ pub fn position(tab: BrowserTab, frog: Str) -> Text {
   transform = tab.attribute(css("#{frog}"), "transform") else panic("the frog has no transform")
   (transform.strip_prefix("translate(") else panic("the transform has another form")).cut(')').0
 }
+
+pub fn chosen_press(tab: BrowserTab) -> List<Text> {
+  tab.texts(css(`.bites [aria-pressed="true"] b`))
+}

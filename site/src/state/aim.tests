@@ -1,10 +1,8 @@
 import test_tabs { BrowserTab, css, open_tab, wait }
 import ../rules/examples { at, idle_until, mid_log }
-import ../steps { hop, line_up, open_at, open_for_friends }
+import ../steps { chosen_press, hop, line_up, open_at, open_for_friends }
 
 with test_tabs
-
-fn chosen_press(tab: BrowserTab) -> List<Text> { tab.texts(css(`.bites [aria-pressed="true"] b`)) }
 
 // What the key chooses, each time that it's pressed.
 fn stepped_presses(tab: BrowserTab) -> List<Text> {

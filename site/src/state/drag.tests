@@ -2,7 +2,7 @@ import random
 import test_tabs { BrowserTab, css, open_tab, wait }
 import ../rules/examples { at, hostage, mid_log, played }
 import ../rules/game { Game }
-import ../steps { hop, line_up, open_at, open_for_friends, position }
+import ../steps { chosen_press, hop, line_up, open_at, open_for_friends, position }
 
 with test_tabs
 
@@ -428,4 +428,21 @@ test "during a pull, choosing another frog gives that one's first aim, and a key
   tab.pointer_up()
   wait(2s)
   expect position(tab, "fern") == "253 436"
+}
+
+test "a press that's chosen during a pull outlasts it, the turn and the game, but not a reload" {
+  set_time_limit(2m)
+  tab = open_aimed_and_pull(:clover)
+  for key in ["r", "w"] { tab.press(key) }
+  expect tab.texts(css(".reading")) == ["37° right", "55%"]
+  call_off(tab, :by_escape, Name.clover.start.point())
+  expect chosen_press(tab) == ["Skim"] and tab.texts(css(".reading")) == ["ahead", "83%"]
+  tab.click("Hop, Clover!")
+  wait(2s)
+  expect position(tab, "clover") == "172 302"
+  expect tab.texts(css(".prompt")) == ["Orange's turn."] and chosen_press(tab) == ["Skim"]
+  for button in ["New game", "Start"] { tab.click(button) }
+  expect chosen_press(tab) == ["Skim"]
+  tab.reload()
+  expect chosen_press(tab) == ["Leap"]
 }

@@ -37,3 +37,26 @@ test "the keys do nothing while the help is open" {
   wait(3s)
   expect tab.texts(css(".prompt")) == ["Green's turn."] and tab.count(css("dialog")) == 0
 }
+
+test "the keys turn through straight back, and stop at the least and the most strength" {
+  tab = open_for_friends()
+  tab.type("Direction", "180")
+  tab.type("Strength", "99")
+  expect tab.texts(css(".reading")) == ["back", "99%"]
+  for (key, direction, strength) in [
+    ("d", "178° left", "99%"),
+    ("w", "178° left", "100%"),
+    ("w", "178° left", "100%"),
+    ("a", "back", "100%"),
+    ("a", "178° right", "100%"),
+  ] {
+    tab.press(key)
+    expect tab.texts(css(".reading")) == [direction, strength]
+  }
+
+  tab.type("Strength", "2")
+  for (key, strength) in [("s", "1%"), ("s", "1%"), ("w", "3%")] {
+    tab.press(key)
+    expect tab.texts(css(".reading")) == ["178° right", strength]
+  }
+}

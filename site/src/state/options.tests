@@ -1,4 +1,6 @@
-import test_tabs { open_tab }
+import test_tabs { css, open_tab, role }
+import ../rules/examples { idle_until, with_home }
+import ../steps { open_at }
 
 with test_tabs
 
@@ -24,4 +26,16 @@ test "every tab shows every choice, whichever made it, and so does the next visi
     expect tab.attribute("Sound", "aria-pressed") == "{sound_is_on}"
     expect tab.is_checked("Show landing") == landing_is_on
   }
+}
+
+test "options that can't be read go back to the defaults, with no warning and the same game" {
+  tab = open_at(idle_until(with_home(1), 4))
+  for button in ["Sound", "Show landing"] { tab.click(button) }
+  expect tab.attribute("Sound", "aria-pressed") == "false" and tab.is_checked("Show landing")
+  tab.store(:local, "options", "frog", is_heard: false)
+  tab.reload()
+  expect tab.attribute("Sound", "aria-pressed") == "true" and not tab.is_checked("Show landing")
+  expect tab.count(role(:alert)) == 0
+  expect tab.texts(css(".score, .round")) == ["1", "Round 3 of 16", "0"]
+  expect tab.is_disabled("Basil, on the log")
 }
