@@ -27,7 +27,7 @@ view Page() {
 
   <main
     class="dark"
-    on.keydown={if event.key == "Escape" { drag.cancel() } else { keys.press(event) }}
+    on.keydown={if event.key == "Escape" { drag.cancel() } else { keys.handle(event) }}
   >
     <div class="game">
       <header>

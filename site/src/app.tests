@@ -258,9 +258,9 @@ test "the four presses fit side by side on a phone, with their words inside them
   tab = open_tab("/")
   for width in [320, 390] {
     tab.resize(width, 800)
-    buttons = tab.bounding_boxes(css(".bites button"))
+    buttons = tab.bounding_boxes(css(".presses button"))
     expect buttons.size == 4
-    for i, label in tab.bounding_boxes(css(".bites small")) {
+    for i, label in tab.bounding_boxes(css(".presses small")) {
       button = buttons[i]
       expect button.y == buttons[0].y and button.width >= 44.0 and button.height >= 44.0
       expect button.x <= label.x and label.x + label.width <= button.x + button.width <= F64(width)

@@ -24,16 +24,16 @@ pub fn open_for_friends() -> BrowserTab {
 }
 
 // Sets up a hop with the buttons and sliders.
-pub fn line_up(tab: BrowserTab, frog: Str, bite: Str, angle: Int, strength: Int) {
+pub fn line_up(tab: BrowserTab, frog: Str, press: Str, angle: Int, strength: Int) {
   tab.click(frog)
-  tab.click(bite)
+  tab.click(press)
   tab.type("Direction", "{angle}")
   tab.type("Strength", "{strength}")
 }
 
 // Makes a hop, and waits for the frog to stop.
-pub fn hop(tab: BrowserTab, frog: Str, bite: Str, angle: Int, strength: Int) {
-  line_up(tab, frog, bite, angle, strength)
+pub fn hop(tab: BrowserTab, frog: Str, press: Str, angle: Int, strength: Int) {
+  line_up(tab, frog, press, angle, strength)
   tab.click("Hop, {frog}!")
   wait(1800ms)
 }
@@ -45,5 +45,5 @@ pub fn position(tab: BrowserTab, frog: Str) -> Text {
 }
 
 pub fn chosen_press(tab: BrowserTab) -> List<Text> {
-  tab.texts(css(`.bites [aria-pressed="true"] b`))
+  tab.texts(css(`.presses [aria-pressed="true"] b`))
 }

@@ -4,7 +4,7 @@ import random { Rng }
 import ./examples { at, mirrored }
 import ./frogs { Name, Side }
 import ./game { Game }
-import ./hops { Move, Press }
+import ./hops { Aim, Move }
 import ./pond { Spot }
 
 // The model has no layers. It lists the frogs that are in the water, from the bottom up.
@@ -70,7 +70,7 @@ fn twin(name: Name) -> Name {
 }
 
 fn make(edit game: Game, move: Move) -> Bool {
-  (hops.trace(game, move.name, move.press) else return false).play(edit game)
+  (hops.trace(game, move.name, move.aim) else return false).play(edit game)
 }
 
 // The frogs gather on a coarse grid, so that they're often as near as each other, or just beneath.
@@ -116,10 +116,10 @@ test "a game of flops keeps to the model, and its mirror image ends in the mirro
     }
 
     angle = if rng.below(2) == 0 { 90 * rng.below(5) - 180 } else { rng.below(361) - 180 }
-    press = Press { angle, bite: :flop, strength: 20 * (1 + rng.below(5)) }
+    aim = Aim { angle, press: :flop, strength: 20 * (1 + rng.below(5)) }
     is_allowed = flops[Int(name.side)] > 0
-    expect make(edit game, Move { name, press }) == is_allowed
-    expect make(edit image, Move { name: twin(name), press: Press { ..press, angle: -angle } })
+    expect make(edit game, Move { name, aim }) == is_allowed
+    expect make(edit image, Move { name: twin(name), aim: Aim { ..aim, angle: -angle } })
       == is_allowed
     if not is_allowed {
       expect game == before

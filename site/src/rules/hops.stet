@@ -1,4 +1,5 @@
-// What a press does to a frog: it flies, lands, and slides to a stop. There's no luck in it.
+// What a frog does once it's aimed and let go: it flies, lands, and slides to a stop. There's no
+// luck in it.
 import ./frogs { Frog, Name }
 import ./game { Game }
 import ./plain
@@ -6,13 +7,13 @@ import ./pond { Spot, least_lean }
 import ./vector { Vector }
 
 // How near the rim's edge the frog is pressed. The very edge throws it up, and further in shoots it
-// forward. A flop lands flat, and makes a splash. The distances are for a press at full strength,
+// forward. A flop lands flat, and makes a splash. The distances are for full strength,
 // with a slide over open water.
-pub table Bite | title: Str | flight: F64 | slide: F64 | height: F64 {
-  edge         | "Lob"      | 180.0       | 16.0       | 1.0
-  middle       | "Leap"     | 190.0       | 60.0       | 0.6
-  inner        | "Skim"     | 110.0       | 170.0      | 0.2
-  flop         | "Flop"     | 180.0       | 0.0        | 0.8
+pub table Press | title: Str | flight: F64 | slide: F64 | height: F64 {
+  lob           | "Lob"      | 180.0       | 16.0       | 1.0
+  leap          | "Leap"     | 190.0       | 60.0       | 0.6
+  skim          | "Skim"     | 110.0       | 170.0      | 0.2
+  flop          | "Flop"     | 180.0       | 0.0        | 0.8
 }
 
 // Where round the rim the frog is pressed, in degrees clockwise from the bottom. It goes the
@@ -20,8 +21,9 @@ pub table Bite | title: Str | flight: F64 | slide: F64 | height: F64 {
 pub type Angle = Int where -180 <= it <= 180
 pub type Strength = Int where 1 <= it <= 100
 
-pub data Press { angle: Angle, bite: Bite, strength: Strength }
-pub data Move { name: Name, press: Press }
+// All that decides a hop, apart from the frog that makes it.
+pub data Aim { angle: Angle, press: Press, strength: Strength }
+pub data Move { name: Name, aim: Aim }
 
 pub fn nearest_angle(degrees: F64) -> Angle {
   ((degrees + 180.0).floor_mod(360.0) - 180.0).round().to_int_clamped(-180, 180)
@@ -31,7 +33,7 @@ pub fn nearest_strength(percent: F64) -> Strength { percent.round().to_int_clamp
 
 pub data Hop {
   name: Name,
-  bite: Bite,
+  press: Press,
   start: Vector,
   // The way that the frog faces. A flight can be too short to tell that by.
   angle: Angle,
@@ -46,7 +48,7 @@ pub data Hop {
 
 pub fn Hop.stop(self) -> Vector { @slide[@slide.size - 1] }
 
-pub fn Hop.makes_splash(self) -> Bool { @bite == :flop and not @end.is_on_log() }
+pub fn Hop.makes_splash(self) -> Bool { @press == :flop and not @end.is_on_log() }
 
 // A frog's slide away from a splash, from where it was to where it stops.
 pub data Wash { key name: Name, slide: List<Vector>, end: Spot }
@@ -62,8 +64,8 @@ const back_grip = 3.0
 // The share of its slide that a frog keeps when it bounces off something.
 const bounce = 0.5
 
-// The hop that a press would give. It's none if the frog isn't in the water.
-pub fn trace(game: Game, name: Name, press: Press) -> Hop? {
+// The hop that an aim would give. It's none if the frog isn't in the water.
+pub fn trace(game: Game, name: Name, aim: Aim) -> Hop? {
   claim (result is none) == game.frog(name).is_home()
 
   // A frog has to come down on the log to score.
@@ -80,26 +82,26 @@ pub fn trace(game: Game, name: Name, press: Press) -> Hop? {
   }
 
   from = try game.frog(name).spot()
-  heading = Vector.toward(F64(press.angle))
-  force = F64(press.strength) / 100.0
+  heading = Vector.toward(F64(aim.angle))
+  force = F64(aim.strength) / 100.0
 
   // A frog that's thrown at a bank keeps its line, and drops where that meets the bank.
   room = pond.room_ahead(from.point(), heading, gap: F64(pond.margin))
-  touchdown = pond.nearest_spot(from.offset() + heading * min(press.bite.flight * force, room))
+  touchdown = pond.nearest_spot(from.offset() + heading * min(aim.press.flight * force, room))
   others = game.frogs.filter(frog => frog.name != name).filter_map(frog => frog.spot())
   path =
-    slide_from(Slider { at: touchdown.offset(), heading, run: press.bite.slide * force }, others)
+    slide_from(Slider { at: touchdown.offset(), heading, run: aim.press.slide * force }, others)
 
   // Rounding mustn't lift a frog onto the log from just beside it.
   stop = pond.nearest_spot(path[path.size - 1])
   end = if touchdown.is_on_log() { stop } else { stop.off_the_log() }
   slide = path.map(offset => pond.log_middle + offset)
-  height = press.bite.height * force
+  height = aim.press.height * force
   Hop {
     name,
-    bite: press.bite,
+    press: aim.press,
     start: from.point(),
-    angle: press.angle,
+    angle: aim.angle,
     height,
     touchdown,
     slide,
@@ -112,7 +114,7 @@ pub fn washes(game: Game, hop: Hop) -> List<Wash> {
   // No back slows a washed frog, and no splash puts one on the log.
   claim before slide_from(_, backs) { backs.is_empty() }
   claim every it in result { not plain.is_within_bark(it.end.x, it.end.y) }
-  claim if hop.bite == :flop {
+  claim if hop.press == :flop {
     result.map(it => it.name) == game.washed_by(hop.name, hop.end).map(frog => frog.name)
   }
 
@@ -134,10 +136,14 @@ fn wash(frog: Frog, hop: Hop) -> Wash {
 
 // Makes a hop that was traced in this game. Returns false if the rules refuse it.
 pub fn Hop.play(self, edit game: Game) -> Bool {
-  if @bite == :inner { return game.skim(@name, @end) }
-  if @bite != :flop { return game.hop(@name, @end) }
-  stops = washes(game, self).map(it => it.end)
-  game.flop(@name, @end, stops)
+  match @press {
+    :lob | :leap => game.hop(@name, @end)
+    :skim => game.skim(@name, @end)
+    :flop => {
+      stops = washes(game, self).map(it => it.end)
+      game.flop(@name, @end, stops)
+    }
+  }
 }
 
 // `at` is an offset from the log's middle, and `run` is how much further the frog would go over

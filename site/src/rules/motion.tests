@@ -1,14 +1,14 @@
 import ./examples { at, mid_log, played, with_home }
-import ./hops { Press }
+import ./hops { Aim }
 import ./pond { Spot }
 
-test "a hop is drawn from where the frog was to where it rests" (from: Spot, press: Press) {
+test "a hop is drawn from where the frog was to where it rests" (from: Spot, aim: Aim) {
   if from.is_on_log() { return }  // It's home, and has no hop.
   var game = played([(:basil, from)])
 
   // Basil may be on either, but not both.
   expect game.hop(:amber, mid_log) or game.hop(:tango, mid_log)
-  hop = hops.trace(game, :basil, press) else panic("no hop")
+  hop = hops.trace(game, :basil, aim) else panic("no hop")
   expect hop.play(edit game)
   rest = resting_point(game, game.frog(:basil))
   expect frame_at(hop, rest, 0.0) == Frame { at: from.point() }
@@ -35,8 +35,8 @@ test "a frog keeps its seat as others come home" {
 }
 
 test "a trail covers its share of the flight and the slide together" {
-  press = Press { angle: 90, bite: :inner, strength: 100 }
-  hop = hops.trace(played([(:basil, at(200, 300))]), :basil, press) else panic("no hop")
+  aim = Aim { angle: 90, press: :skim, strength: 100 }
+  hop = hops.trace(played([(:basil, at(200, 300))]), :basil, aim) else panic("no hop")
   expect trail(hop, 0.5).map(frame => frame.at.x.round())
     == [238.0, 255.0, 272.0, 289.0, 306.0, 324.0, 340.0]
   expect trail(hop, 0.5).map(frame => frame.lift > 0.0).count(is_flying => is_flying) == 5

@@ -1,13 +1,13 @@
-// How the page plays. It tries out likely presses, and then makes the best with a shaky hand.
+// How the page plays. It tries out likely moves, and then makes the best with a shaky hand.
 import json { Json }
 import random { Rng }
 import ./frogs { Frog, Name, Side }
 import ./game { Game }
-import ./hops { Bite, Move, Press }
+import ./hops { Aim, Move, Press }
 import ./pond
 import ./vector { Vector }
 
-// The errors are the usual ones in a press: in degrees, and as a share of its strength. `spite` is
+// The errors are the usual ones in an aim: in degrees, and as a share of its strength. `spite` is
 // how much the page cares about spoiling its rival's chances, where 1 is as much as about its own.
 pub table Skill | title: Str  | angle_error: F64 | strength_error: F64 | spite: F64 {
   tadpole       | "Tadpole"   | 12.0             | 0.24                | 0.15
@@ -22,19 +22,19 @@ pub fn choose(game: Game, skill: Skill, edit rng: Rng) -> Move? {
   // The page never holds the game up, or chooses a frog that may not hop.
   claim (result is none) == every name: Name { not game.may_hop(name) }
   claim if result is some(move) { game.may_hop(move.name) }
-  claim if result is some(move) and move.press.bite == :flop { game.flops_left(move.name.side) > 0 }
+  claim if result is some(move) and move.aim.press == :flop { game.flops_left(move.name.side) > 0 }
 
   var moves = candidates(game) + flops(game)
 
   // Of moves that look equally good, any may be chosen, so that games differ.
   rng.shuffle(edit moves)
   best = try moves.max_by(move => promise(game, move, skill))
-  Move { ..best, press: shaken(best.press, skill, rng.normal(), rng.normal()) }
+  Move { ..best, aim: shaken(best.aim, skill, rng.normal(), rng.normal()) }
 }
 
 fn candidates(game: Game) -> List<Move> {
   claim result.is_empty() == every name: Name { not game.may_hop(name) }
-  claim every move in result { game.may_hop(move.name) and move.press.bite != :flop }
+  claim every move in result { game.may_hop(move.name) and move.aim.press != :flop }
 
   var moves = List<Move>()
   for done, frog in game.frogs {
@@ -45,8 +45,8 @@ fn candidates(game: Game) -> List<Move> {
     for aimed_at, target in targets(game, from) {
       invariant aimed_at == 0 or not moves.is_empty()
 
-      for bite in [Bite.edge, :middle, :inner] {
-        moves.push(Move { name: frog.name, press: aimed(target - from, bite) })
+      for press in [Press.lob, :leap, :skim] {
+        moves.push(Move { name: frog.name, aim: aimed(target - from, press) })
       }
     }
   }
@@ -88,7 +88,7 @@ fn flops(game: Game) -> List<Move> {
     if not game.may_flop(frog.name) { continue }
     from = (frog.spot() else continue).point()
     for target in splash_targets(game, frog.name, from) {
-      moves.push(Move { name: frog.name, press: aimed(target - from, :flop) })
+      moves.push(Move { name: frog.name, aim: aimed(target - from, :flop) })
     }
   }
 
@@ -113,21 +113,21 @@ fn splash_targets(game: Game, flopper: Name, from: Vector) -> List<Vector> {
   }
 
   // A flop that falls a little short may still do.
-  found.filter(target => (target - from).length() < Bite.flop.flight + 20.0)
+  found.filter(target => (target - from).length() < Press.flop.flight + 20.0)
 }
 
-// The press that would carry a frog this far over open water, or as near to that as it can.
-pub fn aimed(offset: Vector, bite: Bite) -> Press {
-  strength = hops.nearest_strength(100.0 * offset.length() / (bite.flight + bite.slide))
-  Press { angle: hops.nearest_angle(offset.bearing()), bite, strength }
+// The aim that would carry a frog this far over open water, or as near to that as it can.
+pub fn aimed(offset: Vector, press: Press) -> Aim {
+  strength = hops.nearest_strength(100.0 * offset.length() / (press.flight + press.slide))
+  Aim { angle: hops.nearest_angle(offset.bearing()), press, strength }
 }
 
-// `turn` and `push` say how many of the usual errors the press is off by.
-fn shaken(press: Press, skill: Skill, turn: F64, push: F64) -> Press {
-  Press {
-    angle: hops.nearest_angle(F64(press.angle) + turn * skill.angle_error),
-    bite: press.bite,
-    strength: hops.nearest_strength(F64(press.strength) * (1.0 + push * skill.strength_error)),
+// `turn` and `push` say how many of the usual errors the aim is off by.
+fn shaken(aim: Aim, skill: Skill, turn: F64, push: F64) -> Aim {
+  Aim {
+    angle: hops.nearest_angle(F64(aim.angle) + turn * skill.angle_error),
+    press: aim.press,
+    strength: hops.nearest_strength(F64(aim.strength) * (1.0 + push * skill.strength_error)),
   }
 }
 
@@ -141,11 +141,11 @@ const flop_price = 0.015
 fn promise(game: Game, move: Move, skill: Skill) -> F64 {
   var total = 0.0
   for (turn, push) in slips {
-    hop = hops.trace(game, move.name, shaken(move.press, skill, turn, push)) else continue
+    hop = hops.trace(game, move.name, shaken(move.aim, skill, turn, push)) else continue
     var after = copy game
     _ = hop.play(edit after)
     total += prospects(after, game.turn()) - skill.spite * prospects(after, game.turn().rival())
-    if move.press.bite == :flop { total -= flop_price * F64(after.turns_left(game.turn())) }
+    if move.aim.press == :flop { total -= flop_price * F64(after.turns_left(game.turn())) }
   }
 
   total

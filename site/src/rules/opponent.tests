@@ -13,7 +13,7 @@ fn positions(first: Side, green: Skill, orange: Skill, seed: Int) -> List<Game> 
 
     skill = if game.turn() == :green { green } else { orange }
     move = choose(game, skill, edit rng) else panic("the page found no move")
-    hop = hops.trace(game, move.name, move.press) else panic("the frog is home")
+    hop = hops.trace(game, move.name, move.aim) else panic("the frog is home")
     if not hop.play(edit game) { panic("the hop was refused") }
     turns.push(copy game)
   }
@@ -29,7 +29,7 @@ fn play_out(first: Side, green: Skill, orange: Skill, seed: Int) -> Game {
 fn after_reply(take game: Game) -> Game {
   var rng = random.new(1)
   move = choose(game, :bullfrog, edit rng) else panic("the page found no move")
-  hop = hops.trace(game, move.name, move.press) else panic("the frog is home")
+  hop = hops.trace(game, move.name, move.aim) else panic("the frog is home")
   _ = hop.play(edit game)
   game
 }
@@ -81,7 +81,7 @@ fn last_three(tango: Spot, rusty: Spot, sage: Spot, turns_taken: Int) -> Game {
 test "the page prefers the press that would still score if its hand slipped" {
   // From here a leap would score too, but it comes down only 2 inside the bark.
   game = last_three(at(480, 290), at(880, 720), at(80, 720), 31)
-  expect choices(game, :bullfrog).all(move => move.name == :tango and move.press.bite == :edge)
+  expect choices(game, :bullfrog).all(move => move.name == :tango and move.aim.press == :lob)
 }
 
 test "of two moves that are as good as each other, the page sometimes makes either" {
@@ -103,16 +103,16 @@ fn mean_and_spread(values: [F64]) -> (F64, F64) {
 }
 
 // The usual errors are written out here, so that a slip in Skill's table shows too.
-test "each opponent's hand shakes by its own amount, to either side of its best press" {
+test "each opponent's hand shakes by its own amount, to either side of its best aim" {
   (skill, degrees, share) =
     each((Skill.tadpole, 12.0, 0.24), (Skill.treefrog, 6.0, 0.12), (Skill.bullfrog, 2.0, 0.04))
 
   game = last_frog()
   var rng = random.new(1), angles = List<F64>(), lengths = List<F64>()
   for _ in 0..1000 {
-    press = (choose(game, skill, edit rng) else panic("the page found no move")).press
-    angles.push(F64(press.angle))
-    lengths.push(F64(press.strength) / 100.0 * (press.bite.flight + press.bite.slide) / 110.0)
+    aim = (choose(game, skill, edit rng) else panic("the page found no move")).aim
+    angles.push(F64(aim.angle))
+    lengths.push(F64(aim.strength) / 100.0 * (aim.press.flight + aim.press.slide) / 110.0)
   }
 
   (mean_angle, angle_spread) = mean_and_spread(angles)
@@ -168,15 +168,15 @@ test "every opponent flops to make a rescue, with its usual shaky hand" {
 
   // It's halfway through the game. Earlier, Tadpole would as soon keep the flop, since it may miss.
   moves = choices(idle_until(arranged(standoff), 16), skill)
-  expect moves.all(move => move.name == :clover and move.press.bite == :flop)
-  (_, spread) = mean_and_spread(moves.map(move => F64(move.press.angle)))
+  expect moves.all(move => move.name == :clover and move.aim.press == :flop)
+  (_, spread) = mean_and_spread(moves.map(move => F64(move.aim.angle)))
   expect spread.is_near(skill.angle_error, 0.3 * skill.angle_error)
 }
 
 test "no opponent spends a flop that gains it little" {
   game = arranged([(:amber, at(560, 560)), (:clover, at(420, 600))])
   expect not flops(game).is_empty()
-  expect choices(game, each(Skill.all)).all(move => move.press.bite != :flop)
+  expect choices(game, each(Skill.all)).all(move => move.aim.press != :flop)
 }
 
 test "the page doesn't try to flop once it has none left" {
@@ -194,14 +194,14 @@ test "the page doesn't try to flop once it has none left" {
     expect game.hop(name, to)
   }
 
-  expect choices(game, :bullfrog).all(move => move.press.bite != :flop)
+  expect choices(game, :bullfrog).all(move => move.aim.press != :flop)
 }
 
 test "the page skims under two friends to sit on a rival, where a leap would pin them both" {
   gate: List<(Name, Spot)> = [(:amber, at(480, 360)), (:basil, at(420, 400)), (:dill, at(540, 400))]
   game = idle_until(arranged(gate + [(:clover, at(480, 600))]), 9)
   moves = choices(game, each(Skill.treefrog, Skill.bullfrog))
-  expect moves.all(move => move.name == :clover and move.press.bite == :inner)
+  expect moves.all(move => move.name == :clover and move.aim.press == :skim)
 
   after = after_reply(game)
   expect after.is_free(:basil) and after.is_free(:dill) and not after.is_free(:amber)

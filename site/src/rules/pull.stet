@@ -1,4 +1,4 @@
-// How a drag becomes a press. A frog is pulled back like a slingshot, and goes the opposite way.
+// How a drag becomes an aim. A frog is pulled back like a slingshot, and goes the opposite way.
 import ./frogs { Frog, Name }
 import ./game { Game }
 import ./hops { Angle, Strength }

@@ -1,7 +1,7 @@
 // The hop that a person is lining up.
 import ../rules/frogs { Name }
 import ../rules/game { Game }
-import ../rules/hops { Angle, Bite, Move, Press, Strength }
+import ../rules/hops { Aim, Angle, Move, Press, Strength }
 import ../rules/pond
 import ./play
 import ./sound
@@ -9,10 +9,10 @@ import ./sound
 const first_strength = 70
 
 // This lasts from turn to turn unless it's a flop, and the rest of the aim starts afresh.
-pub var bite = Bite.middle
+pub var press = Press.leap
 
 // The presses that can be chosen now. A flop is only ever chosen for the turn that's being played.
-pub live bites = Bite.all.filter(
+pub live presses = Press.all.filter(
   it => it != :flop or (play.awaits_person and play.current.flops_left(play.current.turn()) > 0)
 )
 
@@ -34,7 +34,7 @@ live line: Line? = if not play.awaits_person {
 // It's none while no person can hop.
 pub live move: Move? = @line.map(it => Move {
   name: it.name,
-  press: Press { angle: it.angle, bite: @bite, strength: it.strength },
+  aim: Aim { angle: it.angle, press: @press, strength: it.strength },
 })
 
 task forget_after_each_turn {
@@ -42,7 +42,7 @@ task forget_after_each_turn {
 
   @chosen = none
   @pulled = none
-  if @bite == :flop { @bite = :middle }
+  if @press == :flop { @press = :leap }
 }
 
 // The frog that's nearest to the log, of those that may hop.
@@ -76,13 +76,13 @@ pub fn pick_next() {
   pick(free[(position + 1) % free.size])
 }
 
-pub fn set_bite(to: Bite) {
-  if @bites.has(to) { @bite = to }
+pub fn set_press(to: Press) {
+  if @presses.has(to) { @press = to }
 }
 
-pub fn next_bite() {
-  position = @bites.find(@bite) else return
-  @bite = @bites[(position + 1) % @bites.size]
+pub fn next_press() {
+  position = @presses.find(@press) else return
+  @press = @presses[(position + 1) % @presses.size]
 }
 
 pub fn set_angle(angle: Angle) { adjust(Line { ..(@line else return), angle }) }

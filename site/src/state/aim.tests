@@ -6,13 +6,13 @@ with test_tabs
 
 // What the key chooses, each time that it's pressed.
 fn stepped_presses(tab: BrowserTab) -> List<Text> {
-  var presses = List<Text>()
+  var seen = List<Text>()
   for _ in 0..4 {
     tab.press("r")
-    presses += chosen_press(tab)
+    seen += chosen_press(tab)
   }
 
-  presses
+  seen
 }
 
 test "after a side's second flop neither the button nor the key chooses one, but its rival's do" {

@@ -3,11 +3,11 @@ import widgets/shortcuts { Command }
 import ../rules/hops
 import ./aim
 
-pub type Action = next_frog | next_bite | left | right | harder | softer | hop
+pub type Action = next_frog | next_press | left | right | harder | softer | hop
 
 pub const commands: List<Command<Action>> = [
   Command { id: :next_frog, label: "Next free frog", keys: "f" },
-  Command { id: :next_bite, label: "Lob, leap, skim or flop", keys: "r" },
+  Command { id: :next_press, label: "Lob, leap, skim or flop", keys: "r" },
   Command { id: :left, label: "Turn left", keys: "a" },
   Command { id: :right, label: "Turn right", keys: "d" },
   Command { id: :harder, label: "Press harder", keys: "w" },
@@ -19,12 +19,12 @@ const step = 2
 
 var listener = shortcuts.Listener()
 
-pub fn press(event: KeyEvent) {
+pub fn handle(event: KeyEvent) {
   wanted = @listener.press(event, commands) else return
-  now = aim.move?.press else return
+  now = aim.move?.aim else return
   match wanted {
     :next_frog => aim.pick_next()
-    :next_bite => aim.next_bite()
+    :next_press => aim.next_press()
     :left => aim.set_angle(hops.nearest_angle(F64(now.angle - step)))
     :right => aim.set_angle(hops.nearest_angle(F64(now.angle + step)))
     :harder => aim.set_strength(hops.nearest_strength(F64(now.strength + step)))

@@ -60,7 +60,7 @@ test "the opponent that was chosen is the one whose hand shakes, and differently
   set_time_limit(2m)
   (skill, low, high) = each(("tadpole", 6.0, 14.0), ("bullfrog", 0.5, 2.5))
 
-  // The best press is straight ahead, so any angle is an error.
+  // The best aim is straight ahead, so any angle is an error.
   var errors = List<F64>()
   tab = open_at(last_frog(), page_skill: skill)
   for _ in 0..20 {

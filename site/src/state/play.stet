@@ -91,24 +91,24 @@ pub fn snap(move: Move) {
   // Whoever is playing, the frog goes where the physics sends it.
   claim before Game.hop(position, name, to) {
     name == move.name
-      and last hops.trace(position, name, move.press) returned some(traced)
+      and last hops.trace(position, name, move.aim) returned some(traced)
       and traced.end == to
-      and move.press.bite is :edge | :middle
+      and move.aim.press is :lob | :leap
   }
 
   // Only a skim slips under friends.
   claim before Game.skim(position, name, to) {
     name == move.name
-      and last hops.trace(position, name, move.press) returned some(traced)
+      and last hops.trace(position, name, move.aim) returned some(traced)
       and traced.end == to
-      and move.press.bite == :inner
+      and move.aim.press == :skim
   }
 
   // Only a flop moves other frogs, and they too go where the physics sends them.
   claim before Game.flop(position, name, to, stops) {
     name == move.name
-      and move.press.bite == :flop
-      and last hops.trace(position, name, move.press) returned some(traced)
+      and move.aim.press == :flop
+      and last hops.trace(position, name, move.aim) returned some(traced)
       and traced.end == to
       and last hops.washes(position, traced) returned washes
       and stops == washes.map(wash => wash.end)
@@ -116,7 +116,7 @@ pub fn snap(move: Move) {
 
   if @flight is not none { return }
   before = copy @current
-  hop = hops.trace(before, move.name, move.press) else return
+  hop = hops.trace(before, move.name, move.aim) else return
   if not hop.play(edit @current) { return }
   @flight = Flight { before, hop, washes: hops.washes(before, hop) }
   @flight_elapsed = 0.0

@@ -84,7 +84,7 @@ view FloatingFrog(frog: Frog) {
   live at = motion.resting_point(play.shown, frog)
   live is_ready = play.awaits_person and play.shown.may_hop(frog.name)
   live facing = match @lined_up {
-    some(move) if move.name == frog.name => F64(move.press.angle)
+    some(move) if move.name == frog.name => F64(move.aim.angle)
     else => bearing_to_log(@at)
   }
 

@@ -5,11 +5,11 @@ section { display: grid; gap: 10px; container-type: inline-size }
 .perch { fill: #8a5a35 }
 svg { display: block; width: 100%; height: auto }
 
-.bites { display: grid; grid-template-columns: repeat(4, minmax(0, 1fr)); gap: 6px }
-.bites button { display: grid; justify-items: center; padding: 6px 4px 3px; border: 2px solid var(--panel-line); border-radius: 10px }
-.bites svg { max-width: 72px }
-.bites span { font-size: 0.85rem; line-height: 1.15; text-align: center }
-.bites small { display: block; font-size: 0.72rem; white-space: nowrap }
+.presses { display: grid; grid-template-columns: repeat(4, minmax(0, 1fr)); gap: 6px }
+.presses button { display: grid; justify-items: center; padding: 6px 4px 3px; border: 2px solid var(--panel-line); border-radius: 10px }
+.presses svg { max-width: 72px }
+.presses span { font-size: 0.85rem; line-height: 1.15; text-align: center }
+.presses small { display: block; font-size: 0.72rem; white-space: nowrap }
 .arc, .slide { fill: none; stroke: currentColor; stroke-width: 9; stroke-linecap: round }
 .arc { stroke-dasharray: 0 17 }
 
@@ -23,23 +23,23 @@ svg { display: block; width: 100%; height: auto }
 
 /* Large text gets two presses to a row, and a row for each slider and for Hop. */
 @container (width < 16rem) {
-  .bites { grid-template-columns: repeat(2, minmax(0, 1fr)) }
+  .presses { grid-template-columns: repeat(2, minmax(0, 1fr)) }
   .sliders { grid-template-columns: 1fr auto; grid-auto-flow: dense }
   .sliders input { grid-column: 1 / -1 }
   #hop { flex-basis: 100% }
 }
 
 @media (forced-colors: none) {
-  .frogs [aria-pressed="true"], .bites [aria-pressed="true"] { border-color: var(--ink); background: #ffffff14 }
+  .frogs [aria-pressed="true"], .presses [aria-pressed="true"] { border-color: var(--ink); background: #ffffff14 }
   .frogs button:disabled { opacity: 0.6 }
-  .bites button:disabled { opacity: 0.45 }
-  .bites small { color: var(--faded) }
+  .presses button:disabled { opacity: 0.45 }
+  .presses small { color: var(--faded) }
   .slide { stroke: #62d3d6 }
   #hop[aria-disabled="true"] { opacity: 0.35 }
 }
 
 /* In high contrast, a button that can't be used has a dashed edge, and doesn't fade. */
 @media (forced-colors: active) {
-  .frogs button, .bites button, #hop { border: 2px solid ButtonText; opacity: 1 }
-  .frogs button:disabled, .bites button:disabled, #hop[aria-disabled="true"] { border: 2px dashed GrayText; color: GrayText }
+  .frogs button, .presses button, #hop { border: 2px solid ButtonText; opacity: 1 }
+  .frogs button:disabled, .presses button:disabled, #hop[aria-disabled="true"] { border: 2px dashed GrayText; color: GrayText }
 }

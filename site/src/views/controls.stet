@@ -1,13 +1,13 @@
 // The buttons and sliders that make a hop without any dragging.
 import ../rules/frogs { Frog }
-import ../rules/hops { Angle, Bite, Press }
+import ../rules/hops { Aim, Angle, Press }
 import ../state/aim
 import ../state/options
 import ../state/play
 import ./frog_art { FrogFromAbove }
 
 pub view Controls() {
-  live press = aim.move?.press else Press { angle: 0, bite: aim.bite, strength: 1 }
+  live shown = aim.move?.aim else Aim { angle: 0, press: aim.press, strength: 1 }
   live is_idle = aim.move is none
 
   <section class="panel side-{play.shown.turn().name}" aria-label="Your hop">
@@ -16,8 +16,8 @@ pub view Controls() {
         if frog.name.side == play.shown.turn() { <FrogButton frog={frog}/> }
       }
     </div>
-    <div class="bites" role="group" aria-label="Where to press">
-      for bite in Bite.all { <BiteButton bite={bite}/> }
+    <div class="presses" role="group" aria-label="Where to press">
+      for press in Press.all { <PressButton press={press}/> }
     </div>
     <div class="sliders">
       <label for="direction">"Direction"</label>
@@ -26,13 +26,13 @@ pub view Controls() {
         type="range"
         min="-180"
         max="180"
-        aria-valuetext={angle_words(@press.angle)}
+        aria-valuetext={angle_words(@shown.angle)}
         disabled={@is_idle}
-        value={@press.angle}
+        value={@shown.angle}
         on.input={aim.set_angle(value)}
       />
       <span class="reading">
-        if not @is_idle { {angle_words(@press.angle)} }
+        if not @is_idle { {angle_words(@shown.angle)} }
       </span>
       <label for="strength">"Strength"</label>
       <input
@@ -41,11 +41,11 @@ pub view Controls() {
         min="1"
         max="100"
         disabled={@is_idle}
-        value={@press.strength}
+        value={@shown.strength}
         on.input={aim.set_strength(value)}
       />
       <span class="reading">
-        if not @is_idle { "{@press.strength}%" }
+        if not @is_idle { "{@shown.strength}%" }
       </span>
     </div>
     <div class="go">
@@ -114,30 +114,30 @@ view FrogButton(frog: Frog) {
   </button>
 }
 
-table bite_words(bite: Bite) -> Str {
-  :edge   => "very edge"
-  :middle => "mid rim"
-  :inner  => "inner rim"
-  :flop   => "the back"
+table press_words(press: Press) -> Str {
+  :lob  => "very edge"
+  :leap => "mid rim"
+  :skim => "inner rim"
+  :flop => "the back"
 }
 
 // Each button shows its hop from the side, to scale: the flight, and then the slide or splash.
-view BiteButton(bite: Bite) {
+view PressButton(press: Press) {
   <button
     class="plain"
-    aria-label={bite.title}
-    aria-pressed={aim.bite == bite}
-    disabled={not aim.bites.has(bite)}
-    on.click={aim.set_bite(bite)}
+    aria-label={press.title}
+    aria-pressed={aim.press == press}
+    disabled={not aim.presses.has(press)}
+    on.click={aim.set_press(press)}
   >
     <svg viewBox="-10 -82 300 94" aria-hidden="true">
-      <path class="arc" d="M 0 0 q {bite.flight / 2.0} {-150.0 * bite.height} {bite.flight} 0"/>
-      if bite == :flop {
-        <path class="slide" d="M {bite.flight} 0 m -26 0 h 52 m 14 -8 l 24 -22 m -44 8 l 10 -26"/>
+      <path class="arc" d="M 0 0 q {press.flight / 2.0} {-150.0 * press.height} {press.flight} 0"/>
+      if press == :flop {
+        <path class="slide" d="M {press.flight} 0 m -26 0 h 52 m 14 -8 l 24 -22 m -44 8 l 10 -26"/>
       } else {
-        <path class="slide" d="M {bite.flight} 0 h {bite.slide}"/>
+        <path class="slide" d="M {press.flight} 0 h {press.slide}"/>
       }
     </svg>
-    <span><b>{bite.title}</b>" "<small>{bite_words(bite)}</small></span>
+    <span><b>{press.title}</b>" "<small>{press_words(press)}</small></span>
   </button>
 }

@@ -1,5 +1,5 @@
 // What's drawn round a frog that's about to hop: the press on its rim, and where it will go.
-import ../rules/hops { Bite, Hop, Move, Press }
+import ../rules/hops { Aim, Hop, Move, Press }
 import ../rules/motion
 import ../rules/pond
 import ../rules/pull
@@ -11,15 +11,12 @@ import ../state/play
 const shown_share = 2.0 / 3.0
 
 pub view Guide(move: Move) {
-  live hop = hops.trace(play.current, move.name, move.press)
+  live hop = hops.trace(play.current, move.name, move.aim)
 
   if @hop is some(hop) {
     <g class="guide" class.slack={drag.is_held and not drag.is_taut}>
-      <g
-        class="press"
-        transform="translate({hop.start.x} {hop.start.y}) rotate({move.press.angle})"
-      >
-        <Thumb press={move.press} full_length={pull.full_length(hop.start, F64(move.press.angle))}/>
+      <g class="press" transform="translate({hop.start.x} {hop.start.y}) rotate({move.aim.angle})">
+        <Thumb aim={move.aim} full_length={pull.full_length(hop.start, F64(move.aim.angle))}/>
       </g>
       <Trail hop={hop} share={if options.shows_landing { 1.0 } else { shown_share }}/>
       if options.shows_landing {
@@ -30,25 +27,25 @@ pub view Guide(move: Move) {
   }
 }
 
-table thumb_distance(bite: Bite) -> Int {
-  :edge   => 36
-  :middle => 29
-  :inner  => 22
-  :flop   => 15
+table thumb_distance(press: Press) -> Int {
+  :lob  => 36
+  :leap => 29
+  :skim => 22
+  :flop => 15
 }
 
 // This is drawn for a frog that faces straight up, so the press is at the bottom.
-view Thumb(press: Press, full_length: F64) {
+view Thumb(aim: Aim, full_length: F64) {
   live rim = F64(pond.frog_radius)
-  live handle = @rim + (full_length - @rim) * F64(press.strength) / 100.0
+  live handle = @rim + (full_length - @rim) * F64(aim.strength) / 100.0
 
   <circle class="chosen" r={pond.frog_radius + 7}/>
   if drag.is_taut {
     <path class="track" d="M 0 {@rim} V {full_length}"/>
-    <path class="band" d="M 0 {thumb_distance(press.bite)} V {@handle}"/>
+    <path class="band" d="M 0 {thumb_distance(aim.press)} V {@handle}"/>
     <circle class="thumb" cy={@handle} r="12"/>
   }
-  <circle class="thumb" cy={thumb_distance(press.bite)} r="8"/>
+  <circle class="thumb" cy={thumb_distance(aim.press)} r="8"/>
 }
 
 // The dots swell with the frog's height, and are small and blue where it slides.
