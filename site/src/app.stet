@@ -17,7 +17,7 @@ import ./views/side_view { SideView }
 import ./views/stage { Stage }
 
 // Every hop goes through `snap`, apart from those that the page only imagines as it chooses a move.
-claim never uses Game.hop except [play.snap, opponent.choose]
+claim never uses Game.lob_or_leap except [play.snap, opponent.choose]
 claim never uses Game.skim except [play.snap, opponent.choose]
 claim never uses Game.flop except [play.snap, opponent.choose]
 

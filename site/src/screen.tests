@@ -136,7 +136,7 @@ fn before(last_turn: LastTurn) -> Game {
   if last_turn == :by_page { return idle_until(Game(:green), 31) }
   if last_turn != :by_pass { return idle_until(Game(:orange), 31) }
   var game = idle_until(with_home(10), 30)
-  expect game.hop(:sage, Name.tango.start)
+  expect game.lob_or_leap(:sage, Name.tango.start)
   game
 }
 

@@ -14,7 +14,7 @@ pub fn played(hops: [(Name, Spot)]) -> Game {
   var game = Game(hops[0].0.side)
   for (name, to) in hops {
     _ = game.pass()
-    if not game.hop(name, to) { panic("{name.title} may not hop") }
+    if not game.lob_or_leap(name, to) { panic("{name.title} may not hop") }
   }
 
   game
@@ -34,7 +34,7 @@ pub fn with_home(count: Size) -> Game {
 pub fn last_frog() -> Game {
   var game = with_home(10)
   for (name, to) in [(Name.sage, at(80, 720)), (Name.tango, at(480, 250)), (Name.sage, mid_log)] {
-    if not game.hop(name, to) { panic("{name.title} may not hop") }
+    if not game.lob_or_leap(name, to) { panic("{name.title} may not hop") }
   }
 
   game
@@ -44,7 +44,7 @@ pub fn last_frog() -> Game {
 pub fn idle_until(take game: Game, turns: Int) -> Game {
   while game.turns_taken < turns {
     name: Name = if game.turn() == :green { :sage } else { :tango }
-    if not game.hop(name, name.start) { panic("{name.title} may not hop") }
+    if not game.lob_or_leap(name, name.start) { panic("{name.title} may not hop") }
   }
 
   game
@@ -56,7 +56,7 @@ pub fn arranged(hops: [(Name, Spot)]) -> Game {
   var game = Game(hops[0].0.side)
   for (name, to) in hops {
     give_turn(edit game, name.side)
-    if not game.hop(name, to) { panic("{name.title} may not hop") }
+    if not game.lob_or_leap(name, to) { panic("{name.title} may not hop") }
   }
 
   give_turn(edit game, :green)
@@ -67,7 +67,7 @@ fn give_turn(edit game: Game, side: Side) {
   if game.turn() == side or game.pass() { return }
   idler = Name.all.last_where(name => game.may_hop(name) and game.frog(name).spot() == name.start)
     else panic("no frog can wait")
-  _ = game.hop(idler, idler.start)
+  _ = game.lob_or_leap(idler, idler.start)
 }
 
 // After these hops Clover is at 480 600, and a skim straight ahead at 70% reaches a frog at

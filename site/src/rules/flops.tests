@@ -107,7 +107,7 @@ test "a game of flops keeps to the model, and its mirror image ends in the mirro
       if has_skims and rng.below(2) == 0 {
         expect game.skim(name, to) and image.skim(twin(name), mirrored(to))
       } else {
-        expect game.hop(name, to) and image.hop(twin(name), mirrored(to))
+        expect game.lob_or_leap(name, to) and image.lob_or_leap(twin(name), mirrored(to))
       }
 
       expect game.dizzy.is_empty()
@@ -123,8 +123,8 @@ test "a game of flops keeps to the model, and its mirror image ends in the mirro
       == is_allowed
     if not is_allowed {
       expect game == before
-        and game.hop(name, name.start)
-        and image.hop(twin(name), twin(name).start)
+        and game.lob_or_leap(name, name.start)
+        and image.lob_or_leap(twin(name), twin(name).start)
       continue
     }
 

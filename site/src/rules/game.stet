@@ -130,9 +130,9 @@ pub fn Game.must_pass(self) -> Bool {
   not @is_over() and not Name.all.any(name => @may_hop(name))
 }
 
-// Moves a frog to where its hop ended, which is home if that's on the log, and otherwise on top of
-// whatever is there. Returns false if it may not hop.
-pub fn Game.hop(edit self, name: Name, to: Spot) -> Bool {
+// Moves a frog to where its lob or leap ended, which is home if that's on the log, and otherwise on
+// top of whatever is there. Returns false if it may not hop.
+pub fn Game.lob_or_leap(edit self, name: Name, to: Spot) -> Bool {
   spec before = old self
   claim result == before.may_hop(name)
   claim if not result { identical(self, before) }
@@ -143,7 +143,7 @@ pub fn Game.hop(edit self, name: Name, to: Spot) -> Bool {
     not before.frog(name).is_home() and name.side == before.turn()
   }
 
-  // No dizzy frog hops, and none is dizzy afterward. A plain hop neither costs a flop nor earns
+  // No dizzy frog hops, and none is dizzy afterward. It neither costs a flop nor earns
   // one.
   claim if result { not before.dizzy.has(name) and @dizzy.is_empty() }
   claim every side: Side { @flops_left(side) == before.flops_left(side) }

@@ -4,8 +4,8 @@ import ./examples {
 
 test "the sides take turns, starting with either" {
   var game = Game(:orange)
-  expect not game.hop(:basil, mid_log) and not game.pass()
-  expect game.hop(:amber, at(300, 300))
+  expect not game.lob_or_leap(:basil, mid_log) and not game.pass()
+  expect game.lob_or_leap(:amber, at(300, 300))
   expect game.turn() == :green
   expect (game.turns_left(:orange), game.turns_left(:green)) == (15, 16)
 }
@@ -20,11 +20,11 @@ test "a frog is pinned until every frog on it has left" {
   var game = played([
     (:basil, at(300, 300)), (:amber, at(250, 300)), (:dill, at(700, 300)), (:mango, at(350, 300)),
   ])
-  expect not game.hop(:basil, mid_log)
-  expect game.hop(:dill, mid_log) and game.hop(:amber, mid_log)
-  expect not game.hop(:basil, mid_log)
-  expect game.hop(:fern, mid_log) and game.hop(:mango, mid_log)
-  expect game.hop(:basil, mid_log)
+  expect not game.lob_or_leap(:basil, mid_log)
+  expect game.lob_or_leap(:dill, mid_log) and game.lob_or_leap(:amber, mid_log)
+  expect not game.lob_or_leap(:basil, mid_log)
+  expect game.lob_or_leap(:fern, mid_log) and game.lob_or_leap(:mango, mid_log)
+  expect game.lob_or_leap(:basil, mid_log)
 }
 
 test "pinning the frog on top doesn't free the one beneath" {
@@ -50,7 +50,7 @@ test "the game ends when neither side can move" {
 test "the game ends at sundown" {
   expect not idle_until(with_home(3), 31).is_over()
   var game = idle_until(with_home(3), 32)
-  expect game.is_over() and not game.hop(:sage, mid_log)
+  expect game.is_over() and not game.lob_or_leap(:sage, mid_log)
   expect (game.score(:green), game.score(:orange)) == (2, 1) and game.leader() == :green
 }
 
@@ -83,7 +83,7 @@ test "who is free matches a list of who landed on whom" (hops: List<(Name, u8)>)
     _ = game.pass()
     name = Name.all[Int(wanted) % 6 + 6 * Int(game.turn())]
     is_allowed = game.turns_taken < 32 and not sitting.any(((_, below)) => below == name)
-    expect game.hop(name, at(300 + Int(offset), 300)) == is_allowed
+    expect game.lob_or_leap(name, at(300 + Int(offset), 300)) == is_allowed
     if not is_allowed { continue }
 
     sitting.retain(((above, _)) => above != name)
@@ -124,23 +124,23 @@ test "a washed rival misses its side's next turn, and still pins meanwhile" {
   expect game.flop(:clover, at(440, 474), [Name.sage.start])
   expect game.dizzy == [:amber] and not game.may_hop(:amber) and not game.may_flop(:amber)
   expect (game.pinned_count(:green), game.pinned_count(:orange)) == (1, 0)
-  expect game.hop(:tango, mid_log) and game.dizzy.is_empty()
-  expect game.hop(:basil, mid_log) and game.may_hop(:amber)
+  expect game.lob_or_leap(:tango, mid_log) and game.dizzy.is_empty()
+  expect game.lob_or_leap(:basil, mid_log) and game.may_hop(:amber)
 }
 
 test "a side whose free frogs are all dizzy passes, and that ends the dizziness" {
   var game = last_sitter()
   expect game.flop(:clover, at(440, 474), [at(440, 310)])
   expect not game.is_over() and game.pass() and game.dizzy.is_empty()
-  expect game.hop(:basil, mid_log) and game.may_hop(:tango)
+  expect game.lob_or_leap(:basil, mid_log) and game.may_hop(:tango)
 }
 
 test "each side has two flops, which count whatever they hit" {
   var game = Game(:green)
   expect game.flop(:basil, mid_log, []) and game.score(:green) == 1
   expect game.flop(:amber, at(700, 300), [])
-  expect game.flop(:dill, at(200, 300), []) and game.hop(:tango, mid_log)
+  expect game.flop(:dill, at(200, 300), []) and game.lob_or_leap(:tango, mid_log)
   expect (game.flops_left(:green), game.flops_left(:orange)) == (0, 1)
-  expect not game.flop(:fern, mid_log, []) and game.hop(:fern, mid_log)
+  expect not game.flop(:fern, mid_log, []) and game.lob_or_leap(:fern, mid_log)
   expect game.flop(:amber, mid_log, [])
 }

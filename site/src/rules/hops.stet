@@ -1,5 +1,4 @@
-// What a frog does once it's aimed and let go: it flies, lands, and slides to a stop. There's no
-// luck in it.
+// Where an aim sends a frog: it flies, lands, and slides to a stop. There's no luck in it.
 import ./frogs { Frog, Name }
 import ./game { Game }
 import ./plain
@@ -7,8 +6,8 @@ import ./pond { Spot, least_lean }
 import ./vector { Vector }
 
 // How near the rim's edge the frog is pressed. The very edge throws it up, and further in shoots it
-// forward. A flop lands flat, and makes a splash. The distances are for full strength,
-// with a slide over open water.
+// forward. A flop lands flat, and makes a splash. The distances are for full strength, with a
+// slide over open water.
 pub table Press | title: Str | flight: F64 | slide: F64 | height: F64 {
   lob           | "Lob"      | 180.0       | 16.0       | 1.0
   leap          | "Leap"     | 190.0       | 60.0       | 0.6
@@ -137,7 +136,7 @@ fn wash(frog: Frog, hop: Hop) -> Wash {
 // Makes a hop that was traced in this game. Returns false if the rules refuse it.
 pub fn Hop.play(self, edit game: Game) -> Bool {
   match @press {
-    :lob | :leap => game.hop(@name, @end)
+    :lob | :leap => game.lob_or_leap(@name, @end)
     :skim => game.skim(@name, @end)
     :flop => {
       stops = washes(game, self).map(it => it.end)

@@ -7,7 +7,7 @@ test "a hop is drawn from where the frog was to where it rests" (from: Spot, aim
   var game = played([(:basil, from)])
 
   // Basil may be on either, but not both.
-  expect game.hop(:amber, mid_log) or game.hop(:tango, mid_log)
+  expect game.lob_or_leap(:amber, mid_log) or game.lob_or_leap(:tango, mid_log)
   hop = hops.trace(game, :basil, aim) else panic("no hop")
   expect hop.play(edit game)
   rest = resting_point(game, game.frog(:basil))

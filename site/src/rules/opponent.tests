@@ -72,7 +72,7 @@ fn last_three(tango: Spot, rusty: Spot, sage: Spot, turns_taken: Int) -> Game {
     (Name.rusty, rusty),
     (Name.sage, sage),
   ] {
-    if not game.hop(name, to) { panic("{name.title} may not hop") }
+    if not game.lob_or_leap(name, to) { panic("{name.title} may not hop") }
   }
 
   game
@@ -181,8 +181,8 @@ test "no opponent spends a flop that gains it little" {
 
 test "the page doesn't try to flop once it has none left" {
   var game = Game(:green)
-  expect game.flop(:sage, mid_log, []) and game.hop(:tango, mid_log)
-  expect game.flop(:fern, mid_log, []) and game.hop(:rusty, mid_log)
+  expect game.flop(:sage, mid_log, []) and game.lob_or_leap(:tango, mid_log)
+  expect game.flop(:fern, mid_log, []) and game.lob_or_leap(:rusty, mid_log)
   for (name, to) in [
     standoff[0],
     (Name.mango, mid_log),
@@ -191,7 +191,7 @@ test "the page doesn't try to flop once it has none left" {
     standoff[3],
     (Name.peach, mid_log),
   ] {
-    expect game.hop(name, to)
+    expect game.lob_or_leap(name, to)
   }
 
   expect choices(game, :bullfrog).all(move => move.aim.press != :flop)

@@ -54,7 +54,7 @@ test "it goes between a friend and a rival that are both under a third frog" {
 test "a skimmer that's under a friend can't hop, and counts in the tie-break" {
   var game = after_skim([(:basil, at(480, 400))])
   expect game.pinned_count(:green) == 1 and game.leader() == :orange
-  expect game.hop(:tango, mid_log) and not game.skim(:clover, mid_log)
+  expect game.lob_or_leap(:tango, mid_log) and not game.skim(:clover, mid_log)
 }
 
 test "the pile that a skimmer joins is listed first, as the one that was landed on last" {
@@ -72,7 +72,7 @@ test "of two frogs that are as near to a splash, a skim only reorders one that i
 
 test "a skim onto the log takes the next seat, and no skim changes the others' seats" {
   var game = arranged([(:fern, mid_log), (:basil, mid_log)])
-  expect game.skim(:kale, Name.dill.start) and game.hop(:tango, mid_log)
+  expect game.skim(:kale, Name.dill.start) and game.lob_or_leap(:tango, mid_log)
   expect game.skim(:clover, mid_log) and game.score(:green) == 3
   expect [Name.fern, :basil, :clover].map(name => motion.resting_point(game, game.frog(name)))
     == [Vector { x: 378.0, y: 122.0 }, Vector { x: 378.0, y: 159.0 }, Vector { x: 418.0, y: 122.0 }]
@@ -133,7 +133,7 @@ test "in a crowded pond, who is on whom matches the model after every skim" (
     met = Name.all.filter(other => other != name and spots[Int(other)].overlaps(to))
     land(edit pairs, name, met, is_skim)
 
-    expect if is_skim { game.skim(name, to) } else { game.hop(name, to) }
+    expect if is_skim { game.skim(name, to) } else { game.lob_or_leap(name, to) }
     expect game.frogs.filter_map(frog => frog.spot()) == spots
     expect pins(game).sorted()
       == pairs.map(pair => "{pair.above.title} on {pair.below.title}").sorted()

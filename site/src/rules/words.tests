@@ -33,7 +33,7 @@ test "a frog that gets over its dizziness isn't news, since it was never pinned"
   var before = hostage()
   expect before.flop(:clover, at(440, 474), [at(440, 310)])
   var after = copy before
-  expect after.hop(:tango, mid_log)
+  expect after.lob_or_leap(:tango, mid_log)
   expect hop_news(before, after, :tango) == "Tango reaches the log!"
 }
 

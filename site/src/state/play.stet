@@ -89,7 +89,7 @@ fn switch_to(game: Game, page_skill: Skill?) {
 
 pub fn snap(move: Move) {
   // Whoever is playing, the frog goes where the physics sends it.
-  claim before Game.hop(position, name, to) {
+  claim before Game.lob_or_leap(position, name, to) {
     name == move.name
       and last hops.trace(position, name, move.aim) returned some(traced)
       and traced.end == to

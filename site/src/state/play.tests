@@ -19,7 +19,7 @@ test "a side with no free frog is told so, and passes by itself" {
 
 test "a side with all six frogs home is told that that's why it passes" {
   var game = with_home(11)
-  expect game.hop(:tango, at(480, 400))
+  expect game.lob_or_leap(:tango, at(480, 400))
   expect open_at(game).texts(css(".prompt")) == ["Green has every frog home, and passes."]
   expect open_at(played(Name.all[6..].flat_map(name => [
     (name, mid_log),
@@ -132,7 +132,7 @@ test "the last turn is announced, and then the result" {
 test "a pass can be the last turn" {
   // Sage lands on Tango, who is Orange's last frog in the water.
   var game = idle_until(with_home(10), 30)
-  expect game.hop(:sage, Name.tango.start)
+  expect game.lob_or_leap(:sage, Name.tango.start)
   tab = open_at(game)
   expect tab.texts(css(".prompt")) == ["Orange has no free frog, and passes."]
   wait(2100ms)
