@@ -48,6 +48,11 @@ pub type Game {
   claim every method {
     @green_flops_left <= old @green_flops_left and @orange_flops_left <= old @orange_flops_left
   }
+  // Only a flop costs a flop, or ends a turn with a frog dizzy.
+  claim every pub method except [flop] {
+    (@turns_taken == old @turns_taken or @dizzy.is_empty())
+      and every side: Side { @flops_left(side) == (old self).flops_left(side) }
+  }
 
 pub Game is Json
 
@@ -63,8 +68,11 @@ pub fn Game.new(first: Side) -> Game {
 }
 
 // A splash can keep two frogs' order, so each camp is the other's mirror image in its layers too.
+// The names run from the left bank to the right. Green's camp is stacked from its bank inward, and
+// then Orange's is.
 fn first_layer(name: Name) -> Int {
-  if name.side == :green { Int(name) } else { 17 - Int(name) }
+  from_right_bank = frog_count - 1 - Int(name)
+  if name.side == :green { Int(name) } else { frog_count / 2 + from_right_bank }
 }
 
 pub fn Game.frog(self, name: Name) -> Frog {
@@ -130,75 +138,71 @@ pub fn Game.must_pass(self) -> Bool {
   not @is_over() and not Name.all.any(name => @may_hop(name))
 }
 
-// Moves a frog to where its lob or leap ended, which is home if that's on the log, and otherwise on
-// top of whatever is there. Returns false if it may not hop.
+// A turn is played by `lob_or_leap`, `skim`, `flop` or `pass`. Each of them hands the turn over, or
+// else is refused and changes nothing.
+spec fn hands_over_if(is_played: Bool, before: Game, after: Game) -> Bool {
+  if not is_played { return identical(after, before) }
+  after.first == before.first
+    and after.turns_taken == before.turns_taken + 1
+    and after.turn() != before.turn()
+}
+
+fn Game.end_turn(edit self) {
+  @dizzy = []
+  @turns_taken += 1
+}
+
+// This holds of every hop. The frog is home if it was sent to the log, and otherwise ends up where
+// it was sent. Nobody loses a point, or gains one by another frog's hop.
+spec fn lands_and_scores(before: Game, after: Game, name: Name, to: Spot) -> Bool {
+  is_home = plain.is_within_bark(to.x, to.y)
+  after.frog(name).place == (if is_home { Place.log } else { :water(to) }) and every side: Side {
+    after.score(side) - before.score(side) == if is_home and side == name.side { 1 } else { 0 }
+  }
+}
+
+// Ends the turn, with the frog where it was sent and above all the others.
+fn Game.end_hop(edit self, name: Name, to: Spot) {
+  place: Place = if to.is_on_log() { :log } else { :water(to) }
+  frog = Frog { name, place, layer: @next_layer() }
+  @end_turn()
+  @frogs[Int(name)] = frog
+}
+
+// A lob or a leap ends on top of whatever is there. Returns false if the frog may not hop.
 pub fn Game.lob_or_leap(edit self, name: Name, to: Spot) -> Bool {
   spec before = old self
   claim result == before.may_hop(name)
-  claim if not result { identical(self, before) }
+  claim hands_over_if(result, before, self)
+  claim if result { lands_and_scores(before, self, name, to) }
 
-  // Nobody gets out from under another frog, leaves the log or moves out of turn.
+  // Nobody gets out from under another frog, leaves the log, or hops out of turn or while dizzy.
   claim if result { not plain.is_covered(before.frog(name), before.frogs) }
   claim if result {
-    not before.frog(name).is_home() and name.side == before.turn()
+    not before.frog(name).is_home() and name.side == before.turn() and not before.dizzy.has(name)
   }
 
-  // No dizzy frog hops, and none is dizzy afterward. It neither costs a flop nor earns
-  // one.
-  claim if result { not before.dizzy.has(name) and @dizzy.is_empty() }
-  claim every side: Side { @flops_left(side) == before.flops_left(side) }
-
-  // The frog is home if it was sent to the log, and otherwise ends up where it was sent.
-  claim if result {
-    @frog(name).place == if plain.is_within_bark(to.x, to.y) { Place.log } else { :water(to) }
-  }
-
-  // It pins every frog that it overlaps there.
+  // It pins every frog that it overlaps, and changes nothing else about them.
   claim if result { not @frog(name).is_pinned(@frogs) }
-
   claim if result {
     every other in @frogs {
       if other.name != name and @frog(name).overlaps(other) { @frog(name).holds(other) }
     }
   }
 
-  claim @first == before.first
   claim every other: Name { other == name or @frog(other) == before.frog(other) }
-  claim if result {
-    @turns_taken == before.turns_taken + 1 and @turn() != before.turn()
-  }
-
-  // Nobody loses a point, or gains one by another frog's hop.
-  claim every side: Side {
-    @score(side) - before.score(side)
-      == if result and side == name.side and @frog(name).is_home() { 1 } else { 0 }
-  }
 
   if not @may_hop(name) { return false }
-  @frogs[Int(name)] = Frog { name, place: place_at(to), layer: @next_layer() }
-  @dizzy = []
-  @turns_taken += 1
+  @end_hop(name, to)
   true
 }
 
-// The same for a skim, which ends under the friends that are there.
+// A skim ends under the friends that are there. Returns false if the frog may not hop.
 pub fn Game.skim(edit self, name: Name, to: Spot) -> Bool {
   spec before = old self
   claim result == before.may_hop(name)
-  claim if not result { identical(self, before) }
-  claim @first == before.first and every side: Side { @flops_left(side) == before.flops_left(side) }
-  claim if result {
-    @turns_taken == before.turns_taken + 1 and @turn() != before.turn() and @dizzy.is_empty()
-  }
-
-  claim if result {
-    @frog(name).place == if plain.is_within_bark(to.x, to.y) { Place.log } else { :water(to) }
-  }
-
-  claim every side: Side {
-    @score(side) - before.score(side)
-      == if result and side == name.side and @frog(name).is_home() { 1 } else { 0 }
-  }
+  claim hands_over_if(result, before, self)
+  claim if result { lands_and_scores(before, self, name, to) }
 
   // It moves no other frog, and never changes who lies on whom among them.
   claim every other: Name {
@@ -243,8 +247,10 @@ pub fn Game.skim(edit self, name: Name, to: Spot) -> Bool {
   }
 
   if not @may_hop(name) { return false }
-  skimmer = Frog { name, place: place_at(to), layer: @next_layer() }
-  @frogs[Int(name)] = skimmer
+  @end_hop(name, to)
+  skimmer = @frog(name)
+
+  // `slip_under` makes its claims of these frogs, and the others among them are as they were.
   spec landed = @frogs
   prove landed.filter(frog => frog.name != name) == others
   prove every other: Name { other == name or landed[Int(other)] == before.frog(other) }
@@ -256,8 +262,7 @@ pub fn Game.skim(edit self, name: Name, to: Spot) -> Bool {
     @frogs = skims.slip_under(@frogs, skimmer)
   }
 
-  @dizzy = []
-  @turns_taken += 1
+  // Those claims go by a frog's position in the list, so these say the same by its name.
   prove every other: Name { @frog(other).place == landed[Int(other)].place }
   prove every a: Name {
     every b: Name {
@@ -268,10 +273,6 @@ pub fn Game.skim(edit self, name: Name, to: Spot) -> Bool {
   }
 
   true
-}
-
-fn place_at(spot: Spot) -> Place {
-  if spot.is_on_log() { :log } else { :water(spot) }
 }
 
 // The frogs that are washed if this one flops onto a spot, in the order that they'll lie in, from
@@ -314,22 +315,15 @@ pub fn Game.flop(edit self, name: Name, to: Spot, stops: [Spot]) -> Bool {
   require stops.all(stop => not stop.is_on_log())
   spec before = old self
   claim result == (before.may_hop(name) and before.flops_left(name.side) > 0)
-  claim if not result { identical(self, before) }
-  claim @first == before.first
-  claim if result {
-    @turns_taken == before.turns_taken + 1 and @turn() != before.turn()
-  }
+  claim hands_over_if(result, before, self)
+  claim if result { lands_and_scores(before, self, name, to) }
 
   // It costs its side one flop, whatever it hits.
   claim every side: Side {
     before.flops_left(side) - @flops_left(side) == if result and side == name.side { 1 } else { 0 }
   }
 
-  // The flopper is home if it was sent to the log, and otherwise ends there, on top of every frog.
-  claim if result {
-    @frog(name).place == if plain.is_within_bark(to.x, to.y) { Place.log } else { :water(to) }
-  }
-
+  // The flopper ends on top of every frog.
   claim if result {
     every other: Name { other == name or @frog(other).layer < @frog(name).layer }
   }
@@ -364,18 +358,12 @@ pub fn Game.flop(edit self, name: Name, to: Spot, stops: [Spot]) -> Bool {
     }
   }
 
-  // A splash never moves a frog that's home or under any frog but the flopper, or changes the
-  // score.
+  // A splash never moves a frog that's home or under any frog but the flopper.
   claim every frog in before.frogs {
     if frog.is_home()
         or (any above in before.frogs { above.name != name and plain.lies_on(above, frog) }) {
       @frog(frog.name) == frog
     }
-  }
-
-  claim every side: Side {
-    @score(side) - before.score(side)
-      == if result and side == name.side and @frog(name).is_home() { 1 } else { 0 }
   }
 
   if not @may_flop(name) { return false }
@@ -394,15 +382,14 @@ pub fn Game.flop(edit self, name: Name, to: Spot, stops: [Spot]) -> Bool {
   }
 
   bottom = @next_layer()
+  if name.side == :green { @green_flops_left -= 1 } else { @orange_flops_left -= 1 }
   @frogs = @frogs.map(frog => match washed.find(frog.name) {
     some(i) => Frog { ..frog, place: :water(stops[i]), layer: bottom + i }
     none => frog
   })
 
-  @frogs[Int(name)] = Frog { name, place: place_at(to), layer: bottom + frog_count }
+  @end_hop(name, to)
   @dizzy = washed.filter(other => other.side != name.side)
-  if name.side == :green { @green_flops_left -= 1 } else { @orange_flops_left -= 1 }
-  @turns_taken += 1
   prove every i, other in washed { @frog(other).layer == bottom + i }
   prove every other: Name {
     other == name or washed.has(other) or @frog(other) == before.frog(other)
@@ -421,17 +408,11 @@ pub fn Game.flop(edit self, name: Name, to: Spot, stops: [Spot]) -> Bool {
 pub fn Game.pass(edit self) -> Bool {
   spec before = old self
   claim result == (not before.is_over() and every name: Name { not before.may_hop(name) })
-  claim if not result { identical(self, before) }
-  claim @frogs == before.frogs and @first == before.first
-  claim if result { @dizzy.is_empty() }
-  claim every side: Side { @flops_left(side) == before.flops_left(side) }
-  claim if result {
-    @turns_taken == before.turns_taken + 1 and @turn() != before.turn()
-  }
+  claim hands_over_if(result, before, self)
+  claim @frogs == before.frogs
 
   if not @must_pass() { return false }
-  @dizzy = []
-  @turns_taken += 1
+  @end_turn()
   true
 }
 
