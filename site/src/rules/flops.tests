@@ -85,7 +85,7 @@ test "a game of flops keeps to the model, and its mirror image ends in the mirro
   // These are open water, the log and its top bank, a corner, and Green's camp.
   corner = each(at(390, 330), at(250, 64), at(716, 64), at(64, 556))
   has_skims = each(false, true)
-  var rng = random.new(seed), game = Game(first), image = Game(first.rival()), flops = [2, 2]
+  var rng = random.new(seed), game = Game(first), image = Game(first.rival()), flops_left = [2, 2]
   while not game.is_over() {
     before = copy game
     stack = stack_of(before)
@@ -117,7 +117,7 @@ test "a game of flops keeps to the model, and its mirror image ends in the mirro
 
     angle = if rng.below(2) == 0 { 90 * rng.below(5) - 180 } else { rng.below(361) - 180 }
     aim = Aim { angle, press: :flop, strength: 20 * (1 + rng.below(5)) }
-    is_allowed = flops[Int(name.side)] > 0
+    is_allowed = flops_left[Int(name.side)] > 0
     expect make(edit game, Move { name, aim }) == is_allowed
     expect make(edit image, Move { name: twin(name), aim: Aim { ..aim, angle: -angle } })
       == is_allowed
@@ -128,8 +128,8 @@ test "a game of flops keeps to the model, and its mirror image ends in the mirro
       continue
     }
 
-    flops[Int(name.side)] -= 1
-    expect Side.all.map(side => game.flops_left(side)) == flops
+    flops_left[Int(name.side)] -= 1
+    expect Side.all.map(side => game.flops_left(side)) == flops_left
     if game.frog(name).spot() is some(spot) {
       expect_splash(before, game, Swimmer { name, x: spot.x, y: spot.y }, angle)
     } else {

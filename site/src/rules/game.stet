@@ -1,8 +1,9 @@
 // A game: whose turn it is, what they may do, when it ends and who has won.
 import json { Json }
+import ./flops
 import ./frogs { Frog, Name, Place, Side }
 import ./plain
-import ./pond { Spot, splash_reach }
+import ./pond { Spot }
 import ./skims
 
 pub const frog_count = 12
@@ -147,11 +148,6 @@ spec fn hands_over_if(is_played: Bool, before: Game, after: Game) -> Bool {
     and after.turn() != before.turn()
 }
 
-fn Game.end_turn(edit self) {
-  @dizzy = []
-  @turns_taken += 1
-}
-
 // This holds of every hop. The frog is home if it was sent to the log, and otherwise ends up where
 // it was sent. Nobody loses a point, or gains one by another frog's hop.
 spec fn lands_and_scores(before: Game, after: Game, name: Name, to: Spot) -> Bool {
@@ -159,6 +155,11 @@ spec fn lands_and_scores(before: Game, after: Game, name: Name, to: Spot) -> Boo
   after.frog(name).place == (if is_home { Place.log } else { :water(to) }) and every side: Side {
     after.score(side) - before.score(side) == if is_home and side == name.side { 1 } else { 0 }
   }
+}
+
+fn Game.end_turn(edit self) {
+  @dizzy = []
+  @turns_taken += 1
 }
 
 // Ends the turn, with the frog where it was sent and above all the others.
@@ -275,43 +276,14 @@ pub fn Game.skim(edit self, name: Name, to: Spot) -> Bool {
   true
 }
 
-// The frogs that are washed if this one flops onto a spot, in the order that they'll lie in, from
-// the bottom up.
-pub fn Game.washed_by(self, flopper: Name, at: Spot) -> List<Frog> {
-  claim every frog: Frog {
-    result.has(frog) == (@frogs.has(frog) and plain.is_washed(frog, @frogs, flopper, at.x, at.y))
-  }
-
-  claim every j in 0..result.size {
-    every i in 0..j { plain.ends_lower(result[i], result[j], at.x, at.y) }
-  }
-
-  claim result.size <= frog_count
-
-  if at.is_on_log() { return [] }
-
-  // The flopper is in the air, where it covers nobody.
-  others = @frogs.filter(frog => frog.name != flopper)
-  others
-    .filter(
-      frog => distance_squared(frog, at) < splash_reach * splash_reach and frog.is_free(others)
-    )
-    .sorted_by(frog => (-distance_squared(frog, at), frog.layer))
-}
-
-// No splash reaches a frog that's home.
-fn distance_squared(frog: Frog, at: Spot) -> Int {
-  (frog.spot() else return Int.max_value()).distance_squared(at)
-}
-
 spec fn is_washed(game: Game, name: Name, flopper: Name, at: Spot) -> Bool {
   plain.is_washed(game.frog(name), game.frogs, flopper, at.x, at.y)
 }
 
-// Moves a frog to where its flop came down, and each frog of `washed_by` to the spot that has its
-// position in `stops`. Returns false if it may not flop.
+// A flop also moves each frog of `flops.washed_by` to the spot that has its position in `stops`.
+// Returns false if the frog may not flop.
 pub fn Game.flop(edit self, name: Name, to: Spot, stops: [Spot]) -> Bool {
-  require stops.size == @washed_by(name, to).size
+  require stops.size == flops.washed_by(self, name, to).size
   require stops.all(stop => not stop.is_on_log())
   spec before = old self
   claim result == (before.may_hop(name) and before.flops_left(name.side) > 0)
@@ -330,7 +302,9 @@ pub fn Game.flop(edit self, name: Name, to: Spot, stops: [Spot]) -> Bool {
 
   // Each washed frog goes to its stop, and every other frog stays as it was.
   claim if result {
-    every i, frog in before.washed_by(name, to) { @frog(frog.name).place == :water(stops[i]) }
+    every i, frog in flops.washed_by(before, name, to) {
+      @frog(frog.name).place == :water(stops[i])
+    }
   }
 
   claim every other: Name {
@@ -367,13 +341,17 @@ pub fn Game.flop(edit self, name: Name, to: Spot, stops: [Spot]) -> Bool {
   }
 
   if not @may_flop(name) { return false }
-  washed = @washed_by(name, to).map(frog => frog.name)
+  washed = flops.washed_by(self, name, to).map(frog => frog.name)
+
+  // No name comes twice, so `find` gives each washed frog its own stop and layer.
   prove every j in 0..washed.size {
     every i in 0..j { washed[i] != washed[j] }
   }
 
   prove every i, other in washed { washed.find(other) == i }
-  prove every i, other in washed { before.washed_by(name, to)[i] == before.frog(other) }
+
+  // What's claimed of the washed frogs, and of their order, holds of their names too.
+  prove every i, other in washed { flops.washed_by(before, name, to)[i] == before.frog(other) }
   prove every other: Name { washed.has(other) == is_washed(before, other, name, to) }
   prove every i, a in washed {
     every j, b in washed {
@@ -381,6 +359,7 @@ pub fn Game.flop(edit self, name: Name, to: Spot, stops: [Spot]) -> Bool {
     }
   }
 
+  // Spending the flop makes room for the washed frogs' layers, below the one that the flopper gets.
   bottom = @next_layer()
   if name.side == :green { @green_flops_left -= 1 } else { @orange_flops_left -= 1 }
   @frogs = @frogs.map(frog => match washed.find(frog.name) {
@@ -390,12 +369,16 @@ pub fn Game.flop(edit self, name: Name, to: Spot, stops: [Spot]) -> Bool {
 
   @end_hop(name, to)
   @dizzy = washed.filter(other => other.side != name.side)
+
+  // The washed frogs are stacked in their order, and the rest are as they were, below them all.
   prove every i, other in washed { @frog(other).layer == bottom + i }
   prove every other: Name {
     other == name or washed.has(other) or @frog(other) == before.frog(other)
   }
 
   prove every other: Name { before.frog(other).layer < bottom }
+
+  // A frog that's covered or home isn't washed, so only the flopper can have changed the score.
   prove every frog in before.frogs { before.frog(frog.name) == frog }
   prove every i in 0..frog_count {
     i == Int(name) or @frogs[i].is_home() == before.frogs[i].is_home()

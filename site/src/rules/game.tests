@@ -96,7 +96,7 @@ test "who is free matches a list of who landed on whom" (hops: List<(Name, u8)>)
 }
 
 fn washed_names(game: Game, flopper: Name, to: Spot) -> List<Name> {
-  game.washed_by(flopper, to).map(frog => frog.name)
+  flops.washed_by(game, flopper, to).map(frog => frog.name)
 }
 
 test "a splash washes friends and rivals that are less than 120 away, and none from the log" {

@@ -1,4 +1,5 @@
 // Where an aim sends a frog: it flies, lands, and slides to a stop. There's no luck in it.
+import ./flops
 import ./frogs { Frog, Name }
 import ./game { Game }
 import ./plain
@@ -114,11 +115,11 @@ pub fn washes(game: Game, hop: Hop) -> List<Wash> {
   claim before slide_from(_, backs) { backs.is_empty() }
   claim every it in result { not plain.is_within_bark(it.end.x, it.end.y) }
   claim if hop.press == :flop {
-    result.map(it => it.name) == game.washed_by(hop.name, hop.end).map(frog => frog.name)
+    result.map(it => it.name) == flops.washed_by(game, hop.name, hop.end).map(frog => frog.name)
   }
 
   if not hop.makes_splash() { return [] }
-  game.washed_by(hop.name, hop.end).map(frog => wash(frog, hop))
+  flops.washed_by(game, hop.name, hop.end).map(frog => wash(frog, hop))
 }
 
 fn wash(frog: Frog, hop: Hop) -> Wash {

@@ -1,5 +1,6 @@
 import random { Rng }
 import ./examples { arranged, at, mid_log }
+import ./flops
 import ./frogs { Name, Side }
 import ./game { Game }
 import ./motion
@@ -67,7 +68,7 @@ test "of two frogs that are as near to a splash, a skim only reorders one that i
   (stop, order) = each((at(300, 600), [Name.basil, :amber]), (at(350, 400), [Name.amber, :basil]))
   var game = arranged([(:basil, at(400, 400)), (:amber, at(560, 400))])
   expect game.skim(:clover, stop)
-  expect game.washed_by(:tango, at(480, 400)).map(frog => frog.name) == order
+  expect flops.washed_by(game, :tango, at(480, 400)).map(frog => frog.name) == order
 }
 
 test "a skim onto the log takes the next seat, and no skim changes the others' seats" {
