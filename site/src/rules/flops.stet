@@ -21,7 +21,7 @@ pub fn washed_by(game: Game, flopper: Name, at: Spot) -> List<Frog> {
   if at.is_on_log() { return [] }
 
   // The flopper is in the air, where it covers nobody.
-  others = game.frogs.filter(frog => frog.name != flopper)
+  others = game.frogs.filter(frog => frog.name != flopper and not frog.is_home())
   others
     .filter(
       frog => distance_squared(frog, at) < splash_reach * splash_reach and frog.is_free(others)
@@ -29,7 +29,4 @@ pub fn washed_by(game: Game, flopper: Name, at: Spot) -> List<Frog> {
     .sorted_by(frog => (-distance_squared(frog, at), frog.layer))
 }
 
-// No splash reaches a frog that's home.
-fn distance_squared(frog: Frog, at: Spot) -> Int {
-  (frog.spot() else return Int.max_value()).distance_squared(at)
-}
+fn distance_squared(frog: Frog, at: Spot) -> Int { frog.spot_in_water().distance_squared(at) }

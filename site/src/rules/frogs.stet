@@ -33,6 +33,8 @@ pub table Name | title: Str | side: Side | start: Spot {
 
 pub Name is Json
 
+pub fn Name.letter(self) -> Text { @title.first_bytes(1) }
+
 claim every side: Side { Name.all.count(name => name.side == side) == 6 }
 
 // A frog on the log is home. It's out of the water, where it can neither pin nor be pinned.
@@ -47,6 +49,13 @@ pub fn Frog.is_home(self) -> Bool { @place is :log }
 
 pub fn Frog.spot(self) -> Spot? {
   if @place is :water(spot) { spot } else { none }
+}
+
+// A frog that's home has no spot, and so no distance from anything. Leave it out before measuring.
+pub fn Frog.spot_in_water(self) -> Spot {
+  require not @is_home()
+
+  @spot() else never
 }
 
 pub fn Frog.overlaps(self, other: Frog) -> Bool {

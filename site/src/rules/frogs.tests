@@ -30,4 +30,4 @@ test "the sides start as mirror images, with no frog on another" {
   }
 }
 
-expect Set.of(Name.all.map(name => name.title[0])).size == 12
+expect Set.of(Name.all.map(name => name.letter())).size == 12

@@ -123,7 +123,7 @@ pub fn washes(game: Game, hop: Hop) -> List<Wash> {
 }
 
 fn wash(frog: Frog, hop: Hop) -> Wash {
-  from = frog.spot() else panic("a washed frog is in the water")
+  from = frog.spot_in_water()
   away = from.offset() - hop.end.offset()
   heading = if from == hop.end { Vector.toward(F64(hop.angle)) } else { away / away.length() }
   path = slide_from(Slider { at: from.offset(), heading, run: wash_length }, [])

@@ -61,7 +61,7 @@ fn lay_out(group: [Frog]) -> Pile {
   Pile { perches }
 }
 
-fn point_of(frog: Frog) -> Vector { (frog.spot() else panic("a pile is in the water")).point() }
+fn point_of(frog: Frog) -> Vector { frog.spot_in_water().point() }
 
 // A pile is seen from where it looks widest. The direction points right, as on the board.
 fn widest_direction(points: [Vector]) -> Vector {

@@ -67,6 +67,8 @@ pub fn out_from_core(offset: Vector) -> Vector {
 // The nearest point on that line.
 pub fn log_core(point: Vector) -> Vector { point - out_from_core(point - log_middle) }
 
+pub fn bearing_to_log(from: Vector) -> F64 { (log_core(from) - from).bearing() }
+
 // How far a point is from the log's bark. It's negative for a point on the log.
 pub fn distance_to_log(point: Vector) -> F64 {
   out_from_core(point - log_middle).length() - F64(log_radius)

@@ -30,3 +30,6 @@ test "the distance to the log agrees with its edge, at every spot in the pond" {
 expect distance_to_log(Vector { x: 480.0, y: 200.0 }) == 22.0
 expect distance_to_log(Vector { x: 610.0, y: 100.0 }) == 12.0
 expect distance_to_log(Vector { x: 400.0, y: 140.0 }) == -38.0
+
+expect bearing_to_log(Vector { x: 400.0, y: 500.0 }) == 0.0
+expect bearing_to_log(Vector { x: 680.0, y: 240.0 }).is_near(-45.0, 0.001)

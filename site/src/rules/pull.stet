@@ -13,15 +13,13 @@ const grab_radius = 56.0
 
 // The frog that someone means by this point: the top one there, or else one that's close by.
 pub fn frog_at(game: Game, point: Vector) -> Name? {
-  near = game.frogs.filter(frog => distance(frog, point) < grab_radius)
+  near = game.frogs.filter(frog => not frog.is_home() and distance(frog, point) < grab_radius)
   under = near.filter(frog => distance(frog, point) <= F64(pond.frog_radius))
   if under.max_by(frog => frog.layer) is some(top) { return top.name }
   near.filter(frog => game.may_hop(frog.name)).min_by(frog => distance(frog, point))?.name
 }
 
-fn distance(frog: Frog, point: Vector) -> F64 {
-  ((frog.spot() else return F64.infinity()).point() - point).length()
-}
+fn distance(frog: Frog, point: Vector) -> F64 { (frog.spot_in_water().point() - point).length() }
 
 // How far from its middle a frog has to be pulled, to go along this bearing at full strength.
 pub fn full_length(frog: Vector, bearing: F64) -> F64 {

@@ -1,5 +1,5 @@
 // The hop that a person is lining up.
-import ../rules/frogs { Name }
+import ../rules/frogs { Frog, Name }
 import ../rules/game { Game }
 import ../rules/hops { Aim, Angle, Move, Press, Strength }
 import ../rules/pond
@@ -23,6 +23,7 @@ var chosen: Line? = none
 // A pull's aim only covers the chosen one, so there's nothing to put back when it's called off.
 var pulled: Line? = none
 
+// While this holds, letting go makes a hop.
 pub live is_pulled = @pulled is not none
 
 live line: Line? = if not play.awaits_person {
@@ -47,26 +48,20 @@ task forget_after_each_turn {
 
 // The frog that's nearest to the log, of those that may hop.
 fn suggestion(game: Game) -> Line? {
-  name = try Name.all.filter(name => game.may_hop(name)).min_by(name => distance_to_log(game, name))
-  toward_log(game, name)
+  game.frogs
+    .filter(frog => game.may_hop(frog.name))
+    .min_by(frog => pond.distance_to_log(frog.spot_in_water().point()))
+    .map(toward_log)
 }
 
-fn distance_to_log(game: Game, name: Name) -> F64 {
-  pond.distance_to_log((game.frog(name).spot() else return 0.0).point())
-}
-
-fn toward_log(game: Game, name: Name) -> Line? {
-  from = (try game.frog(name).spot()).point()
-  Line {
-    name,
-    angle: hops.nearest_angle((pond.log_core(from) - from).bearing()),
-    strength: first_strength,
-  }
+fn toward_log(frog: Frog) -> Line {
+  bearing = pond.bearing_to_log(frog.spot_in_water().point())
+  Line { name: frog.name, angle: hops.nearest_angle(bearing), strength: first_strength }
 }
 
 pub fn pick(name: Name) {
   if not play.awaits_person or not play.current.may_hop(name) or @line?.name == name { return }
-  @chosen = toward_log(play.current, name)
+  @chosen = toward_log(play.current.frog(name))
   @pulled = none
 }
 

@@ -17,9 +17,6 @@ var grip: Grip? = none
 
 pub live is_held = @grip is not none
 
-// Whether letting go now would make a hop.
-pub live is_taut = aim.is_pulled
-
 fn pixel_of(event: PointerEvent) -> Vector { Vector { x: event.x, y: event.y } }
 
 // The point in the pond, which may be drawn at any size.
@@ -65,7 +62,7 @@ pub fn follow(event: PointerEvent) {
 
 pub fn let_go(event: PointerEvent) {
   if @grip?.pointer_id != event.id { return }
-  if @is_taut { aim.release() }
+  if aim.is_pulled { aim.release() }
   cancel()
 }
 

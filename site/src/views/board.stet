@@ -4,7 +4,6 @@ import ../rules/hops { Hop, Wash }
 import ../rules/motion
 import ../rules/piles
 import ../rules/pond
-import ../rules/vector { Vector }
 import ../state/aim
 import ../state/drag
 import ../state/page_turn
@@ -24,8 +23,6 @@ live washes: List<Wash> = if @has_landed and play.flight is some(flight) {
 } else {
   []
 }
-
-fn bearing_to_log(from: Vector) -> F64 { (pond.log_core(from) - from).bearing() }
 
 pub view Board() {
   // What's drawn later covers what's drawn earlier, so the picture has the same layers as the
@@ -85,7 +82,7 @@ view FloatingFrog(frog: Frog) {
   live is_ready = play.awaits_person and play.shown.may_hop(frog.name)
   live facing = match @lined_up {
     some(move) if move.name == frog.name => F64(move.aim.angle)
-    else => bearing_to_log(@at)
+    else => pond.bearing_to_log(@at)
   }
 
   <g
@@ -136,7 +133,7 @@ view WashedFrog(wash: Wash, hop: Hop) {
 
   <g id={wash.name.name} class="washed" transform="translate({@at.x} {@at.y})">
     <circle class="shadow" cx="2" cy="5" r={pond.frog_radius}/>
-    <FrogFromAbove name={wash.name} facing={bearing_to_log(@at)}/>
+    <FrogFromAbove name={wash.name} facing={pond.bearing_to_log(@at)}/>
   </g>
 }
 

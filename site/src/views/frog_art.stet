@@ -24,7 +24,7 @@ pub view FrogFromAbove(
         <Eye x={x} is_shut={pose == :squashed} is_dizzy={is_dizzy}/>
       }
     </g>
-    <text y="8">{name.title.first_bytes(1)}</text>
+    <text y="8">{name.letter()}</text>
     if is_dizzy { <Stars/> }
   </g>
 }

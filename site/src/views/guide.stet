@@ -1,8 +1,9 @@
 // What's drawn round a frog that's about to hop: the press on its rim, and where it will go.
-import ../rules/hops { Aim, Hop, Move, Press }
+import ../rules/hops { Hop, Move, Press, Strength }
 import ../rules/motion
 import ../rules/pond
 import ../rules/pull
+import ../state/aim
 import ../state/drag
 import ../state/options
 import ../state/play
@@ -14,9 +15,9 @@ pub view Guide(move: Move) {
   live hop = hops.trace(play.current, move.name, move.aim)
 
   if @hop is some(hop) {
-    <g class="guide" class.slack={drag.is_held and not drag.is_taut}>
+    <g class="guide" class.slack={drag.is_held and not aim.is_pulled}>
       <g class="press" transform="translate({hop.start.x} {hop.start.y}) rotate({move.aim.angle})">
-        <Thumb aim={move.aim} full_length={pull.full_length(hop.start, F64(move.aim.angle))}/>
+        <Thumb press={move.aim.press} strength={move.aim.strength} full_length={pull.full_length(hop.start, F64(move.aim.angle))}/>
       </g>
       <Trail hop={hop} share={if options.shows_landing { 1.0 } else { shown_share }}/>
       if options.shows_landing {
@@ -35,17 +36,17 @@ table thumb_distance(press: Press) -> Int {
 }
 
 // This is drawn for a frog that faces straight up, so the press is at the bottom.
-view Thumb(aim: Aim, full_length: F64) {
+view Thumb(press: Press, strength: Strength, full_length: F64) {
   live rim = F64(pond.frog_radius)
-  live handle = @rim + (full_length - @rim) * F64(aim.strength) / 100.0
+  live handle = @rim + (full_length - @rim) * F64(strength) / 100.0
 
   <circle class="chosen" r={pond.frog_radius + 7}/>
-  if drag.is_taut {
+  if aim.is_pulled {
     <path class="track" d="M 0 {@rim} V {full_length}"/>
-    <path class="band" d="M 0 {thumb_distance(aim.press)} V {@handle}"/>
+    <path class="band" d="M 0 {thumb_distance(press)} V {@handle}"/>
     <circle class="thumb" cy={@handle} r="12"/>
   }
-  <circle class="thumb" cy={thumb_distance(aim.press)} r="8"/>
+  <circle class="thumb" cy={thumb_distance(press)} r="8"/>
 }
 
 // The dots swell with the frog's height, and are small and blue where it slides.
@@ -77,7 +78,7 @@ view Reach(hop: Hop) {
   for wash in hops.washes(play.current, hop) {
     <g class="wash side-{wash.name.side.name}" transform="translate({wash.end.x} {wash.end.y})">
       <circle r={pond.frog_radius}/>
-      <text y="8">{wash.name.title.first_bytes(1)}</text>
+      <text y="8">{wash.name.letter()}</text>
     </g>
   }
 }

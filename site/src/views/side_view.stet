@@ -84,7 +84,7 @@ view FrogFromSide(perch: Perch, is_pinned: Bool) {
         }
       </g>
     }
-    <text y="7">{perch.name.title.first_bytes(1)}</text>
+    <text y="7">{perch.name.letter()}</text>
   </g>
 }
 
