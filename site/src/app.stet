@@ -21,6 +21,10 @@ claim never uses Game.lob_or_leap except [play.snap, opponent.choose]
 claim never uses Game.skim except [play.snap, opponent.choose]
 claim never uses Game.flop except [play.snap, opponent.choose]
 
+// The pond and the scoreboard are at the top of the page, and the button that starts a game may
+// have been far below.
+fn show_pond() { Window.scroll("html", 0, 0) }
+
 view Page() {
   var is_choosing_game = false
   var is_reading_help = false
@@ -55,10 +59,12 @@ view Page() {
       <div class="above"><Scoreboard/></div>
     </div>
     <div class="below">
-      if play.shown.is_over() { <Ending/> } else { <Controls/> }
+      if play.shown.is_over() { <Ending on.start={show_pond()}/> } else { <Controls/> }
       <SideView game={play.shown}/>
     </div>
-    if @is_choosing_game { <NewGame on.close={@is_choosing_game = false}/> }
+    if @is_choosing_game {
+      <NewGame on.start={show_pond()} on.close={@is_choosing_game = false}/>
+    }
     if @is_reading_help { <Help on.close={@is_reading_help = false}/> }
     <toasts.ToastList/>
   </main>

@@ -1,6 +1,4 @@
 // The game that's being played, and the hop that's in the air.
-import json { Json }
-import storage
 import ../rules/frogs { Side }
 import ../rules/game { Game, turns_each }
 import ../rules/hops { Hop, Move, Wash }
@@ -8,36 +6,14 @@ import ../rules/motion
 import ../rules/opponent { Skill }
 import ../rules/piles
 import ../rules/words
+import ./saves
 import ./sound
 
-// `page_skill` is how well the page plays Orange. It's none when a friend does.
-data Match { game: Game, page_skill: Skill? }
-Match is Json
+// These are kept apart from the save, so that a browser that can't save can still play.
+pub var current = saves.latest.game
+pub var page_skill = saves.latest.page_skill
 
-live saved = storage.slot(
-  "match",
-  Match { game: Game(:green), page_skill: Skill.treefrog },
-  shows_notice: false,
-  on.outside_change: adopt_saved(),
-)
-
-// These are kept apart from the slot, so that a browser that can't save can still play.
-pub var current = @saved.value.game
-pub var page_skill = @saved.value.page_skill
-
-fn save() {
-  @saved.set(Match { game: @current, page_skill: @page_skill })
-}
-
-// The scoreboard says so. Stet's own notice would cover a phone's controls.
-pub live is_unsaved = @saved.has_failed
-
-// Whether this game only stands in for a save that couldn't be read. A hop or a new game gives the
-// slot a game of its own, even if that can't be saved.
-pub live has_lost_save = @saved.is_unreadable and @saved.found is none
-
-// Another tab has played, and this one follows it.
-fn adopt_saved() { switch_to(@saved.value.game, @saved.value.page_skill) }
+pub fn follow_other_tab() { switch_to(saves.latest.game, saves.latest.page_skill) }
 
 // A hop counts as soon as it's made, but the page shows the game as it was until the frog stops.
 pub data Flight { before: Game, hop: Hop, washes: List<Wash> }
@@ -65,15 +41,8 @@ pub fn player_name(side: Side) -> Text {
 }
 
 pub fn start(page_skill: Skill?, first: Side) {
-  // A slot won't save over unreadable text with a value that equals its own, as this game may. So
-  // it's given a different one first, or other tabs and the next visit would still find that text.
-  if @saved.is_unreadable { @saved.set(Match { game: Game(first.rival()), page_skill }) }
-
   switch_to(Game(first), page_skill)
-  save()
-
-  // The pond and the scoreboard are at the top of the page, and the button may have been far below.
-  Window.scroll("html", 0, 0)
+  saves.save_new(@current, page_skill)
 }
 
 // This tells a new game from the one before, even if nobody had hopped in that.
@@ -120,7 +89,7 @@ pub fn snap(move: Move) {
   if not hop.play(edit @current) { return }
   @flight = Flight { before, hop, washes: hops.washes(before, hop) }
   @flight_elapsed = 0.0
-  save()
+  saves.save(@current, @page_skill)
 }
 
 task fly {
@@ -173,5 +142,5 @@ task pass_when_stuck {
   if not @current.pass() { return }
   @news = "{side.title} had to pass."
   if @current.is_over() { sound.make(:finale) }
-  save()
+  saves.save(@current, @page_skill)
 }

@@ -9,16 +9,17 @@ pub live verdict = match play.shown.leader() {
   some(side) => "{play.player_name(side)} wins!"
 }
 
-pub view Ending() {
+pub view Ending(on.start) {
+  fn play_again() {
+    play.start(play.page_skill, play.current.first.rival())
+    on.start()
+  }
+
   <section class="panel" aria-label="Result">
     <h2>{@verdict}</h2>
     <p>{words.explanation(play.shown)}</p>
     // This takes the focus so that Enter plays again. `autofocus` would scroll the pond away.
-    <button
-      class="primary"
-      on.mount={element.focus(prevent_scroll: true)}
-      on.click={play.start(play.page_skill, play.current.first.rival())}
-    >
+    <button class="primary" on.mount={element.focus(prevent_scroll: true)} on.click={play_again()}>
       "Play again"
     </button>
   </section>

@@ -17,7 +17,11 @@ pub view Guide(move: Move) {
   if @hop is some(hop) {
     <g class="guide" class.slack={drag.is_held and not aim.is_pulled}>
       <g class="press" transform="translate({hop.start.x} {hop.start.y}) rotate({move.aim.angle})">
-        <Thumb press={move.aim.press} strength={move.aim.strength} full_length={pull.full_length(hop.start, F64(move.aim.angle))}/>
+        <Thumb
+          press={move.aim.press}
+          strength={move.aim.strength}
+          full_length={pull.full_length(hop.start, F64(move.aim.angle))}
+        />
       </g>
       <Trail hop={hop} share={if options.shows_landing { 1.0 } else { shown_share }}/>
       if options.shows_landing {

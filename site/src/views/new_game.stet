@@ -10,12 +10,13 @@ table blurb(skill: Skill) -> Str {
   :bullfrog => "Seldom misses, and never shows mercy."
 }
 
-pub view NewGame(on.close) {
+pub view NewGame(on.start, on.close) {
   var page_skill = play.page_skill
   var first = Side.green
 
   fn start() {
     play.start(@page_skill, @first)
+    on.start()
     on.close()
   }
 

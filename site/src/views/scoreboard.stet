@@ -4,6 +4,7 @@ import ../rules/game { turns_each }
 import ../rules/vector { Vector }
 import ../rules/words
 import ../state/play
+import ../state/saves
 
 pub view Scoreboard() {
   <section class="panel" aria-label="Score">
@@ -22,10 +23,10 @@ pub view Scoreboard() {
       </p>
       <p class="prompt">{prompt()}</p>
     </div>
-    if play.has_lost_save {
+    if saves.is_lost {
       <p class="warning" role="alert">"Your saved game couldn't be read, so this is a new one."</p>
     }
-    if play.is_unsaved {
+    if saves.has_failed {
       <p class="warning" role="alert">"This game can't be saved, so a reload would lose it."</p>
     }
   </section>
