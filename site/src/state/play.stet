@@ -1,11 +1,10 @@
-// The game that's being played, and the hop that's in the air.
+// The game that's being played.
 import ../rules/frogs { Side }
 import ../rules/game { Game, turns_each }
-import ../rules/hops { Hop, Move, Wash }
-import ../rules/motion
+import ../rules/hops { Move }
 import ../rules/opponent { Skill }
-import ../rules/piles
-import ../rules/words
+import ./flight { Flight }
+import ./news
 import ./saves
 import ./sound
 
@@ -15,21 +14,13 @@ pub var page_skill = saves.latest.page_skill
 
 pub fn follow_other_tab() { switch_to(saves.latest.game, saves.latest.page_skill) }
 
-// A hop counts as soon as it's made, but the page shows the game as it was until the frog stops.
-pub data Flight { before: Game, hop: Hop, washes: List<Wash> }
-
-pub var flight: Flight? = none
-pub var flight_elapsed = 0.0
-
-pub live shown = @flight?.before else @current
+// The page shows the game as it was until the frog stops.
+pub live shown = flight.under_way?.before else @current
 
 // This goes from 0 at the start to 1 at sundown.
 pub live lateness = F64(@shown.turns_taken) / F64(2 * turns_each)
 
-// What the last turn did.
-pub var news = ""
-
-live awaits_hop = @flight is none and not @current.is_over() and not @current.must_pass()
+live awaits_hop = flight.under_way is none and not @current.is_over() and not @current.must_pass()
 pub live awaits_page = @awaits_hop and is_page(@current.turn())
 pub live awaits_person = @awaits_hop and not @awaits_page
 
@@ -52,8 +43,8 @@ fn switch_to(game: Game, page_skill: Skill?) {
   @switch_count += 1
   @current = game
   @page_skill = page_skill
-  @flight = none
-  @news = ""
+  flight.cancel()
+  news.clear()
 }
 
 pub fn snap(move: Move) {
@@ -83,64 +74,22 @@ pub fn snap(move: Move) {
       and stops == washes.map(wash => wash.end)
   }
 
-  if @flight is not none { return }
+  if flight.under_way is not none { return }
   before = copy @current
   hop = hops.trace(before, move.name, move.aim) else return
   if not hop.play(edit @current) { return }
-  @flight = Flight { before, hop, washes: hops.washes(before, hop) }
-  @flight_elapsed = 0.0
+  flight.begin(Flight { before, after: @current, hop, washes: hops.washes(before, hop) })
   saves.save(@current, @page_skill)
-}
-
-task fly {
-  run while @flight is not none
-
-  Flight { before, hop, washes } = copy @flight else return
-  sound.make(:snap)
-  await animate_until(motion.flight_seconds(hop))
-  sound.make(landing_noise(hop))
-  await animate_until(motion.seconds(hop))
-  if outcome_noise(hop) is some(noise) { sound.make(noise) }
-  @news = if hop.makes_splash() {
-    words.splash_news(before, @current, hop.name, washes.map(wash => wash.name))
-  } else {
-    words.hop_news(before, @current, hop.name)
-  }
-
-  @flight = none
-}
-
-fn animate_until(seconds: F64) {
-  var last_frame = await Window.next_frame()
-  while @flight_elapsed < seconds {
-    now = await Window.next_frame()
-
-    // A hidden tab gets no frames, so a long gap counts as a short one.
-    @flight_elapsed += min(now - last_frame, 250.0) / 1000.0
-    last_frame = now
-  }
-}
-
-fn landing_noise(hop: Hop) -> sound.Noise {
-  if hop.touchdown.is_on_log() { return :knock }
-  if hop.makes_splash() { :wave } else { :splash }
-}
-
-fn outcome_noise(hop: Hop) -> sound.Noise? {
-  if @current.is_over() { return :finale }
-  if hop.end.is_on_log() { return :home }
-  is_piled = not @current.is_free(hop.name) or not piles.hostages(@current, hop.name).is_empty()
-  if is_piled { :croak } else { none }
 }
 
 // The pause is for reading why the turn is lost.
 task pass_when_stuck {
-  run while @flight is none and @current.must_pass()
+  run while flight.under_way is none and @current.must_pass()
 
   await sleep(2s)
   side = @current.turn()
   if not @current.pass() { return }
-  @news = "{side.title} had to pass."
+  news.tell_of_pass(side)
   if @current.is_over() { sound.make(:finale) }
   saves.save(@current, @page_skill)
 }

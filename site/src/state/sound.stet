@@ -1,8 +1,7 @@
 // The game's noises. Each is a few short tones, so there are no recordings to load.
 import browser
+import ../rules/noises { Noise }
 import ./options
-
-pub type Noise = snap | splash | wave | knock | croak | home | finale
 
 // A tone glides between two pitches, in hertz. Its times are in seconds.
 data Tone { from: F64, to: F64, length: F64, delay: F64 = 0.0, is_rough: Bool = false }

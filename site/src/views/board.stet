@@ -6,6 +6,7 @@ import ../rules/piles
 import ../rules/pond
 import ../state/aim
 import ../state/drag
+import ../state/flight
 import ../state/page_turn
 import ../state/play
 import ./guide { Guide }
@@ -15,11 +16,11 @@ import ./scenery
 live lined_up = if play.awaits_page { page_turn.move } else { aim.move }
 
 live has_landed =
-  play.flight is some(flight) and play.flight_elapsed >= motion.flight_seconds(flight.hop)
+  flight.under_way is some(flying) and flight.elapsed >= motion.flight_seconds(flying.hop)
 
 // The frogs that a splash is carrying just now.
-live washes: List<Wash> = if @has_landed and play.flight is some(flight) {
-  flight.washes
+live washes: List<Wash> = if @has_landed and flight.under_way is some(flying) {
+  flying.washes
 } else {
   []
 }
@@ -28,7 +29,7 @@ pub view Board() {
   // What's drawn later covers what's drawn earlier, so the picture has the same layers as the
   // rules.
   live resting = play.shown.frogs
-    .filter(frog => frog.name != play.flight?.hop.name)
+    .filter(frog => frog.name != flight.under_way?.hop.name)
     .filter(frog => not @washes.any(wash => wash.name == frog.name))
     .sorted_by(frog => frog.layer)
 
@@ -55,10 +56,10 @@ pub view Board() {
     }
     if @lined_up is some(move) { <Guide move={move}/> }
     for frog in @resting { <Tally frog={frog}/> }
-    if play.flight is some(flight) {
-      if @has_landed and flight.hop.makes_splash() { <Splash hop={flight.hop}/> }
-      for wash in @washes { <WashedFrog wash={wash} hop={flight.hop}/> }
-      <HoppingFrog hop={flight.hop}/>
+    if flight.under_way is some(flying) {
+      if @has_landed and flying.hop.makes_splash() { <Splash hop={flying.hop}/> }
+      for wash in @washes { <WashedFrog wash={wash} hop={flying.hop}/> }
+      <HoppingFrog hop={flying.hop}/>
     }
   </svg>
 }
@@ -117,7 +118,7 @@ view Tally(frog: Frog) {
 
 // The ring spreads from the flopper's rim to the splash's reach, and fades as it gets there.
 view Splash(hop: Hop) {
-  live share = motion.splash_share(hop, play.flight_elapsed)
+  live share = motion.splash_share(hop, flight.elapsed)
 
   <circle
     class="splash"
@@ -129,7 +130,7 @@ view Splash(hop: Hop) {
 }
 
 view WashedFrog(wash: Wash, hop: Hop) {
-  live at = motion.washed_point(wash, hop, play.flight_elapsed)
+  live at = motion.washed_point(wash, hop, flight.elapsed)
 
   <g id={wash.name.name} class="washed" transform="translate({@at.x} {@at.y})">
     <circle class="shadow" cx="2" cy="5" r={pond.frog_radius}/>
@@ -140,7 +141,7 @@ view WashedFrog(wash: Wash, hop: Hop) {
 // Height shows as a larger frog that has drawn away from its shadow.
 view HoppingFrog(hop: Hop) {
   live rest = motion.resting_point(play.current, play.current.frog(hop.name))
-  live frame = motion.frame_at(hop, @rest, play.flight_elapsed)
+  live frame = motion.frame_at(hop, @rest, flight.elapsed)
 
   if @has_landed and not hop.touchdown.is_on_log() {
     <g transform="translate({hop.touchdown.x} {hop.touchdown.y})">

@@ -3,6 +3,7 @@ import ../rules/frogs { Side }
 import ../rules/game { turns_each }
 import ../rules/vector { Vector }
 import ../rules/words
+import ../state/news
 import ../state/play
 import ../state/saves
 
@@ -18,7 +19,7 @@ pub view Scoreboard() {
         if play.shown.turns_taken == 0 {
           "Get the most frogs home by sundown."
         } else {
-          {play.news}
+          {news.latest}
         }
       </p>
       <p class="prompt">{prompt()}</p>
