@@ -7,6 +7,7 @@ import ./rules/opponent
 import ./state/drag
 import ./state/keys
 import ./state/options
+import ./state/passing  // Nothing calls this, but its task has to start with the page.
 import ./state/play
 import ./views/controls { Controls }
 import ./views/ending { Ending }

@@ -4,6 +4,7 @@ import ../rules/game { Game }
 import ../rules/hops { Aim, Angle, Move, Press, Strength }
 import ../rules/pond
 import ./play
+import ./players
 import ./sound
 
 const first_strength = 70
@@ -13,7 +14,7 @@ pub var press = Press.leap
 
 // The presses that can be chosen now. A flop is only ever chosen for the turn that's being played.
 pub live presses = Press.all.filter(
-  it => it != :flop or (play.awaits_person and play.current.flops_left(play.current.turn()) > 0)
+  it => it != :flop or (players.awaits_person and play.current.flops_left(play.current.turn()) > 0)
 )
 
 data Line { name: Name, angle: Angle, strength: Strength }
@@ -26,7 +27,7 @@ var pulled: Line? = none
 // While this holds, letting go makes a hop.
 pub live is_pulled = @pulled is not none
 
-live line: Line? = if not play.awaits_person {
+live line: Line? = if not players.awaits_person {
   none
 } else {
   @pulled else @chosen else suggestion(play.current)
@@ -60,7 +61,7 @@ fn toward_log(frog: Frog) -> Line {
 }
 
 pub fn pick(name: Name) {
-  if not play.awaits_person or not play.current.may_hop(name) or @line?.name == name { return }
+  if not players.awaits_person or not play.current.may_hop(name) or @line?.name == name { return }
   @chosen = toward_log(play.current.frog(name))
   @pulled = none
 }

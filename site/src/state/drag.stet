@@ -6,6 +6,7 @@ import ../rules/pull
 import ../rules/vector { Vector }
 import ./aim
 import ./play
+import ./players
 
 // A pointer that has moved fewer pixels than this is tapping a frog, and not pulling it. These are
 // the screen's, since a finger slips just as far when the pond is drawn small.
@@ -26,7 +27,7 @@ pub fn grab(event: PointerEvent) {
   // A pointer that goes down again was let go where the page couldn't hear it.
   if @grip?.pointer_id == event.id { cancel() }
 
-  if event.button != 0 or not play.awaits_person or @is_held { return }
+  if event.button != 0 or not players.awaits_person or @is_held { return }
   name = pull.frog_at(play.current, point_of(event)) else return
   if not play.current.may_hop(name) {
     toasts.show(why_not(name), duration: 3s)

@@ -3,11 +3,12 @@ import random
 import ../rules/hops { Move }
 import ../rules/opponent
 import ./play
+import ./players
 
 pub var move: Move? = none
 
 task take_turn {
-  run while play.awaits_page
+  run while players.awaits_page
   restart on play.current, play.page_skill
 
   @move = none

@@ -1,4 +1,4 @@
-// The game that's being played.
+// The game that's being played, and the ways in which it changes.
 import ../rules/frogs { Side }
 import ../rules/game { Game, turns_each }
 import ../rules/hops { Move }
@@ -6,13 +6,13 @@ import ../rules/opponent { Skill }
 import ./flight { Flight }
 import ./news
 import ./saves
-import ./sound
 
 // These are kept apart from the save, so that a browser that can't save can still play.
 pub var current = saves.latest.game
 pub var page_skill = saves.latest.page_skill
 
-pub fn follow_other_tab() { switch_to(saves.latest.game, saves.latest.page_skill) }
+// This tells a new game from the one before, even if nobody had hopped in that.
+pub var switch_count = 0
 
 // The page shows the game as it was until the frog stops.
 pub live shown = flight.under_way?.before else @current
@@ -20,24 +20,12 @@ pub live shown = flight.under_way?.before else @current
 // This goes from 0 at the start to 1 at sundown.
 pub live lateness = F64(@shown.turns_taken) / F64(2 * turns_each)
 
-live awaits_hop = flight.under_way is none and not @current.is_over() and not @current.must_pass()
-pub live awaits_page = @awaits_hop and is_page(@current.turn())
-pub live awaits_person = @awaits_hop and not @awaits_page
-
-pub fn is_page(side: Side) -> Bool { side == :orange and @page_skill is not none }
-
-pub fn player_name(side: Side) -> Text {
-  skill = @page_skill else return side.title
-  if is_page(side) { skill.title } else { "You" }
-}
-
 pub fn start(page_skill: Skill?, first: Side) {
   switch_to(Game(first), page_skill)
   saves.save_new(@current, page_skill)
 }
 
-// This tells a new game from the one before, even if nobody had hopped in that.
-pub var switch_count = 0
+pub fn follow_other_tab() { switch_to(saves.latest.game, saves.latest.page_skill) }
 
 fn switch_to(game: Game, page_skill: Skill?) {
   @switch_count += 1
@@ -47,6 +35,7 @@ fn switch_to(game: Game, page_skill: Skill?) {
   news.clear()
 }
 
+// Makes a hop, unless the rules refuse it or another is in the air.
 pub fn snap(move: Move) {
   // Whoever is playing, the frog goes where the physics sends it.
   claim before Game.lob_or_leap(position, name, to) {
@@ -82,14 +71,9 @@ pub fn snap(move: Move) {
   saves.save(@current, @page_skill)
 }
 
-// The pause is for reading why the turn is lost.
-task pass_when_stuck {
-  run while flight.under_way is none and @current.must_pass()
-
-  await sleep(2s)
-  side = @current.turn()
-  if not @current.pass() { return }
-  news.tell_of_pass(side)
-  if @current.is_over() { sound.make(:finale) }
+// Returns false unless the side whose turn it is has to pass.
+pub fn pass() -> Bool {
+  if not @current.pass() { return false }
   saves.save(@current, @page_skill)
+  true
 }

@@ -9,11 +9,12 @@ import ../state/drag
 import ../state/flight
 import ../state/page_turn
 import ../state/play
+import ../state/players
 import ./guide { Guide }
 import ./frog_art { FrogFromAbove }
 import ./scenery
 
-live lined_up = if play.awaits_page { page_turn.move } else { aim.move }
+live lined_up = if players.awaits_page { page_turn.move } else { aim.move }
 
 live has_landed =
   flight.under_way is some(flying) and flight.elapsed >= motion.flight_seconds(flying.hop)
@@ -80,7 +81,7 @@ view SeatedFrog(frog: Frog) {
 
 view FloatingFrog(frog: Frog) {
   live at = motion.resting_point(play.shown, frog)
-  live is_ready = play.awaits_person and play.shown.may_hop(frog.name)
+  live is_ready = players.awaits_person and play.shown.may_hop(frog.name)
   live facing = match @lined_up {
     some(move) if move.name == frog.name => F64(move.aim.angle)
     else => pond.bearing_to_log(@at)

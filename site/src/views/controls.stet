@@ -4,6 +4,7 @@ import ../rules/hops { Aim, Angle, Press }
 import ../state/aim
 import ../state/options
 import ../state/play
+import ../state/players
 import ./frog_art { FrogFromAbove }
 
 pub view Controls() {
@@ -96,7 +97,7 @@ view FrogButton(frog: Frog) {
     aria-label="{frog.name.title}{@state}"
     title="{frog.name.title}{@state}"
     aria-pressed={aim.move?.name == frog.name}
-    disabled={not play.awaits_person or not play.shown.may_hop(frog.name)}
+    disabled={not players.awaits_person or not play.shown.may_hop(frog.name)}
     on.click={aim.pick(frog.name)}
   >
     <svg viewBox="-44 -44 88 88" aria-hidden="true">

@@ -2,11 +2,12 @@
 import browser
 import ../rules/words
 import ../state/play
+import ../state/players
 
 pub live verdict = match play.shown.leader() {
   none => "It's a draw!"
   some(:green) if play.page_skill is not none => "You win!"
-  some(side) => "{play.player_name(side)} wins!"
+  some(side) => "{players.name(side)} wins!"
 }
 
 pub view Ending(on.start) {

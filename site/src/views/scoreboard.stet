@@ -5,6 +5,7 @@ import ../rules/vector { Vector }
 import ../rules/words
 import ../state/news
 import ../state/play
+import ../state/players
 import ../state/saves
 
 pub view Scoreboard() {
@@ -37,7 +38,7 @@ fn prompt() -> Text {
   side = play.shown.turn()
   if play.shown.is_over() { return "The game is over." }
   if play.shown.must_pass() { return words.pass_notice(play.shown) }
-  if play.is_page(side) { return "{play.player_name(side)} is taking aim…" }
+  if players.is_page(side) { return "{players.name(side)} is taking aim…" }
   owner = if play.page_skill is none { "{side.title}'s" } else { "Your" }
   if play.shown.turns_left(side) == 1 { "{owner} last turn!" } else { "{owner} turn." }
 }
@@ -47,7 +48,7 @@ view Team(side: Side) {
     class="team side-{side.name}"
     class.playing={play.shown.turn() == side and not play.shown.is_over()}
   >
-    <span class="player">{play.player_name(side)}</span>
+    <span class="player">{players.name(side)}</span>
     <span><b class="score">{play.shown.score(side)}</b>" home"</span>
     <span class="flops">{play.shown.flops_left(side).with_noun("flop", "flops")}" left"</span>
   </div>

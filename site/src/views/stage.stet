@@ -1,11 +1,12 @@
 // The pond, with a word of advice over it at the start and the result at the end.
 import ../state/drag
 import ../state/play
+import ../state/players
 import ./board { Board }
 import ./ending
 
 pub view Stage() {
-  live is_first_hop = play.awaits_person and play.shown.turns_taken < 2
+  live is_first_hop = players.awaits_person and play.shown.turns_taken < 2
 
   <Board/>
   if play.shown.is_over() {
