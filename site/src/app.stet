@@ -34,7 +34,7 @@ view Page() {
     class="dark"
     on.keydown={if event.key == "Escape" { drag.cancel() } else { keys.handle(event) }}
   >
-    <div class="game">
+    <div class="first-screen">
       <header>
         <h1>"Frogs Sitting on Frogs"</h1>
         <button
@@ -57,11 +57,11 @@ view Page() {
         <button on.click={@is_choosing_game = true}>"New game"</button>
       </header>
       <div class="stage"><Stage/></div>
-      <div class="above"><Scoreboard/></div>
+      <div class="scoreboard"><Scoreboard/></div>
     </div>
-    <div class="below">
+    <div class="other-panels">
       if play.shown.is_over() { <Ending on.start={show_pond()}/> } else { <Controls/> }
-      <SideView game={play.shown}/>
+      <SideView class="side-view" game={play.shown}/>
     </div>
     if @is_choosing_game {
       <NewGame on.start={show_pond()} on.close={@is_choosing_game = false}/>

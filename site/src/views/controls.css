@@ -14,7 +14,7 @@ svg { display: block; width: 100%; height: auto }
 .arc { stroke-dasharray: 0 17 }
 
 .sliders { display: grid; grid-template-columns: auto 1fr 4.9em; align-items: center; gap: 2px 10px; font-size: 0.875rem }
-.sliders input { width: 100%; min-width: 0; --primary: var(--skin); accent-color: var(--skin) }
+.sliders input { width: 100%; min-width: 0 }
 .reading { color: var(--faded); text-align: right; white-space: nowrap; font-variant-numeric: tabular-nums }
 
 .go { display: flex; flex-wrap: wrap; align-items: center; justify-content: space-between; gap: 12px }

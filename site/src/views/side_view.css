@@ -1,6 +1,4 @@
-/* Beside the pond, this takes the height that's left, and scrolls if the piles need more. */
-section { flex: 1 0 0; min-height: 10.625rem; overflow-y: auto; scrollbar-width: thin; scrollbar-color: var(--panel-line) transparent }
-@media (max-width: 56.25em) { section { flex: none; min-height: 0 } }
+section { overflow-y: auto; scrollbar-width: thin; scrollbar-color: var(--panel-line) transparent }
 
 h2 { margin: 0; font-size: 0.95rem }
 .nobody { display: grid; justify-items: center; gap: 8px; padding: 20px 16px 4px; color: var(--faded); font-size: 0.875rem; text-align: center }

@@ -10,10 +10,10 @@ const at_peace = Pile {
   perches: [Perch { name: :fern, x: 0.0, level: 0 }, Perch { name: :mango, x: 90.0, level: 0 }],
 }
 
-pub view SideView(game: Game) {
+pub view SideView(game: Game, ...section) {
   live all = piles.piles(game)
 
-  <section class="panel" aria-label="Side view" tabindex="0">
+  <section class="panel" aria-label="Side view" tabindex="0" ...>
     <h2>"Who's sitting on whom"</h2>
     for pile in @all key pile.perches[0].name {
       <div class="pile">
