@@ -1,7 +1,7 @@
 import test_tabs { css, open_tab, role, wait }
 import ./rules/examples { arranged, at, hostage, mid_log, played, tower }
 import ./rules/frogs { Side }
-import ./steps { hop, line_up, open_at, open_for_friends, position }
+import ./steps { hop, line_up, muted, open_at, open_for_friends, position }
 
 with test_tabs
 
@@ -128,9 +128,8 @@ test "a frog that reaches the log takes a seat, and scores only once it has land
 
 test "a whole game against the page ends, and the other side starts the next" {
   set_time_limit(2m)
-  tab = open_tab("/")
+  tab = muted(open_tab("/"))
   tab.set_frame_rate(4)
-  tab.click("Sound")  // Without sound, this can run in the simulated browser, which is quicker.
   for _ in 0..200 {
     if tab.is_visible("Play again") { break }
     tab.press_in(css("#hop"), "enter")

@@ -1,8 +1,7 @@
 // That the pond and the scoreboard stay in sight on a small screen.
 import random
 import test_tabs { BoundingBox, BrowserTab, becomes_true, css, open_blank_tab, open_tab, wait }
-import ./rules/examples { idle_until, with_home }
-import ./rules/frogs { Name }
+import ./rules/examples { before_last_pass, idle_until }
 import ./rules/game { Game }
 import ./steps { open_at, position }
 
@@ -133,11 +132,11 @@ type LastTurn = by_button | by_key | by_page | by_pass | in_another_tab
 
 // The last turn is a person's, unless it's the page's or a pass.
 fn before(last_turn: LastTurn) -> Game {
-  if last_turn == :by_page { return idle_until(Game(:green), 31) }
-  if last_turn != :by_pass { return idle_until(Game(:orange), 31) }
-  var game = idle_until(with_home(10), 30)
-  expect game.lob_or_leap(:sage, Name.tango.start)
-  game
+  match last_turn {
+    :by_page => idle_until(Game(:green), 31)
+    :by_pass => before_last_pass()
+    else => idle_until(Game(:orange), 31)
+  }
 }
 
 test "however a game ends, the page doesn't scroll down, and Enter begins the next in view" {

@@ -1,21 +1,11 @@
 // A skim that slips under a friend, as it's played on the page.
-import test_tabs { BrowserTab, css, open_tab }
+import test_tabs { css, open_tab }
 import ./rules/examples { arranged, at, before_skim, played }
 import ./rules/frogs { Name }
-import ./rules/game { Game }
 import ./rules/pond { Spot }
-import ./steps { hop, open_at, position }
+import ./steps { hop, muted, open_at, pile_lines, position }
 
 with test_tabs
-
-// Without sound, a test can run in the simulated browser, which is quicker.
-fn open_muted(game: Game) -> BrowserTab {
-  tab = open_at(game)
-  tab.click("Sound")
-  tab
-}
-
-fn pins(tab: BrowserTab) -> List<Text> { tab.texts(css(".pile li")) }
 
 test "a skimmer is drawn under its friend and can't be chosen, after a reload and in every tab" {
   set_time_limit(2m)
@@ -26,7 +16,7 @@ test "a skimmer is drawn under its friend and can't be chosen, after a reload an
   first.reload()
   for tab in [first, second, open_tab("/")] {
     expect position(tab, "clover") == "480 449" and position(tab, "basil") == "480 400"
-    expect pins(tab) == ["Basil pins Clover"]
+    expect pile_lines(tab) == ["Basil pins Clover"]
     expect tab.texts(css(".floating"))[10..] == ["C", "B"] and tab.texts(css(".tally")) == ["1"]
     expect tab.texts(css(".board .squashed")) == ["C"]
     expect tab.texts(css(".profile")) == ["C", "B"] and tab.texts(css(".profile.squashed")) == ["C"]
@@ -44,18 +34,18 @@ test "other presses still end on top of a friend, and a skim on top of a rival" 
     (Name.amber, "Skim", 70, "480 449", "Clover sits on Amber.", "Clover pins Amber"),
   )
 
-  tab = open_muted(before_skim([(other, at(480, 400))]))
+  tab = muted(open_at(before_skim([(other, at(480, 400))])))
   hop(tab, "Clover", press, 0, strength)
-  expect position(tab, "clover") == stop and pins(tab).join(". ") == lines
+  expect position(tab, "clover") == stop and pile_lines(tab).join(". ") == lines
   expect tab.texts(css(".news")) == [story]
 }
 
 test "a skim ends under a friend and on a rival, whichever of them had hopped last" {
   pair: List<(Name, Spot)> = [(Name.basil, at(430, 400)), (Name.amber, at(530, 400))]
-  tab = open_muted(before_skim(each(pair, pair.reversed())))
+  tab = muted(open_at(before_skim(each(pair, pair.reversed()))))
   hop(tab, "Clover", "Skim", 0, 80)
   expect position(tab, "clover") == "480 425"
-  expect pins(tab) == ["Basil pins Clover", "Clover pins Amber"]
+  expect pile_lines(tab) == ["Basil pins Clover", "Clover pins Amber"]
   expect tab.texts(css(".news")) == ["Clover slips under Basil, and sits on Amber."]
 }
 
@@ -64,10 +54,10 @@ test "so it does in the mirror image" {
   tango = (Name.tango, at(530, 400))
   sage = (Name.sage, at(430, 400))
   idler = (Name.basil, Name.basil.start)
-  tab = open_muted(played(each([rusty, idler, tango, sage], [rusty, sage, tango, idler])))
+  tab = muted(open_at(played(each([rusty, idler, tango, sage], [rusty, sage, tango, idler]))))
   hop(tab, "Rusty", "Skim", 0, 80)
   expect position(tab, "rusty") == "480 425"
-  expect pins(tab) == ["Tango pins Rusty", "Rusty pins Sage"]
+  expect pile_lines(tab) == ["Tango pins Rusty", "Rusty pins Sage"]
   expect tab.texts(css(".news")) == ["Rusty slips under Tango, and sits on Sage."]
 }
 
@@ -93,21 +83,21 @@ test "a skim into a pile of two goes under the friends that no rival holds down"
     ),
   )
 
-  tab = open_muted(before_skim([(below, at(480, 400)), (above, at(480, 400))]))
+  tab = muted(open_at(before_skim([(below, at(480, 400)), (above, at(480, 400))])))
   hop(tab, "Clover", "Skim", 0, 70)
-  expect position(tab, "clover") == "480 449" and pins(tab).join(". ") == lines
+  expect position(tab, "clover") == "480 449" and pile_lines(tab).join(". ") == lines
   expect tab.texts(css(".news")) == [story]
 }
 
 test "a skimmer slips under the friend that it lay on, who is then free" {
-  tab = open_muted(arranged([(:basil, at(480, 400)), (:clover, at(480, 420))]))
+  tab = muted(open_at(arranged([(:basil, at(480, 400)), (:clover, at(480, 420))])))
   hop(tab, "Clover", "Skim", 0, 1)
-  expect position(tab, "clover") == "480 418" and pins(tab) == ["Basil pins Clover"]
+  expect position(tab, "clover") == "480 418" and pile_lines(tab) == ["Basil pins Clover"]
   expect tab.texts(css(".news")) == ["Clover slips under Basil. Basil is free."]
 }
 
 test "a splash washes the friend off a skimmer, who stays put and can hop" {
-  tab = open_muted(before_skim([(:basil, at(480, 400)), (:amber, at(660, 400))]))
+  tab = muted(open_at(before_skim([(:basil, at(480, 400)), (:amber, at(660, 400))])))
   hop(tab, "Clover", "Skim", 0, 70)
   hop(tab, "Amber", "Flop", -90, 50)
   expect ["amber", "basil", "clover"].map(frog => position(tab, frog))

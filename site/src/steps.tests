@@ -3,15 +3,21 @@ import json
 import test_tabs { BrowserTab, css, open_blank_tab, open_tab, wait }
 import ./rules/game { Game }
 
+pub fn open_on_saved_text(text: Str) -> BrowserTab {
+  tab = open_blank_tab()
+  tab.store(:local, "match", text)
+  tab.visit("/")
+  tab
+}
+
 // Opens the page on a saved game. Orange is played by a friend, unless the page's skill is named.
 pub fn open_at(game: Game, page_skill: Text? = none) -> BrowserTab {
-  tab = open_blank_tab()
-  tab.store(
-    :local,
-    "match",
-    "\{\"game\":{json.encode(game)},\"page_skill\":{json.encode(page_skill)}}",
-  )
-  tab.visit("/")
+  open_on_saved_text("\{\"game\":{json.encode(game)},\"page_skill\":{json.encode(page_skill)}}")
+}
+
+// Without sound, a test can hop in the simulated browser, which is quicker.
+pub fn muted(tab: BrowserTab) -> BrowserTab {
+  tab.click("Sound")
   tab
 }
 
@@ -47,3 +53,6 @@ pub fn position(tab: BrowserTab, frog: Str) -> Text {
 pub fn chosen_press(tab: BrowserTab) -> List<Text> {
   tab.texts(css(`.presses [aria-pressed="true"] b`))
 }
+
+// What the side view says, as in "Basil pins Clover".
+pub fn pile_lines(tab: BrowserTab) -> List<Text> { tab.texts(css(".pile li")) }

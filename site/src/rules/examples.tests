@@ -1,6 +1,7 @@
-// Positions that several files' tests share.
+// Positions and moves that several files' tests share.
 import ./frogs { Name, Side }
 import ./game { Game }
+import ./hops { Aim, Hop, Move }
 import ./pond { Across, Down, Spot }
 
 pub fn at(x: Across, y: Down) -> Spot { Spot { x, y } }
@@ -20,15 +21,17 @@ pub fn played(hops: [(Name, Spot)]) -> Game {
   game
 }
 
-// All twelve frogs are in one pile with Tango on top, and it's Green's turn.
-pub fn tower() -> Game {
-  played(List.filled_by(12, i => (Name.all[i / 2 + i % 2 * 6], at(480, 400))))
+// The sides take turns to send a fresh frog to each of these spots: Basil, Amber, Clover, Ginger
+// and so on.
+pub fn played_in_turn(spots: [Spot]) -> Game {
+  played(List.filled_by(spots.size, i => (Name.all[i / 2 + i % 2 * 6], spots[i])))
 }
 
+// All twelve frogs are in one pile with Tango on top, and it's Green's turn.
+pub fn tower() -> Game { played_in_turn(List.filled(12, at(480, 400))) }
+
 // The frogs go straight to the log in turn, starting with Basil, until this many are there.
-pub fn with_home(count: Size) -> Game {
-  played(List.filled_by(count, i => (Name.all[i / 2 + i % 2 * 6], mid_log)))
-}
+pub fn with_home(count: Size) -> Game { played_in_turn(List.filled(count, mid_log)) }
 
 // It's Orange's turn, and Tango is the last frog in the water, 110 straight below the log's middle.
 pub fn last_frog() -> Game {
@@ -47,6 +50,13 @@ pub fn idle_until(take game: Game, turns: Int) -> Game {
     if not game.lob_or_leap(name, name.start) { panic("{name.title} may not hop") }
   }
 
+  game
+}
+
+// Orange has to pass on the last turn, since Sage has landed on Tango, its last frog in the water.
+pub fn before_last_pass() -> Game {
+  var game = idle_until(with_home(10), 30)
+  if not game.lob_or_leap(:sage, Name.tango.start) { panic("Sage may not hop") }
   game
 }
 
@@ -83,4 +93,21 @@ pub fn hostage() -> Game {
 pub fn last_sitter() -> Game {
   homing = Name.all[6..11].map(name => (name, mid_log))
   arranged(homing + [(:clover, at(440, 600)), (:basil, at(400, 400)), (:tango, at(440, 400))])
+}
+
+// The frog that has this one's place in the list of names, on the side whose turn it is.
+pub fn on_turn(game: Game, name: Name) -> Name { Name.all[Int(name) % 6 + 6 * Int(game.turn())] }
+
+pub fn traced(game: Game, name: Name, aim: Aim) -> Hop {
+  hops.trace(game, name, aim) else panic("{name.title} is home")
+}
+
+// Makes the hop that a move gives. Returns false if the rules refuse it.
+pub fn make(edit game: Game, move: Move) -> Bool {
+  traced(game, move.name, move.aim).play(edit game)
+}
+
+pub fn after_move(take game: Game, move: Move) -> Game {
+  if not make(edit game, move) { panic("{move.name.title} may not hop") }
+  game
 }

@@ -1,11 +1,9 @@
 // Whole games in a crowded pond, with and without skims, against a model of the flop's rules and
 // against their mirror images.
 import random { Rng }
-import ./examples { at, mirrored }
-import ./frogs { Name, Side }
-import ./game { Game }
+import ./examples { at, make, mirrored }
+import ./frogs { Side }
 import ./hops { Aim, Move }
-import ./pond { Spot }
 
 // The model has no layers. It lists the frogs that are in the water, from the bottom up.
 data Swimmer { name: Name, x: Int, y: Int }
@@ -67,10 +65,6 @@ fn expect_splash(before: Game, after: Game, flopper: Swimmer, aim: Int) {
 
 fn twin(name: Name) -> Name {
   Name.all.first_where(other => other.start == mirrored(name.start)) else panic("no twin")
-}
-
-fn make(edit game: Game, move: Move) -> Bool {
-  (hops.trace(game, move.name, move.aim) else return false).play(edit game)
 }
 
 // The frogs gather on a coarse grid, so that they're often as near as each other, or just beneath.

@@ -1,5 +1,5 @@
 import ./examples {
-  arranged, at, hostage, idle_until, last_sitter, mid_log, played, tower, with_home,
+  arranged, at, hostage, idle_until, last_sitter, mid_log, on_turn, played, tower, with_home,
 }
 
 test "the sides take turns, starting with either" {
@@ -81,7 +81,7 @@ test "who is free matches a list of who landed on whom" (hops: List<(Name, u8)>)
   var game = Game(:green), sitting = List<(Name, Name)>()
   for (wanted, offset) in hops {
     _ = game.pass()
-    name = Name.all[Int(wanted) % 6 + 6 * Int(game.turn())]
+    name = on_turn(game, wanted)
     is_allowed = game.turns_taken < 32 and not sitting.any(((_, below)) => below == name)
     expect game.lob_or_leap(name, at(300 + Int(offset), 300)) == is_allowed
     if not is_allowed { continue }

@@ -1,4 +1,4 @@
-import ./examples { arranged, at, hostage, mid_log, mirrored, played }
+import ./examples { after_move, arranged, at, hostage, mid_log, mirrored, played, traced }
 
 // Where Basil ends up after a hop, from a place with nobody near.
 fn end_of(from: Spot, angle: Angle, press: Press, strength: Strength) -> Spot? {
@@ -14,8 +14,8 @@ test "a frog goes away from where it's pressed, as far as it's pressed hard" {
 
 test "a lob is nearly all flight, and a skim is mostly slide" {
   game = played([(:basil, at(200, 300))])
-  lob = trace(game, :basil, Aim { angle: 90, press: :lob, strength: 100 }) else panic("no hop")
-  skim = trace(game, :basil, Aim { angle: 90, press: :skim, strength: 100 }) else panic("no hop")
+  lob = traced(game, :basil, Aim { angle: 90, press: :lob, strength: 100 })
+  skim = traced(game, :basil, Aim { angle: 90, press: :skim, strength: 100 })
   expect (lob.touchdown.x, lob.stop().x) == (380, 396.0)
   expect (skim.touchdown.x, skim.stop().x) == (310, 480.0)
   expect lob.height > skim.height
@@ -56,8 +56,7 @@ test "a frog bounces off each bank with half of its slide" {
 
 // Where Basil comes down after a hop at full strength, and where he stops.
 fn drop_and_end(from: Spot, angle: Angle, press: Press) -> (Spot, Spot) {
-  hop = trace(played([(:basil, from)]), :basil, Aim { angle, press, strength: 100 })
-    else panic("no hop")
+  hop = traced(played([(:basil, from)]), :basil, Aim { angle, press, strength: 100 })
   (hop.touchdown, hop.end)
 }
 
@@ -79,7 +78,7 @@ test "a frog bounces off both banks of a corner at once, and doesn't slide into 
   expect end_of(at(850, 110), 45, :leap, 100) == at(885, 75)
 
   aim = Aim { angle: 10, press: :skim, strength: 6 }
-  hop = trace(played([(:basil, at(894, 74))]), :basil, aim) else panic("no hop")
+  hop = traced(played([(:basil, at(894, 74))]), :basil, aim)
   expect hop.slide.all(point => point.y > 62.0)
 }
 
@@ -135,7 +134,7 @@ fn end_of_flight(from: Spot, angle: Angle, length: F64) -> (F64, F64) {
 fn expect_straight_flights(from: Spot, press: Press, strength: Strength) {
   game = played([(:basil, from)])
   for angle in -180..=180 {
-    hop = trace(game, :basil, Aim { angle, press, strength }) else panic("no hop")
+    hop = traced(game, :basil, Aim { angle, press, strength })
     (x, y) = end_of_flight(from, angle, press.flight * F64(strength) / 100.0)
     expect F64(hop.touchdown.x).is_near(x, 0.500001) and F64(hop.touchdown.y).is_near(y, 0.500001)
   }
@@ -167,7 +166,7 @@ test "a frog never goes further than its aim allows, and rests where its slide s
   aim: Aim,
 ) {
   if from.is_on_log() { return }  // It's home, and has no hop.
-  hop = trace(played([(:basil, from)]), :basil, aim) else panic("no hop")
+  hop = traced(played([(:basil, from)]), :basil, aim)
   reach = (aim.press.flight + aim.press.slide) * F64(aim.strength) / 100.0
   expect (hop.stop() - hop.start).length() <= reach + 1.0
   expect (hop.end.point() - hop.stop()).length() < 3.0
@@ -176,7 +175,7 @@ test "a frog never goes further than its aim allows, and rests where its slide s
 
 test "a lob that comes down a hair off the log doesn't score" {
   aim = Aim { angle: 89, press: :lob, strength: 46 }
-  hop = trace(played([(:basil, at(295, 103))]), :basil, aim) else panic("no hop")
+  hop = traced(played([(:basil, at(295, 103))]), :basil, aim)
   expect hop.touchdown == at(378, 102) and hop.end == at(382, 101)
 }
 
@@ -186,7 +185,7 @@ test "a frog that lands clear of the log never slides onto it" (angle: Angle, st
   for from in [at(480, 330), at(230, 140), at(700, 250), at(295, 103), at(480, 64)] {
     for press in Press.all {
       aim = Aim { angle, press, strength }
-      hop = trace(played([(:basil, from)]), :basil, aim) else panic("no hop")
+      hop = traced(played([(:basil, from)]), :basil, aim)
       if hop.touchdown.is_on_log() { continue }
       expect not hop.end.is_on_log()
       expect hop.slide.all(point => pond.distance_to_log(point) > 0.0)
@@ -248,16 +247,16 @@ test "the pond treats the sides alike, from any spot and in every direction" (
 expect [nearest_angle(190.0), nearest_angle(-190.0), nearest_angle(12.4)] == [-170, 170, 12]
 
 fn after_flop(take game: Game, name: Name, angle: Angle, strength: Strength) -> Game {
-  hop = trace(game, name, Aim { angle, press: :flop, strength }) else panic("no hop")
-  if not hop.play(edit game) { panic("{name.title} may not flop") }
-  game
+  after_move(game, Move { name, aim: Aim { angle, press: :flop, strength } })
 }
 
 fn spots(game: Game, names: [Name]) -> List<Spot> {
   names.filter_map(name => game.frog(name).spot())
 }
 
-fn pins(game: Game, above: Name, below: Name) -> Bool { game.frog(above).holds(game.frog(below)) }
+fn lies_on(game: Game, above: Name, below: Name) -> Bool {
+  game.frog(above).holds(game.frog(below))
+}
 
 test "a flop flies 180, drops at a bank, and doesn't slide" {
   expect drop_and_end(at(200, 400), 90, :flop) == (at(380, 400), at(380, 400))
@@ -285,7 +284,9 @@ test "only the top of a pile is washed, the way that the flop was aimed if it's 
   pile = [Name.basil, :amber, :ginger].map(name => (name, at(480, 400)))
   game = after_flop(arranged(pile + [(:clover, at(300, 400))]), :clover, 90, 100)
   expect spots(game, [:ginger, :amber, :basil]) == [at(570, 400), at(480, 400), at(480, 400)]
-  expect pins(game, :clover, :basil) and pins(game, :clover, :amber) and pins(game, :amber, :basil)
+  expect lies_on(game, :clover, :basil)
+    and lies_on(game, :clover, :amber)
+    and lies_on(game, :amber, :basil)
   expect game.dizzy == [:ginger]
 }
 
@@ -300,7 +301,7 @@ test "washed frogs bounce off a bank, and the nearer ends on top, whichever had 
   game = after_flop(before, :clover, -90, 100)
   expect spots(game, [:clover, :amber, :ginger]) == [at(180, 400), at(109, 400), at(71, 400)]
   expect game.dizzy.has(:amber) and game.dizzy.has(:ginger)
-  expect pins(game, :ginger, :amber) and pins(game, :clover, :amber)
+  expect lies_on(game, :ginger, :amber) and lies_on(game, :clover, :amber)
 }
 
 test "so they do in the mirror image" {
@@ -309,7 +310,7 @@ test "so they do in the mirror image" {
   game = after_flop(played([first, (:rusty, at(600, 400)), second]), :rusty, 90, 100)
   expect spots(game, [:rusty, :sage, :kale]) == [at(780, 400), at(851, 400), at(889, 400)]
   expect game.dizzy.has(:sage) and game.dizzy.has(:kale)
-  expect pins(game, :kale, :sage) and pins(game, :rusty, :sage)
+  expect lies_on(game, :kale, :sage) and lies_on(game, :rusty, :sage)
 }
 
 test "a washed frog bounces off the log" {
@@ -327,7 +328,8 @@ test "a flop onto the log is home, makes no splash, and still counts" {
 test "no back slows a washed frog, and it pins whoever it stops on" {
   before = arranged([(:amber, at(440, 400)), (:clover, at(440, 600)), (:dill, at(440, 320))])
   game = after_flop(before, :clover, 0, 70)
-  expect spots(game, [:amber, :dill]) == [at(440, 310), at(440, 320)] and pins(game, :amber, :dill)
+  expect spots(game, [:amber, :dill]) == [at(440, 310), at(440, 320)]
+    and lies_on(game, :amber, :dill)
 }
 
 test "the camps start as mirror images in their layers too" {

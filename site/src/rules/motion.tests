@@ -1,4 +1,4 @@
-import ./examples { at, mid_log, played, with_home }
+import ./examples { at, mid_log, played, traced, with_home }
 import ./hops { Aim }
 import ./pond { Spot }
 
@@ -8,7 +8,7 @@ test "a hop is drawn from where the frog was to where it rests" (from: Spot, aim
 
   // Basil may be on either, but not both.
   expect game.lob_or_leap(:amber, mid_log) or game.lob_or_leap(:tango, mid_log)
-  hop = hops.trace(game, :basil, aim) else panic("no hop")
+  hop = traced(game, :basil, aim)
   expect hop.play(edit game)
   rest = resting_point(game, game.frog(:basil))
   expect frame_at(hop, rest, 0.0) == Frame { at: from.point() }
@@ -36,7 +36,7 @@ test "a frog keeps its seat as others come home" {
 
 test "a trail covers its share of the flight and the slide together" {
   aim = Aim { angle: 90, press: :skim, strength: 100 }
-  hop = hops.trace(played([(:basil, at(200, 300))]), :basil, aim) else panic("no hop")
+  hop = traced(played([(:basil, at(200, 300))]), :basil, aim)
   expect trail(hop, 0.5).map(frame => frame.at.x.round())
     == [238.0, 255.0, 272.0, 289.0, 306.0, 324.0, 340.0]
   expect trail(hop, 0.5).map(frame => frame.lift > 0.0).count(is_flying => is_flying) == 5

@@ -1,5 +1,11 @@
-import ./examples { arranged, at, idle_until, last_frog, mid_log, played, tower, with_home }
+import ./examples {
+  after_move, arranged, at, idle_until, last_frog, mid_log, played, tower, with_home,
+}
 import ./pond { Spot }
+
+fn chosen(game: Game, skill: Skill, edit rng: Rng) -> Move {
+  choose(game, skill, edit rng) else panic("the page found no move")
+}
 
 // Plays a whole game, and gives its start and the position after each turn. It fails if the page
 // ever chooses a hop that the rules refuse.
@@ -12,9 +18,7 @@ fn positions(first: Side, green: Skill, orange: Skill, seed: Int) -> List<Game> 
     }
 
     skill = if game.turn() == :green { green } else { orange }
-    move = choose(game, skill, edit rng) else panic("the page found no move")
-    hop = hops.trace(game, move.name, move.aim) else panic("the frog is home")
-    if not hop.play(edit game) { panic("the hop was refused") }
+    game = after_move(game, chosen(game, skill, edit rng))
     turns.push(copy game)
   }
 
@@ -26,12 +30,9 @@ fn play_out(first: Side, green: Skill, orange: Skill, seed: Int) -> Game {
 }
 
 // The game after the best player has made its move.
-fn after_reply(take game: Game) -> Game {
+fn after_reply(game: Game) -> Game {
   var rng = random.new(1)
-  move = choose(game, :bullfrog, edit rng) else panic("the page found no move")
-  hop = hops.trace(game, move.name, move.aim) else panic("the frog is home")
-  _ = hop.play(edit game)
-  game
+  after_move(game, chosen(game, :bullfrog, edit rng))
 }
 
 test "the page plays a whole game by the rules" (
@@ -56,9 +57,7 @@ test "the page sits on two rivals that are about to score" {
 // What an opponent does in this position, over fifty games.
 fn choices(game: Game, skill: Skill) -> List<Move> {
   var rng = random.new(1), moves = List<Move>()
-  for _ in 0..50 {
-    moves.push(choose(game, skill, edit rng) else panic("the page found no move"))
-  }
+  for _ in 0..50 { moves.push(chosen(game, skill, edit rng)) }
 
   moves
 }
@@ -110,7 +109,7 @@ test "each opponent's hand shakes by its own amount, to either side of its best 
   game = last_frog()
   var rng = random.new(1), angles = List<F64>(), lengths = List<F64>()
   for _ in 0..1000 {
-    aim = (choose(game, skill, edit rng) else panic("the page found no move")).aim
+    aim = chosen(game, skill, edit rng).aim
     angles.push(F64(aim.angle))
     lengths.push(F64(aim.strength) / 100.0 * (aim.press.flight + aim.press.slide) / 110.0)
   }

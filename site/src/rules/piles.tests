@@ -1,4 +1,4 @@
-import ./examples { at, played, tower }
+import ./examples { at, on_turn, played, tower }
 
 fn layout(game: Game) -> List<Text> {
   piles(game)
@@ -39,10 +39,7 @@ test "every holder is drawn above its hostage, in the same pile, and no frog is 
   var game = Game(:green)
   for (wanted, x, y) in hops {
     _ = game.pass()
-    _ = game.lob_or_leap(
-      Name.all[Int(wanted) % 6 + 6 * Int(game.turn())],
-      at(300 + Int(x), 300 + Int(y)),
-    )
+    _ = game.lob_or_leap(on_turn(game, wanted), at(300 + Int(x), 300 + Int(y)))
   }
 
   for frog in game.frogs {

@@ -9,7 +9,7 @@ import ./pond { Spot }
 import ./vector { Vector }
 
 // Who pins whom, as in "Basil on Clover", in the order of the names.
-fn pins(game: Game) -> List<Text> {
+fn who_is_on_whom(game: Game) -> List<Text> {
   game.frogs.flat_map(
     above => game.frogs
       .filter(below => above.holds(below))
@@ -26,30 +26,32 @@ fn after_skim(hops: [(Name, Spot)]) -> Game {
 
 test "a skimmer stays on top of a friend that its rival pins, since the layers can't make a cycle" {
   game = after_skim([(:basil, at(480, 400)), (:amber, at(480, 400))])
-  expect pins(game) == ["Clover on Basil", "Clover on Amber", "Amber on Basil"]
+  expect who_is_on_whom(game) == ["Clover on Basil", "Clover on Amber", "Amber on Basil"]
 }
 
 test "so it does when a chain of frogs that it doesn't touch leads from the rival to the friend" {
   game = after_skim([
     (:basil, at(430, 410)), (:dill, at(450, 350)), (:ginger, at(510, 350)), (:amber, at(530, 410)),
   ])
-  expect pins(game)
+  expect who_is_on_whom(game)
     == ["Clover on Basil", "Clover on Amber", "Dill on Basil", "Amber on Ginger", "Ginger on Dill"]
 }
 
 test "it still slips under its other friends" {
   game = after_skim([(:dill, at(480, 510)), (:basil, at(480, 400)), (:amber, at(480, 400))])
-  expect pins(game) == ["Clover on Basil", "Clover on Amber", "Dill on Clover", "Amber on Basil"]
+  expect who_is_on_whom(game)
+    == ["Clover on Basil", "Clover on Amber", "Dill on Clover", "Amber on Basil"]
 }
 
 test "it slips under a friend that's pinned by a rival that it doesn't touch" {
   game = after_skim([(:basil, at(480, 400)), (:amber, at(480, 340))])
-  expect pins(game) == ["Basil on Clover", "Amber on Basil"]
+  expect who_is_on_whom(game) == ["Basil on Clover", "Amber on Basil"]
 }
 
 test "it goes between a friend and a rival that are both under a third frog" {
   game = after_skim([(:basil, at(430, 410)), (:amber, at(530, 410)), (:ginger, at(480, 370))])
-  expect pins(game) == ["Basil on Clover", "Clover on Amber", "Ginger on Basil", "Ginger on Amber"]
+  expect who_is_on_whom(game)
+    == ["Basil on Clover", "Clover on Amber", "Ginger on Basil", "Ginger on Amber"]
 }
 
 test "a skimmer that's under a friend can't hop, and counts in the tie-break" {
@@ -136,7 +138,7 @@ test "in a crowded pond, who is on whom matches the model after every skim" (
 
     expect if is_skim { game.skim(name, to) } else { game.lob_or_leap(name, to) }
     expect game.frogs.filter_map(frog => frog.spot()) == spots
-    expect pins(game).sorted()
+    expect who_is_on_whom(game).sorted()
       == pairs.map(pair => "{pair.above.title} on {pair.below.title}").sorted()
   }
 }

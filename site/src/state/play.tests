@@ -1,9 +1,12 @@
-import test_tabs { BrowserTab, css, open_blank_tab, open_tab, role, wait }
+import test_tabs { BrowserTab, css, open_tab, role, wait }
 import ../rules/examples {
-  arranged, at, hostage, idle_until, last_sitter, mid_log, played, tower, with_home,
+  arranged, at, before_last_pass, hostage, idle_until, last_sitter, mid_log, played, tower,
+  with_home,
 }
 import ../rules/frogs { Name }
-import ../steps { hop, line_up, open_at, open_for_friends, position }
+import ../steps {
+  hop, line_up, muted, open_at, open_for_friends, open_on_saved_text, pile_lines, position,
+}
 
 with test_tabs
 
@@ -59,7 +62,7 @@ test "a frog that's both pinned and dizzy looks both, and says so" {
   expect tab.is_disabled("Amber, pinned and dizzy") and tab.is_disabled("Ginger, dizzy")
   expect tab.texts(css(".board .dizzy")) == ["A", "G"]
     and tab.texts(css(".board .squashed")) == ["A"]
-  expect tab.texts(css(".pile li")) == ["Ginger pins Amber", "Clover pins Amber"]
+  expect pile_lines(tab) == ["Ginger pins Amber", "Clover pins Amber"]
 }
 
 test "a side whose only free frog is dizzy passes, and it can hop a round later" {
@@ -114,8 +117,7 @@ test "the news says who was washed, who is no longer pinned, and who is dizzy" {
     ),
   )
 
-  tab = open_at(game)
-  tab.click("Sound")  // Without sound, this can run in the simulated browser, which is quicker.
+  tab = muted(open_at(game))
   hop(tab, flopper, "Flop", angle, strength)
   expect tab.texts(css(".news")) == [story]
 }
@@ -130,10 +132,7 @@ test "the last turn is announced, and then the result" {
 }
 
 test "a pass can be the last turn" {
-  // Sage lands on Tango, who is Orange's last frog in the water.
-  var game = idle_until(with_home(10), 30)
-  expect game.lob_or_leap(:sage, Name.tango.start)
-  tab = open_at(game)
+  tab = open_at(before_last_pass())
   expect tab.texts(css(".prompt")) == ["Orange has no free frog, and passes."]
   wait(2100ms)
   expect tab.texts(css(".banner")) == ["Green wins!"]
@@ -391,9 +390,7 @@ const earlier_save = """
   """
 
 test "a game that an earlier version saved still opens" {
-  tab = open_blank_tab()
-  tab.store(:local, "match", earlier_save)
-  tab.visit("/")
+  tab = open_on_saved_text(earlier_save)
   expect position(tab, "basil") == "64 400" and not says_save_was_lost(tab)
   expect tab.texts(css(".team")) == ["You 0 home 2 flops left", "Bullfrog 1 home 2 flops left"]
   expect tab.count(css(".dizzy")) == 0
@@ -406,15 +403,13 @@ test "a game that an earlier version saved still opens" {
 
 test "a friend that was skimmed onto in an earlier version is still underneath" {
   on_dill = earlier_save.replace(`"x":64,"y":400`, `"x":170,"y":660`)
-  tab = open_blank_tab()
-  tab.store(:local, "match", on_dill)
-  tab.visit("/")
-  expect tab.texts(css(".pile li")) == ["Basil pins Dill"]
+  tab = open_on_saved_text(on_dill)
+  expect pile_lines(tab) == ["Basil pins Dill"]
 
   // A skim under another friend numbers the layers afresh, and leaves that pile as it was.
   hop(tab, "Clover", "Skim", 120, 12)
   tab.reload()
-  expect tab.texts(css(".pile li")) == ["Fern pins Clover", "Basil pins Dill"]
+  expect pile_lines(tab) == ["Fern pins Clover", "Basil pins Dill"]
 }
 
 test "the game goes on when nothing can be saved" {

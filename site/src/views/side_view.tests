@@ -1,7 +1,6 @@
 import test_tabs { css }
-import ../rules/examples { at, idle_until, played, with_home }
-import ../rules/frogs { Name }
-import ../steps { hop, open_at, open_for_friends }
+import ../rules/examples { at, idle_until, played, played_in_turn, with_home }
+import ../steps { hop, open_at, open_for_friends, pile_lines }
 
 with test_tabs
 
@@ -11,9 +10,9 @@ test "the side view follows a pile as it grows and comes apart" {
 
   // Sage stops a little to the left of Amber, and Mango lands on both.
   hop(tab, "Sage", "Leap", 90, 89)
-  expect tab.texts(css(".pile li")) == ["Sage pins Amber"] and tab.count(css(".nobody")) == 0
+  expect pile_lines(tab) == ["Sage pins Amber"] and tab.count(css(".nobody")) == 0
   hop(tab, "Mango", "Lob", -107, 55)
-  expect tab.texts(css(".pile li")) == ["Mango pins Sage and Amber", "Sage pins Amber"]
+  expect pile_lines(tab) == ["Mango pins Sage and Amber", "Sage pins Amber"]
   expect tab.texts(css(".tally")) == ["2"]
   expect tab.texts(css(".profile")) == ["A", "S", "M"]
   expect tab.texts(css(".profile.squashed")) == ["A", "S"] and tab.count(css(".arm")) == 2
@@ -21,7 +20,7 @@ test "the side view follows a pile as it grows and comes apart" {
 
   hop(tab, "Basil", "Lob", 0, 100)
   hop(tab, "Mango", "Lob", 0, 100)
-  expect tab.texts(css(".pile li")) == ["Sage pins Amber"]
+  expect pile_lines(tab) == ["Sage pins Amber"]
   hop(tab, "Sage", "Lob", -45, 100)
   expect tab.count(css(".pile")) == 0 and tab.count(css(".nobody")) == 1
 }
@@ -46,7 +45,7 @@ test "the side view only invites a landing while the game is on" {
 
 // This many frogs lie in a row, each on the edge of the one before.
 fn chain(count: Size) -> Game {
-  played(List.filled_by(count, i => (Name.all[i / 2 + i % 2 * 6], at(100 + 65 * i, 400))))
+  played_in_turn(List.filled_by(count, i => at(100 + 65 * i, 400)))
 }
 
 test "a wide pile has the panel's whole width, and a narrow one has its list beside it" {
