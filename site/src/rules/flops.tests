@@ -1,9 +1,147 @@
-// Whole games in a crowded pond, with and without skims, against a model of the flop's rules and
-// against their mirror images.
+// The flop's rules: cases that were worked out by hand, and then whole games against a model.
 import random { Rng }
-import ./examples { at, make, mirrored }
+import ./examples {
+  after_move, arranged, at, hostage, last_sitter, make, mid_log, mirrored, played, traced,
+}
 import ./frogs { Side }
-import ./hops { Aim, Move }
+import ./hops { Aim, Angle, Move, Strength }
+
+fn washed_names(game: Game, flopper: Name, to: Spot) -> List<Name> {
+  washed_by(game, flopper, to).map(frog => frog.name)
+}
+
+test "a splash washes friends and rivals that are less than 120 away, and none from the log" {
+  game = arranged([(:fern, at(361, 300)), (:amber, at(480, 200)), (:ginger, at(600, 300))])
+  expect washed_names(game, :clover, at(480, 300)) == [:fern, :amber]
+  expect washed_names(game, :clover, at(480, 179)) == [:amber]
+  expect washed_names(game, :clover, at(480, 178)).is_empty()
+}
+
+test "who is covered is judged with the flopper in the air" {
+  game = arranged([(:basil, at(400, 400)), (:amber, at(400, 400)), (:dill, at(400, 400))])
+  expect washed_names(game, :clover, at(400, 400)) == [:dill]
+  expect washed_names(game, :dill, at(400, 400)) == [:amber]
+}
+
+test "the nearer of two washed frogs ends higher, and two that were as near keep their order" {
+  (left, right) = each((Name.amber, Name.ginger), (Name.ginger, Name.amber))
+  game = arranged([(left, at(350, 400)), (right, at(450, 400))])
+  expect washed_names(game, :clover, at(399, 400)) == [right, left]
+  expect washed_names(game, :clover, at(400, 400)) == [left, right]
+}
+
+test "a washed rival misses its side's next turn, and still pins meanwhile" {
+  var game = hostage()
+  expect game.flop(:clover, at(440, 474), [Name.sage.start])
+  expect game.dizzy == [:amber] and not game.may_hop(:amber) and not game.may_flop(:amber)
+  expect (game.pinned_count(:green), game.pinned_count(:orange)) == (1, 0)
+  expect game.lob_or_leap(:tango, mid_log) and game.dizzy.is_empty()
+  expect game.lob_or_leap(:basil, mid_log) and game.may_hop(:amber)
+}
+
+test "a side whose free frogs are all dizzy passes, and that ends the dizziness" {
+  var game = last_sitter()
+  expect game.flop(:clover, at(440, 474), [at(440, 310)])
+  expect not game.is_over() and game.pass() and game.dizzy.is_empty()
+  expect game.lob_or_leap(:basil, mid_log) and game.may_hop(:tango)
+}
+
+test "each side has two flops, which count whatever they hit" {
+  var game = Game(:green)
+  expect game.flop(:basil, mid_log, []) and game.score(:green) == 1
+  expect game.flop(:amber, at(700, 300), [])
+  expect game.flop(:dill, at(200, 300), []) and game.lob_or_leap(:tango, mid_log)
+  expect (game.flops_left(:green), game.flops_left(:orange)) == (0, 1)
+  expect not game.flop(:fern, mid_log, []) and game.lob_or_leap(:fern, mid_log)
+  expect game.flop(:amber, mid_log, [])
+}
+
+fn after_flop(take game: Game, name: Name, angle: Angle, strength: Strength) -> Game {
+  after_move(game, Move { name, aim: Aim { angle, press: :flop, strength } })
+}
+
+fn spots(game: Game, names: [Name]) -> List<Spot> {
+  names.filter_map(name => game.frog(name).spot())
+}
+
+fn lies_on(game: Game, above: Name, below: Name) -> Bool {
+  game.frog(above).holds(game.frog(below))
+}
+
+test "a flop flies 180, drops at a bank, and doesn't slide" {
+  (from, angle, drop) = each((at(200, 400), 90, at(380, 400)), (at(100, 400), -45, at(64, 364)))
+  hop = traced(played([(:basil, from)]), :basil, Aim { angle, press: :flop, strength: 100 })
+  expect hop.touchdown == drop and hop.end == drop
+}
+
+test "a flop washes a sitter off its hostage" {
+  game = after_flop(hostage(), :clover, 0, 70)
+  expect spots(game, [:clover, :amber, :basil]) == [at(440, 474), at(440, 310), at(400, 400)]
+  expect game.is_free(:basil) and game.dizzy == [:amber]
+  expect (game.flops_left(:green), game.flops_left(:orange)) == (1, 2)
+}
+
+test "a splash washes a friend without making it dizzy, and misses a frog that's just 120 away" {
+  before = arranged([
+    (:clover, at(480, 580)), (:amber, at(528, 364)), (:fern, at(361, 400)), (:ginger, at(600, 400)),
+  ])
+  game = after_flop(before, :clover, 0, 100)
+  expect spots(game, [:clover, :fern, :amber, :ginger])
+    == [at(480, 400), at(271, 400), at(600, 310), at(600, 400)]
+  expect game.dizzy == [:amber] and game.may_hop(:ginger)
+}
+
+test "only the top of a pile is washed, the way that the flop was aimed if it's exactly beneath" {
+  pile = [Name.basil, :amber, :ginger].map(name => (name, at(480, 400)))
+  game = after_flop(arranged(pile + [(:clover, at(300, 400))]), :clover, 90, 100)
+  expect spots(game, [:ginger, :amber, :basil]) == [at(570, 400), at(480, 400), at(480, 400)]
+  expect lies_on(game, :clover, :basil)
+    and lies_on(game, :clover, :amber)
+    and lies_on(game, :amber, :basil)
+  expect game.dizzy == [:ginger]
+}
+
+test "a flop can wash the frog that it has just left" {
+  game = after_flop(arranged([(:amber, at(400, 430)), (:basil, at(400, 400))]), :basil, 0, 25)
+  expect spots(game, [:basil, :amber]) == [at(400, 355), at(400, 520)]
+}
+
+test "washed frogs bounce off a bank, and the nearer ends on top, whichever had hopped last" {
+  pair: List<(Name, Spot)> = [(Name.amber, at(64, 400)), (Name.ginger, at(140, 400))]
+  before = arranged(each(pair, pair.reversed()) + [(:clover, at(360, 400))])
+  game = after_flop(before, :clover, -90, 100)
+  expect spots(game, [:clover, :amber, :ginger]) == [at(180, 400), at(109, 400), at(71, 400)]
+  expect game.dizzy.has(:amber) and game.dizzy.has(:ginger)
+  expect lies_on(game, :ginger, :amber) and lies_on(game, :clover, :amber)
+}
+
+test "frogs that Orange washes bounce off the right bank, and the nearer ends on top" {
+  pair: List<(Name, Spot)> = [(Name.sage, at(896, 400)), (Name.kale, at(820, 400))]
+  [first, second] = each(pair, pair.reversed()) else panic("not a pair")
+  game = after_flop(played([first, (:rusty, at(600, 400)), second]), :rusty, 90, 100)
+  expect spots(game, [:rusty, :sage, :kale]) == [at(780, 400), at(851, 400), at(889, 400)]
+  expect game.dizzy.has(:sage) and game.dizzy.has(:kale)
+  expect lies_on(game, :kale, :sage) and lies_on(game, :rusty, :sage)
+}
+
+test "a washed frog bounces off the log" {
+  game = after_flop(arranged([(:clover, at(480, 510)), (:amber, at(480, 250))]), :clover, 0, 100)
+  expect spots(game, [:amber]) == [at(480, 238)]
+  expect (game.score(:green), game.score(:orange)) == (0, 0)
+}
+
+test "a flop onto the log is home, makes no splash, and still counts" {
+  game = after_flop(arranged([(:clover, at(480, 320)), (:amber, at(560, 220))]), :clover, 0, 100)
+  expect game.frog(:clover).is_home() and spots(game, [:amber]) == [at(560, 220)]
+  expect game.dizzy.is_empty() and game.flops_left(:green) == 1
+}
+
+test "no back slows a washed frog, and it pins whoever it stops on" {
+  before = arranged([(:amber, at(440, 400)), (:clover, at(440, 600)), (:dill, at(440, 320))])
+  game = after_flop(before, :clover, 0, 70)
+  expect spots(game, [:amber, :dill]) == [at(440, 310), at(440, 320)]
+    and lies_on(game, :amber, :dill)
+}
 
 // The model has no layers. It lists the frogs that are in the water, from the bottom up.
 data Swimmer { name: Name, x: Int, y: Int }

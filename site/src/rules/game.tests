@@ -1,6 +1,4 @@
-import ./examples {
-  arranged, at, hostage, idle_until, last_sitter, mid_log, on_turn, played, tower, with_home,
-}
+import ./examples { at, idle_until, mid_log, mirrored, on_turn, played, tower, with_home }
 
 test "the sides take turns, starting with either" {
   var game = Game(:orange)
@@ -8,6 +6,12 @@ test "the sides take turns, starting with either" {
   expect game.lob_or_leap(:amber, at(300, 300))
   expect game.turn() == :green
   expect (game.turns_left(:orange), game.turns_left(:green)) == (15, 16)
+}
+
+test "the camps start as mirror images in their layers too" {
+  frogs = Game(:green).frogs.sorted_by(frog => frog.layer)
+  expect frogs[..6].map(frog => mirrored(frog.name.start))
+    == frogs[6..].map(frog => frog.name.start)
 }
 
 test "a frog that's sent to the log is home, and one that's sent just beside it isn't" {
@@ -93,54 +97,4 @@ test "who is free matches a list of who landed on whom" (hops: List<(Name, u8)>)
       }
     }
   }
-}
-
-fn washed_names(game: Game, flopper: Name, to: Spot) -> List<Name> {
-  flops.washed_by(game, flopper, to).map(frog => frog.name)
-}
-
-test "a splash washes friends and rivals that are less than 120 away, and none from the log" {
-  game = arranged([(:fern, at(361, 300)), (:amber, at(480, 200)), (:ginger, at(600, 300))])
-  expect washed_names(game, :clover, at(480, 300)) == [:fern, :amber]
-  expect washed_names(game, :clover, at(480, 179)) == [:amber]
-  expect washed_names(game, :clover, at(480, 178)).is_empty()
-}
-
-test "who is covered is judged with the flopper in the air" {
-  game = arranged([(:basil, at(400, 400)), (:amber, at(400, 400)), (:dill, at(400, 400))])
-  expect washed_names(game, :clover, at(400, 400)) == [:dill]
-  expect washed_names(game, :dill, at(400, 400)) == [:amber]
-}
-
-test "the nearer of two washed frogs ends higher, and two that were as near keep their order" {
-  (left, right) = each((Name.amber, Name.ginger), (Name.ginger, Name.amber))
-  game = arranged([(left, at(350, 400)), (right, at(450, 400))])
-  expect washed_names(game, :clover, at(399, 400)) == [right, left]
-  expect washed_names(game, :clover, at(400, 400)) == [left, right]
-}
-
-test "a washed rival misses its side's next turn, and still pins meanwhile" {
-  var game = hostage()
-  expect game.flop(:clover, at(440, 474), [Name.sage.start])
-  expect game.dizzy == [:amber] and not game.may_hop(:amber) and not game.may_flop(:amber)
-  expect (game.pinned_count(:green), game.pinned_count(:orange)) == (1, 0)
-  expect game.lob_or_leap(:tango, mid_log) and game.dizzy.is_empty()
-  expect game.lob_or_leap(:basil, mid_log) and game.may_hop(:amber)
-}
-
-test "a side whose free frogs are all dizzy passes, and that ends the dizziness" {
-  var game = last_sitter()
-  expect game.flop(:clover, at(440, 474), [at(440, 310)])
-  expect not game.is_over() and game.pass() and game.dizzy.is_empty()
-  expect game.lob_or_leap(:basil, mid_log) and game.may_hop(:tango)
-}
-
-test "each side has two flops, which count whatever they hit" {
-  var game = Game(:green)
-  expect game.flop(:basil, mid_log, []) and game.score(:green) == 1
-  expect game.flop(:amber, at(700, 300), [])
-  expect game.flop(:dill, at(200, 300), []) and game.lob_or_leap(:tango, mid_log)
-  expect (game.flops_left(:green), game.flops_left(:orange)) == (0, 1)
-  expect not game.flop(:fern, mid_log, []) and game.lob_or_leap(:fern, mid_log)
-  expect game.flop(:amber, mid_log, [])
 }

@@ -1,4 +1,4 @@
-import ./examples { after_move, arranged, at, hostage, mid_log, mirrored, played, traced }
+import ./examples { at, mid_log, mirrored, played, traced }
 
 // Where Basil ends up after a hop, from a place with nobody near.
 fn end_of(from: Spot, angle: Angle, press: Press, strength: Strength) -> Spot? {
@@ -149,7 +149,7 @@ test "from any spot and in every direction, a frog comes down at the nearest spo
   expect_straight_flights(from, press, strength)
 }
 
-test "so does a frog at each bank and corner, or near one" {
+test "at or near each bank and corner, a frog comes down at the nearest spot to its line" {
   press = each(Press.all)
   strength = each(1, 37, 100)
   for x in [64, 65, 100, 253, 480, 707, 860, 895, 896] {
@@ -245,95 +245,3 @@ test "the pond treats the sides alike, from any spot and in every direction" (
 }
 
 expect [nearest_angle(190.0), nearest_angle(-190.0), nearest_angle(12.4)] == [-170, 170, 12]
-
-fn after_flop(take game: Game, name: Name, angle: Angle, strength: Strength) -> Game {
-  after_move(game, Move { name, aim: Aim { angle, press: :flop, strength } })
-}
-
-fn spots(game: Game, names: [Name]) -> List<Spot> {
-  names.filter_map(name => game.frog(name).spot())
-}
-
-fn lies_on(game: Game, above: Name, below: Name) -> Bool {
-  game.frog(above).holds(game.frog(below))
-}
-
-test "a flop flies 180, drops at a bank, and doesn't slide" {
-  expect drop_and_end(at(200, 400), 90, :flop) == (at(380, 400), at(380, 400))
-  expect drop_and_end(at(100, 400), -45, :flop) == (at(64, 364), at(64, 364))
-}
-
-test "a flop washes a sitter off its hostage" {
-  game = after_flop(hostage(), :clover, 0, 70)
-  expect spots(game, [:clover, :amber, :basil]) == [at(440, 474), at(440, 310), at(400, 400)]
-  expect game.is_free(:basil) and game.dizzy == [:amber]
-  expect (game.flops_left(:green), game.flops_left(:orange)) == (1, 2)
-}
-
-test "a splash washes a friend without making it dizzy, and misses a frog that's just 120 away" {
-  before = arranged([
-    (:clover, at(480, 580)), (:amber, at(528, 364)), (:fern, at(361, 400)), (:ginger, at(600, 400)),
-  ])
-  game = after_flop(before, :clover, 0, 100)
-  expect spots(game, [:clover, :fern, :amber, :ginger])
-    == [at(480, 400), at(271, 400), at(600, 310), at(600, 400)]
-  expect game.dizzy == [:amber] and game.may_hop(:ginger)
-}
-
-test "only the top of a pile is washed, the way that the flop was aimed if it's exactly beneath" {
-  pile = [Name.basil, :amber, :ginger].map(name => (name, at(480, 400)))
-  game = after_flop(arranged(pile + [(:clover, at(300, 400))]), :clover, 90, 100)
-  expect spots(game, [:ginger, :amber, :basil]) == [at(570, 400), at(480, 400), at(480, 400)]
-  expect lies_on(game, :clover, :basil)
-    and lies_on(game, :clover, :amber)
-    and lies_on(game, :amber, :basil)
-  expect game.dizzy == [:ginger]
-}
-
-test "a flop can wash the frog that it has just left" {
-  game = after_flop(arranged([(:amber, at(400, 430)), (:basil, at(400, 400))]), :basil, 0, 25)
-  expect spots(game, [:basil, :amber]) == [at(400, 355), at(400, 520)]
-}
-
-test "washed frogs bounce off a bank, and the nearer ends on top, whichever had hopped last" {
-  pair: List<(Name, Spot)> = [(Name.amber, at(64, 400)), (Name.ginger, at(140, 400))]
-  before = arranged(each(pair, pair.reversed()) + [(:clover, at(360, 400))])
-  game = after_flop(before, :clover, -90, 100)
-  expect spots(game, [:clover, :amber, :ginger]) == [at(180, 400), at(109, 400), at(71, 400)]
-  expect game.dizzy.has(:amber) and game.dizzy.has(:ginger)
-  expect lies_on(game, :ginger, :amber) and lies_on(game, :clover, :amber)
-}
-
-test "so they do in the mirror image" {
-  pair: List<(Name, Spot)> = [(Name.sage, at(896, 400)), (Name.kale, at(820, 400))]
-  [first, second] = each(pair, pair.reversed()) else panic("not a pair")
-  game = after_flop(played([first, (:rusty, at(600, 400)), second]), :rusty, 90, 100)
-  expect spots(game, [:rusty, :sage, :kale]) == [at(780, 400), at(851, 400), at(889, 400)]
-  expect game.dizzy.has(:sage) and game.dizzy.has(:kale)
-  expect lies_on(game, :kale, :sage) and lies_on(game, :rusty, :sage)
-}
-
-test "a washed frog bounces off the log" {
-  game = after_flop(arranged([(:clover, at(480, 510)), (:amber, at(480, 250))]), :clover, 0, 100)
-  expect spots(game, [:amber]) == [at(480, 238)]
-  expect (game.score(:green), game.score(:orange)) == (0, 0)
-}
-
-test "a flop onto the log is home, makes no splash, and still counts" {
-  game = after_flop(arranged([(:clover, at(480, 320)), (:amber, at(560, 220))]), :clover, 0, 100)
-  expect game.frog(:clover).is_home() and spots(game, [:amber]) == [at(560, 220)]
-  expect game.dizzy.is_empty() and game.flops_left(:green) == 1
-}
-
-test "no back slows a washed frog, and it pins whoever it stops on" {
-  before = arranged([(:amber, at(440, 400)), (:clover, at(440, 600)), (:dill, at(440, 320))])
-  game = after_flop(before, :clover, 0, 70)
-  expect spots(game, [:amber, :dill]) == [at(440, 310), at(440, 320)]
-    and lies_on(game, :amber, :dill)
-}
-
-test "the camps start as mirror images in their layers too" {
-  frogs = Game(:green).frogs.sorted_by(frog => frog.layer)
-  expect frogs[..6].map(frog => mirrored(frog.name.start))
-    == frogs[6..].map(frog => frog.name.start)
-}

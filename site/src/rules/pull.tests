@@ -54,7 +54,7 @@ test "from any spot and in every direction, a pull grows evenly to 100% within t
   expect_even_pulls(from)
 }
 
-test "so does a pull from each bank and corner, and from where an edge only just shortens it" {
+test "a pull grows evenly from each bank and corner, and from where an edge only just shortens it" {
   for x in [64, 65, 155, 156, 480, 804, 805, 895, 896] {
     for y in [64, 65, 155, 156, 400, 644, 645, 735, 736] { expect_even_pulls(at(x, y)) }
   }

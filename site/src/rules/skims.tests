@@ -29,7 +29,7 @@ test "a skimmer stays on top of a friend that its rival pins, since the layers c
   expect who_is_on_whom(game) == ["Clover on Basil", "Clover on Amber", "Amber on Basil"]
 }
 
-test "so it does when a chain of frogs that it doesn't touch leads from the rival to the friend" {
+test "a skimmer stays on top of a friend that its rival holds down by a chain that it doesn't touch" {
   game = after_skim([
     (:basil, at(430, 410)), (:dill, at(450, 350)), (:ginger, at(510, 350)), (:amber, at(530, 410)),
   ])
@@ -37,18 +37,18 @@ test "so it does when a chain of frogs that it doesn't touch leads from the riva
     == ["Clover on Basil", "Clover on Amber", "Dill on Basil", "Amber on Ginger", "Ginger on Dill"]
 }
 
-test "it still slips under its other friends" {
+test "a skimmer that stays on top of one friend still slips under its others" {
   game = after_skim([(:dill, at(480, 510)), (:basil, at(480, 400)), (:amber, at(480, 400))])
   expect who_is_on_whom(game)
     == ["Clover on Basil", "Clover on Amber", "Dill on Clover", "Amber on Basil"]
 }
 
-test "it slips under a friend that's pinned by a rival that it doesn't touch" {
+test "a skimmer slips under a friend that's pinned by a rival that it doesn't touch" {
   game = after_skim([(:basil, at(480, 400)), (:amber, at(480, 340))])
   expect who_is_on_whom(game) == ["Basil on Clover", "Amber on Basil"]
 }
 
-test "it goes between a friend and a rival that are both under a third frog" {
+test "a skimmer goes between a friend and a rival that are both under a third frog" {
   game = after_skim([(:basil, at(430, 410)), (:amber, at(530, 410)), (:ginger, at(480, 370))])
   expect who_is_on_whom(game)
     == ["Basil on Clover", "Clover on Amber", "Ginger on Basil", "Ginger on Amber"]

@@ -37,7 +37,7 @@ test "a frog that gets over its dizziness isn't news, since it was never pinned"
   expect hop_news(before, after, :tango) == "Tango reaches the log!"
 }
 
-test "the end is explained" {
+test "the result says why the game ended, and how it was decided" {
   expect explanation(idle_until(with_home(1), 32))
     == "The sun has set. Green has 1 frog on the log, and Orange has 0."
   expect explanation(with_home(12))
