@@ -1,7 +1,7 @@
-// That the pond and the scoreboard stay in sight on a small screen.
+// That the page fits a small screen, and the pond and the scoreboard stay in sight there.
 import random
 import test_tabs { BoundingBox, BrowserTab, becomes_true, css, open_blank_tab, open_tab, wait }
-import ./rules/examples { before_last_pass, idle_until }
+import ./rules/examples { before_last_pass, idle_until, tower }
 import ./rules/game { Game }
 import ./steps { open_at, position }
 
@@ -186,4 +186,26 @@ test "a hop in another tab leaves the page where it was scrolled to" {
   other.press("h")
   wait(100ms)
   expect tab.is_visible("Tree frog is taking aim…") and tab.bounding_box(css("header")).y == -92.0
+}
+
+test "the page fits a small phone, a tablet and a laptop, even with every frog in one pile" {
+  tab = open_at(tower())
+  for (width, height) in [(320, 640), (390, 800), (920, 700), (1280, 800)] {
+    tab.resize(width, height)
+    expect not tab.overflows_horizontally(css("html"))
+  }
+}
+
+test "the four presses fit side by side on a phone, with their words inside them" {
+  tab = open_tab("/")
+  for width in [320, 390] {
+    tab.resize(width, 800)
+    buttons = tab.bounding_boxes(css(".presses button"))
+    expect buttons.size == 4
+    for i, label in tab.bounding_boxes(css(".presses small")) {
+      button = buttons[i]
+      expect button.y == buttons[0].y and button.width >= 44.0 and button.height >= 44.0
+      expect button.x <= label.x and label.x + label.width <= button.x + button.width <= F64(width)
+    }
+  }
 }

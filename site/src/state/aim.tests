@@ -80,3 +80,9 @@ test "the keys still work after a hop that was made with the focus on Flop" {
   tab.press("r")
   expect chosen_press(tab) == ["Skim"]
 }
+
+test "one side's aim isn't left over for the other" {
+  tab = open_for_friends()
+  hop(tab, "Fern", "Lob", -40, 20)
+  expect tab.is_visible("Hop, Rusty!") and tab.texts(css(".reading")) == ["28° left", "70%"]
+}

@@ -39,3 +39,11 @@ test "options that can't be read go back to the defaults, with no warning and th
   expect tab.texts(css(".score, .round")) == ["1", "Round 3 of 16", "0"]
   expect tab.is_disabled("Basil, on the log")
 }
+
+test "the sound can be turned off, and stays off" {
+  tab = open_tab("/")
+  expect tab.attribute("Sound", "aria-pressed") == "true"
+  tab.click("Sound")
+  tab.reload()
+  expect tab.attribute("Sound", "aria-pressed") == "false"
+}
