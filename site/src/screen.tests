@@ -1,9 +1,10 @@
 // That the page fits a small screen, and the pond and the scoreboard stay in sight there.
 import random
 import test_tabs { BoundingBox, BrowserTab, becomes_true, css, open_blank_tab, open_tab, wait }
+import ./pointers { lift, move_to, put_down }
 import ./rules/examples { before_last_pass, idle_until, tower }
 import ./rules/game { Game }
-import ./steps { open_at, position }
+import ./steps { open_at, position, reading }
 
 with test_tabs
 
@@ -43,10 +44,10 @@ test "a phone opens with the whole pond and the scoreboard in view" {
 
 test "a finger pulls a frog on a phone that's on its side" {
   tab = open_on(sideways)
-  tab.finger_down(css(".board"), 253.0, 586.0)
-  tab.finger_move(css(".board"), 253.0, 700.0)
-  expect tab.texts(css(".reading")) == ["ahead", "65%"] and out_of_sight(tab, sideways) == []
-  tab.finger_up()
+  put_down(tab, :finger, 253.0, 586.0)
+  move_to(tab, :finger, 253.0, 700.0)
+  expect reading(tab) == ["ahead", "65%"] and out_of_sight(tab, sideways) == []
+  lift(tab, :finger)
   wait(1500ms)
   expect position(tab, "fern") == "253 424"
 }
@@ -95,10 +96,10 @@ test "every screen within the limits shows the pond and the scoreboard, even wit
   }
 }
 
-fn pull_fern(tab: BrowserTab) {
-  tab.finger_down(css(".board"), 253.0, 586.0)
-  tab.finger_move(css(".board"), 253.0, 700.0)
-  tab.finger_up()
+fn hop_fern_by_finger(tab: BrowserTab) {
+  put_down(tab, :finger, 253.0, 586.0)
+  move_to(tab, :finger, 253.0, 700.0)
+  lift(tab, :finger)
 }
 
 test "the end of a game leaves the pond and the scoreboard in view, and Enter plays again" {
@@ -106,7 +107,7 @@ test "the end of a game leaves the pond and the scoreboard in view, and Enter pl
   screen = each(sideways, least_upright)
   tab = open_on(screen, idle_until(Game(:green), 30))
   tab.set_frame_rate(10)
-  pull_fern(tab)
+  hop_fern_by_finger(tab)
   wait(6s)
   expect out_of_sight(tab, screen) == [] and screen.holds(tab.bounding_box(css(".banner")))
 

@@ -56,3 +56,6 @@ pub fn chosen_press(tab: BrowserTab) -> List<Text> {
 
 // What the side view says, as in "Basil pins Clover".
 pub fn pile_lines(tab: BrowserTab) -> List<Text> { tab.texts(css(".pile li")) }
+
+// The direction and the strength, as the controls show them.
+pub fn reading(tab: BrowserTab) -> List<Text> { tab.texts(css(".reading")) }

@@ -1,6 +1,6 @@
 import test_tabs { BrowserTab, css, open_tab, wait }
 import ../rules/examples { at, idle_until, mid_log }
-import ../steps { chosen_press, hop, line_up, open_at, open_for_friends }
+import ../steps { chosen_press, hop, line_up, open_at, open_for_friends, reading }
 
 with test_tabs
 
@@ -84,5 +84,5 @@ test "the keys still work after a hop that was made with the focus on Flop" {
 test "one side's aim isn't left over for the other" {
   tab = open_for_friends()
   hop(tab, "Fern", "Lob", -40, 20)
-  expect tab.is_visible("Hop, Rusty!") and tab.texts(css(".reading")) == ["28° left", "70%"]
+  expect tab.is_visible("Hop, Rusty!") and reading(tab) == ["28° left", "70%"]
 }

@@ -1,16 +1,16 @@
 import random
 import test_tabs { BrowserTab, css, open_tab, wait }
+import ../pointers { Pointer, lift, move_to, put_down }
 import ../rules/examples { at, hostage, mid_log, played }
 import ../rules/game { Game }
-import ../steps { chosen_press, hop, line_up, open_at, open_for_friends, position }
+import ../steps { chosen_press, hop, line_up, open_at, open_for_friends, position, reading }
 
 with test_tabs
 
 // Fern is at 253 586, so this is a pull straight back at half strength.
-fn pull_fern(tab: BrowserTab) {
-  tab.point_at(css(".board"), 253.0, 586.0)
-  tab.pointer_down()
-  tab.point_at(css(".board"), 253.0, 682.0)
+fn start_pulling_fern(tab: BrowserTab) {
+  put_down(tab, :mouse, 253.0, 586.0)
+  move_to(tab, :mouse, 253.0, 682.0)
 }
 
 fn is_still_first_turn(tab: BrowserTab) -> Bool {
@@ -20,76 +20,54 @@ fn is_still_first_turn(tab: BrowserTab) -> Bool {
 
 test "a frog that's pulled back hops the other way when it's let go" {
   tab = open_for_friends()
-  pull_fern(tab)
-  expect tab.texts(css(".reading")) == ["ahead", "50%"]
-  tab.pointer_up()
+  start_pulling_fern(tab)
+  expect reading(tab) == ["ahead", "50%"]
+  lift(tab, :mouse)
   wait(2s)
   expect position(tab, "fern") == "253 461"
 }
 
-test "a finger does the same on a phone" {
+test "on a phone, a frog that a finger pulls back hops the other way" {
   tab = open_for_friends()
   tab.resize(390, 800)
-  tab.finger_down(css(".board"), 253.0, 586.0)
-  tab.finger_move(css(".board"), 253.0, 790.0)
-  tab.finger_up()
+  put_down(tab, :finger, 253.0, 586.0)
+  move_to(tab, :finger, 253.0, 790.0)
+  lift(tab, :finger)
   wait(2s)
   expect position(tab, "fern") == "253 336"
 }
-
-type Pointer = mouse | finger
 
 // Opens a game with the pointer down on a frog's middle.
 fn open_holding(game: Game, name: Name, pointer: Pointer, screen_width: Int) -> BrowserTab {
   tab = open_at(game)
   tab.resize(screen_width, 800)
   middle = (game.frog(name).spot() else panic("the frog is home")).point()
-  match pointer {
-    :finger => tab.finger_down(css(".board"), middle.x, middle.y)
-    :mouse => {
-      tab.point_at(css(".board"), middle.x, middle.y)
-      tab.pointer_down()
-    }
-  }
-
+  put_down(tab, pointer, middle.x, middle.y)
   tab
-}
-
-// Moves the pointer, and gives the direction and the strength that the controls then show.
-fn pull_to(tab: BrowserTab, pointer: Pointer, x: F64, y: F64) -> List<Text> {
-  match pointer {
-    :finger => tab.finger_move(css(".board"), x, y)
-    :mouse => tab.point_at(css(".board"), x, y)
-  }
-
-  tab.texts(css(".reading"))
-}
-
-fn lift(tab: BrowserTab, pointer: Pointer) {
-  match pointer {
-    :finger => tab.finger_up()
-    :mouse => tab.pointer_up()
-  }
 }
 
 test "a frog at the left bank is at full strength when it's pulled to the picture's edge" {
   set_time_limit(2m)
-  pointer = each(Pointer.all)
+  pointer = each(Pointer.mouse, Pointer.finger)
   game = played([(:basil, at(64, 400)), (:amber, mid_log)])
   tab = open_holding(game, :basil, pointer, each(390, 1280))
-  expect pull_to(tab, pointer, 0.0, 400.0) == ["90° right", "100%"]
-  expect pull_to(tab, pointer, 14.0, 400.0) == ["90° right", "50%"]
-  expect pull_to(tab, pointer, 8.0, 442.0) == ["53° right", "77%"]
-  expect pull_to(tab, pointer, 160.0, 400.0) == ["90° left", "50%"]
+  move_to(tab, pointer, 0.0, 400.0)
+  expect reading(tab) == ["90° right", "100%"]
+  move_to(tab, pointer, 14.0, 400.0)
+  expect reading(tab) == ["90° right", "50%"]
+  move_to(tab, pointer, 8.0, 442.0)
+  expect reading(tab) == ["53° right", "77%"]
+  move_to(tab, pointer, 160.0, 400.0)
+  expect reading(tab) == ["90° left", "50%"]
 
   // This is his rim.
-  _ = pull_to(tab, pointer, 28.0, 400.0)
+  move_to(tab, pointer, 28.0, 400.0)
   lift(tab, pointer)
   wait(2s)
   expect position(tab, "basil") == "64 400" and tab.is_enabled("Basil")
 }
 
-test "a pull is shorter toward the other three edges too, and the frog hops as it reads" {
+test "a pull is shorter toward the right, top and bottom edges, and the frog hops as it reads" {
   set_time_limit(2m)
   (pointer, screen_width) = each((Pointer.finger, 390), (Pointer.mouse, 1280))
   (from, x, y, direction, end) = each(
@@ -99,7 +77,8 @@ test "a pull is shorter toward the other three edges too, and the frog hops as i
   )
 
   tab = open_holding(played([(:basil, from), (:amber, mid_log)]), :basil, pointer, screen_width)
-  expect pull_to(tab, pointer, x, y) == [direction, "50%"]
+  move_to(tab, pointer, x, y)
+  expect reading(tab) == [direction, "50%"]
   lift(tab, pointer)
   wait(2s)
   expect position(tab, "basil") == end
@@ -107,11 +86,14 @@ test "a pull is shorter toward the other three edges too, and the frog hops as i
 
 test "from where they start, Kale's pull back is shortened and Fern's isn't" {
   kale = open_holding(Game(:green), :kale, :mouse, 1280)
-  expect pull_to(kale, :mouse, 272.0, 800.0) == ["ahead", "100%"]
-  expect pull_to(kale, :mouse, 272.0, 759.0) == ["ahead", "51%"]
+  move_to(kale, :mouse, 272.0, 800.0)
+  expect reading(kale) == ["ahead", "100%"]
+  move_to(kale, :mouse, 272.0, 759.0)
+  expect reading(kale) == ["ahead", "51%"]
   kale.close()
   fern = open_holding(Game(:green), :fern, :mouse, 1280)
-  expect pull_to(fern, :mouse, 253.0, 682.0) == ["ahead", "50%"]
+  move_to(fern, :mouse, 253.0, 682.0)
+  expect reading(fern) == ["ahead", "50%"]
 }
 
 test "the track is as long as the pull can be, and the handle is at the pointer" {
@@ -123,7 +105,7 @@ test "the track is as long as the pull can be, and the handle is at the pointer"
     (160.0, 400.0, 156.0, 96.0),
     (400.0, 400.0, 156.0, 156.0),
   ] {
-    _ = pull_to(tab, :mouse, x, y)
+    move_to(tab, :mouse, x, y)
     track_end = tab.attribute(css(".track"), "d")?.strip_prefix("M 0 36 V ")?.to_float()
     handle_at = tab.attribute(css(".band + .thumb"), "cy")?.to_float()
     expect (track_end?.round(), handle_at?.round()) == (some(track), some(handle))
@@ -132,19 +114,18 @@ test "the track is as long as the pull can be, and the handle is at the pointer"
 
 test "a tap on a frog or just beside it chooses it, and doesn't hop" {
   tab = open_for_friends()
-  tab.point_at(css(".board"), 253.0, 538.0)
-  tab.pointer_down()
-  tab.point_at(css(".board"), 255.0, 536.0)
-  tab.pointer_up()
+  put_down(tab, :mouse, 253.0, 538.0)
+  move_to(tab, :mouse, 255.0, 536.0)
+  lift(tab, :mouse)
   expect tab.is_visible("Hop, Fern!") and is_still_first_turn(tab)
 }
 
 test "a tap beside a frog doesn't hop on a phone, though the finger slips five pixels" {
   tab = open_for_friends()
   tab.resize(390, 800)
-  tab.finger_down(css(".board"), 253.0, 546.0)
-  tab.finger_move(css(".board"), 253.0, 533.0)
-  tab.finger_up()
+  put_down(tab, :finger, 253.0, 546.0)
+  move_to(tab, :finger, 253.0, 533.0)
+  lift(tab, :finger)
   expect is_still_first_turn(tab) and tab.is_visible("Hop, Fern!")
 }
 
@@ -170,44 +151,91 @@ test "on any screen, a slip of ten pixels is a tap and a move of twenty is a pul
 // Moves a finger along a line out from 480 400, between these two distances, and lifts it.
 fn swipe(tab: BrowserTab, bearing: F64, from: F64, to: F64) {
   outward = Vector.toward(bearing)
-  tab.finger_down(css(".board"), 480.0 + outward.x * from, 400.0 + outward.y * from)
-  tab.finger_move(css(".board"), 480.0 + outward.x * to, 400.0 + outward.y * to)
-  tab.finger_up()
+  put_down(tab, :finger, 480.0 + outward.x * from, 400.0 + outward.y * from)
+  move_to(tab, :finger, 480.0 + outward.x * to, 400.0 + outward.y * to)
+  lift(tab, :finger)
 }
 
-test "going back onto the frog calls the hop off" {
+test "a right click doesn't take hold of a frog" {
   tab = open_for_friends()
-  pull_fern(tab)
-  tab.point_at(css(".board"), 253.0, 590.0)
-  tab.pointer_up()
+  expect tab.is_visible("Hop, Clover!")
+  move_to(tab, :mouse, 253.0, 586.0)
+  tab.right_click(css(".board"))
+  expect tab.is_visible("Hop, Clover!")
+}
+
+test "a drag from a rival's frog or from open water does nothing" {
+  x = each(707.0, 480.0)
+  tab = open_for_friends()
+  put_down(tab, :mouse, x, 586.0)
+  move_to(tab, :mouse, x, 700.0)
+  lift(tab, :mouse)
   expect is_still_first_turn(tab)
 }
 
-test "Escape calls the hop off" {
+test "a frog that can't be pulled says why" {
   tab = open_for_friends()
-  pull_fern(tab)
-  tab.press("escape")
-  tab.pointer_up()
-  expect is_still_first_turn(tab)
+  hop(tab, "Sage", "Leap", 90, 100)
+  put_down(tab, :mouse, 645.0, 621.0)
+  move_to(tab, :mouse, 645.0, 750.0)
+  lift(tab, :mouse)
+  expect tab.is_visible("Amber can't hop from under another frog.")
+  put_down(tab, :mouse, 253.0, 586.0)
+  expect tab.is_visible("Fern is green, and it's Orange's turn.")
+  expect tab.count(css(".hopping")) == 0
 }
 
-test "a visit to another tab calls the hop off" {
+test "a flop is pulled like any hop, and the frog that it makes dizzy can't be pulled" {
+  tab = open_at(hostage())
+  tab.click("Flop")
+  put_down(tab, :mouse, 440.0, 600.0)
+  move_to(tab, :mouse, 440.0, 720.0)
+  lift(tab, :mouse)
+  wait(2s)
+  expect position(tab, "clover") == "440 474"
+  put_down(tab, :mouse, 440.0, 310.0)
+  move_to(tab, :mouse, 440.0, 420.0)
+  lift(tab, :mouse)
+  expect tab.is_visible("Amber is dizzy, and can't hop this turn.")
+    and tab.count(css(".hopping")) == 0
+}
+
+// The rest of these tests are about calling a pull off.
+
+type CallOff = by_escape | by_going_back | by_right_click | by_lost_touch | by_other_window
+
+// Calls off the pull on a frog that's at this point, and lets go.
+fn call_off(tab: BrowserTab, way: CallOff, frog: Vector) {
+  match way {
+    :by_escape => tab.press("escape")
+    :by_going_back => move_to(tab, :mouse, frog.x, frog.y)
+    :by_right_click => tab.fire_event(css(".board"), "contextmenu")
+    :by_lost_touch => tab.fire_event(css(".board"), "pointercancel")
+    :by_other_window => {
+      tab.hide()
+      tab.show()
+    }
+  }
+
+  lift(tab, :mouse)
+}
+
+test "a pull makes no hop if it's called off, in any of the ways" {
+  set_time_limit(2m)
   tab = open_for_friends()
-  pull_fern(tab)
-  tab.hide()
-  tab.show()
-  tab.pointer_up()
+  start_pulling_fern(tab)
+  call_off(tab, each(CallOff.all), Vector { x: 253.0, y: 590.0 })
   expect is_still_first_turn(tab)
 }
 
 test "the browser's menu calls the hop off, so a later click doesn't make it" {
   tab = open_for_friends()
-  pull_fern(tab)
+  start_pulling_fern(tab)
   tab.fire_event(css(".board"), "contextmenu")
 
   // The menu swallows the release, so the next that the page hears is from a click elsewhere.
-  tab.point_at(css(".board"), 500.0, 400.0)
-  tab.pointer_up()
+  move_to(tab, :mouse, 500.0, 400.0)
+  lift(tab, :mouse)
   expect is_still_first_turn(tab)
 }
 
@@ -215,24 +243,24 @@ test "the browser's menu calls the hop off, so a later click doesn't make it" {
 test "after any sign that a pull has ended unheard, letting go makes no hop but a new pull does" {
   sign = each("pointerdown", "contextmenu", "pointercancel")
   tab = open_for_friends()
-  pull_fern(tab)
+  start_pulling_fern(tab)
   tab.fire_event(css(".board"), sign)
   expect tab.count(css(".dragging")) == 0
-  tab.pointer_up()
+  lift(tab, :mouse)
   expect is_still_first_turn(tab)
 
-  pull_fern(tab)
+  start_pulling_fern(tab)
   expect tab.count(css(".dragging")) == 1
-  tab.pointer_up()
+  lift(tab, :mouse)
   wait(2s)
   expect position(tab, "fern") == "253 461"
 }
 
 test "choosing the next frog during a pull calls the hop off" {
   tab = open_for_friends()
-  pull_fern(tab)
+  start_pulling_fern(tab)
   tab.press("f")
-  tab.pointer_up()
+  lift(tab, :mouse)
   expect is_still_first_turn(tab) and tab.is_visible("Hop, Kale!")
 }
 
@@ -252,103 +280,33 @@ test "whatever control is used during a pull, letting go hops the frog that's he
   )
 
   tab = open_for_friends()
-  pull_fern(tab)
+  start_pulling_fern(tab)
   if is_button { tab.press_in(control, "enter") } else { tab.press(control) }
-  tab.pointer_up()
+  lift(tab, :mouse)
   wait(2s)
   away = Name.all.filter(name => position(tab, name.name) != "{name.start.x} {name.start.y}")
   expect away.map(name => name.name).join(" ") == moved
 }
 
-test "a right click doesn't take hold of a frog" {
-  tab = open_for_friends()
-  expect tab.is_visible("Hop, Clover!")
-  tab.point_at(css(".board"), 253.0, 586.0)
-  tab.right_click(css(".board"))
-  expect tab.is_visible("Hop, Clover!")
-}
-
 test "a second finger or an interrupted touch makes no hop" {
   tab = open_for_friends()
-  tab.finger_down(css(".board"), 253.0, 586.0)
-  tab.finger_move(css(".board"), 253.0, 682.0)
-  tab.finger_down(css(".board"), 99.0, 578.0, finger: 2)
-  tab.finger_move(css(".board"), 99.0, 700.0, finger: 2)
-  tab.finger_up(finger: 2)
+  put_down(tab, :finger, 253.0, 586.0)
+  move_to(tab, :finger, 253.0, 682.0)
+  put_down(tab, :second_finger, 99.0, 578.0)
+  move_to(tab, :second_finger, 99.0, 700.0)
+  lift(tab, :second_finger)
   expect tab.is_visible("Hop, Fern!")
   tab.cancel_touch()
   expect is_still_first_turn(tab)
-}
-
-test "a drag from a rival's frog or from open water does nothing" {
-  x = each(707.0, 480.0)
-  tab = open_for_friends()
-  tab.point_at(css(".board"), x, 586.0)
-  tab.pointer_down()
-  tab.point_at(css(".board"), x, 700.0)
-  tab.pointer_up()
-  expect is_still_first_turn(tab)
-}
-
-test "a frog that can't be pulled says why" {
-  tab = open_for_friends()
-  hop(tab, "Sage", "Leap", 90, 100)
-  tab.point_at(css(".board"), 645.0, 621.0)
-  tab.pointer_down()
-  tab.point_at(css(".board"), 645.0, 750.0)
-  tab.pointer_up()
-  expect tab.is_visible("Amber can't hop from under another frog.")
-  tab.point_at(css(".board"), 253.0, 586.0)
-  tab.pointer_down()
-  expect tab.is_visible("Fern is green, and it's Orange's turn.")
-  expect tab.count(css(".hopping")) == 0
-}
-
-test "a flop is pulled like any hop, and the frog that it makes dizzy can't be pulled" {
-  tab = open_at(hostage())
-  tab.click("Flop")
-  tab.point_at(css(".board"), 440.0, 600.0)
-  tab.pointer_down()
-  tab.point_at(css(".board"), 440.0, 720.0)
-  tab.pointer_up()
-  wait(2s)
-  expect position(tab, "clover") == "440 474"
-  tab.point_at(css(".board"), 440.0, 310.0)
-  tab.pointer_down()
-  tab.point_at(css(".board"), 440.0, 420.0)
-  tab.pointer_up()
-  expect tab.is_visible("Amber is dizzy, and can't hop this turn.")
-    and tab.count(css(".hopping")) == 0
-}
-
-type CallOff = by_escape | by_going_back | by_right_click | by_lost_touch | by_other_window
-
-fn point_to(tab: BrowserTab, at: Vector) { tab.point_at(css(".board"), at.x, at.y) }
-
-// Calls off the pull on a frog that's at this point, and lets go.
-fn call_off(tab: BrowserTab, way: CallOff, frog: Vector) {
-  match way {
-    :by_escape => tab.press("escape")
-    :by_going_back => point_to(tab, frog)
-    :by_right_click => tab.fire_event(css(".board"), "contextmenu")
-    :by_lost_touch => tab.fire_event(css(".board"), "pointercancel")
-    :by_other_window => {
-      tab.hide()
-      tab.show()
-    }
-  }
-
-  tab.pointer_up()
 }
 
 // Clover is aimed ahead at 83%, and then this frog is pulled 60 to the left and 80 back.
 fn open_aimed_and_pull(name: Name) -> BrowserTab {
   tab = open_at(Game(:green))
   line_up(tab, "Clover", "Leap", 0, 83)
-  point_to(tab, name.start.point())
-  tab.pointer_down()
-  expect pull_to(tab, :mouse, F64(name.start.x - 60), F64(name.start.y + 80))
-    == ["37° right", "53%"]
+  put_down(tab, :mouse, F64(name.start.x), F64(name.start.y))
+  move_to(tab, :mouse, F64(name.start.x - 60), F64(name.start.y + 80))
+  expect reading(tab) == ["37° right", "53%"]
   tab
 }
 
@@ -356,7 +314,7 @@ test "a pull that's called off gives the chosen frog her aim back" {
   set_time_limit(2m)
   tab = open_aimed_and_pull(:clover)
   call_off(tab, each(CallOff.all), Name.clover.start.point())
-  expect tab.texts(css(".reading")) == ["ahead", "83%"]
+  expect reading(tab) == ["ahead", "83%"]
   expect tab.attribute(css(".dot:last-child"), "cx") == "172"
   tab.click("Hop, Clover!")
   wait(2s)
@@ -366,14 +324,14 @@ test "a pull that's called off gives the chosen frog her aim back" {
 test "a pull that's called off leaves another frog chosen, with her first aim" {
   tab = open_aimed_and_pull(:fern)
   call_off(tab, :by_escape, Name.fern.start.point())
-  expect tab.is_visible("Hop, Fern!") and tab.texts(css(".reading")) == ["16° right", "70%"]
+  expect tab.is_visible("Hop, Fern!") and reading(tab) == ["16° right", "70%"]
 }
 
 test "a pull that goes back onto the frog and out again still hops" {
   tab = open_aimed_and_pull(:clover)
-  _ = pull_to(tab, :mouse, 172.0, 534.0)
-  _ = pull_to(tab, :mouse, 112.0, 614.0)
-  tab.pointer_up()
+  move_to(tab, :mouse, 172.0, 534.0)
+  move_to(tab, :mouse, 112.0, 614.0)
+  lift(tab, :mouse)
   wait(2s)
   expect position(tab, "clover") == "252 429"
 }
@@ -399,15 +357,14 @@ test "whatever a pull does, and however it's called off, it leaves just what a t
     }
 
     frog = frogs[rng.below(2)].start.point()
-    point_to(tapped, frog)
-    tapped.pointer_down()
-    tapped.pointer_up()
+    put_down(tapped, :mouse, frog.x, frog.y)
+    lift(tapped, :mouse)
 
-    point_to(pulled, frog)
-    pulled.pointer_down()
+    put_down(pulled, :mouse, frog.x, frog.y)
     for _ in 0..=rng.below(3) {
-      if rng.below(3) == 0 { point_to(pulled, frog) }
-      point_to(pulled, frog + Vector.toward(360.0 * rng.float()) * (40.0 + 130.0 * rng.float()))
+      if rng.below(3) == 0 { move_to(pulled, :mouse, frog.x, frog.y) }
+      away = frog + Vector.toward(360.0 * rng.float()) * (40.0 + 130.0 * rng.float())
+      move_to(pulled, :mouse, away.x, away.y)
       if rng.below(2) == 0 { pulled.press(["a", "d", "w", "s"][rng.below(4)]) }
     }
 
@@ -420,12 +377,12 @@ test "whatever a pull does, and however it's called off, it leaves just what a t
 test "during a pull, choosing another frog gives that one's first aim, and a key adjusts the pull" {
   tab = open_aimed_and_pull(:clover)
   tab.press("f")
-  tab.pointer_up()
+  lift(tab, :mouse)
   expect tab.texts(css(".reading, #hop")) == ["22° right", "70%", "Hop, Dill!"]
 
-  pull_fern(tab)
+  start_pulling_fern(tab)
   for _ in 0..5 { tab.press("w") }
-  tab.pointer_up()
+  lift(tab, :mouse)
   wait(2s)
   expect position(tab, "fern") == "253 436"
 }
@@ -434,9 +391,9 @@ test "a press that's chosen during a pull outlasts it, the turn and the game, bu
   set_time_limit(2m)
   tab = open_aimed_and_pull(:clover)
   for key in ["r", "w"] { tab.press(key) }
-  expect tab.texts(css(".reading")) == ["37° right", "55%"]
+  expect reading(tab) == ["37° right", "55%"]
   call_off(tab, :by_escape, Name.clover.start.point())
-  expect chosen_press(tab) == ["Skim"] and tab.texts(css(".reading")) == ["ahead", "83%"]
+  expect chosen_press(tab) == ["Skim"] and reading(tab) == ["ahead", "83%"]
   tab.click("Hop, Clover!")
   wait(2s)
   expect position(tab, "clover") == "172 302"

@@ -1,16 +1,16 @@
 import test_tabs { css, wait }
 import ../rules/examples { at, played }
-import ../steps { open_at, open_for_friends, position }
+import ../steps { open_at, open_for_friends, position, reading }
 
 with test_tabs
 
 test "the keys choose a frog, aim it and hop, and skip a frog that's pinned" {
   tab = open_at(played([(:basil, at(480, 400)), (:amber, at(172, 534))]))
-  expect tab.is_visible("Hop, Basil!") and tab.texts(css(".reading")) == ["ahead", "70%"]
+  expect tab.is_visible("Hop, Basil!") and reading(tab) == ["ahead", "70%"]
   tab.press("f")
   expect tab.is_visible("Hop, Dill!")
   for key in ["f", "f", "f", "f", "d", "d", "a", "w", "w", "s", "r"] { tab.press(key) }
-  expect tab.is_visible("Hop, Basil!") and tab.texts(css(".reading")) == ["2° right", "72%"]
+  expect tab.is_visible("Hop, Basil!") and reading(tab) == ["2° right", "72%"]
   expect tab.attribute("Skim", "aria-pressed") == "true"
   for key in ["a", "s", "r", "r", "r", "h"] { tab.press(key) }
   wait(2s)
@@ -42,7 +42,7 @@ test "the keys turn through straight back, and stop at the least and the most st
   tab = open_for_friends()
   tab.type("Direction", "180")
   tab.type("Strength", "99")
-  expect tab.texts(css(".reading")) == ["back", "99%"]
+  expect reading(tab) == ["back", "99%"]
   for (key, direction, strength) in [
     ("d", "178° left", "99%"),
     ("w", "178° left", "100%"),
@@ -51,12 +51,12 @@ test "the keys turn through straight back, and stop at the least and the most st
     ("a", "178° right", "100%"),
   ] {
     tab.press(key)
-    expect tab.texts(css(".reading")) == [direction, strength]
+    expect reading(tab) == [direction, strength]
   }
 
   tab.type("Strength", "2")
   for (key, strength) in [("s", "1%"), ("s", "1%"), ("w", "3%")] {
     tab.press(key)
-    expect tab.texts(css(".reading")) == ["178° right", strength]
+    expect reading(tab) == ["178° right", strength]
   }
 }

@@ -1,12 +1,12 @@
 import test_tabs { css, role, wait }
-import ../steps { hop, line_up, open_for_friends, position }
+import ../steps { hop, line_up, open_for_friends, position, reading }
 
 with test_tabs
 
 test "the controls hop a frog, and then it's the other side's turn" {
   tab = open_for_friends()
   line_up(tab, "Fern", "Leap", -20, 80)
-  expect tab.texts(css(".reading")) == ["20° left", "80%"]
+  expect reading(tab) == ["20° left", "80%"]
   hop(tab, "Fern", "Leap", 0, 80)
   expect position(tab, "fern") == "253 386"
   expect tab.is_enabled("Amber") and not tab.is_visible(role(:button, "Fern"))

@@ -1,4 +1,5 @@
-import test_tabs { BrowserTab, becomes_true, css, open_tab }
+import test_tabs { BrowserTab, becomes_true, css }
+import ../pointers { lift, put_down }
 import ../rules/game { Game }
 import ../steps { hop, open_at, open_for_friends }
 
@@ -9,10 +10,9 @@ fn advice(tab: BrowserTab) -> List<Text> { tab.texts(css(".advice b")) }
 test "each side is told how to hop on its first turn, except while it holds a frog" {
   tab = open_for_friends()
   expect advice(tab) == ["Pull back any green frog, and let go."]
-  tab.point_at(css(".board"), 253.0, 586.0)
-  tab.pointer_down()
+  put_down(tab, :mouse, 253.0, 586.0)
   expect advice(tab) == []
-  tab.pointer_up()
+  lift(tab, :mouse)
   expect advice(tab) == ["Pull back any green frog, and let go."]
   hop(tab, "Fern", "Lob", 0, 50)
   expect advice(tab) == ["Pull back any orange frog, and let go."]
