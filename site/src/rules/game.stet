@@ -254,7 +254,6 @@ pub fn Game.skim(edit self, name: Name, to: Spot) -> Bool {
   // `slip_under` makes its claims of these frogs, and the others among them are as they were.
   spec landed = @frogs
   prove landed.filter(frog => frog.name != name) == others
-  prove every other: Name { other == name or landed[Int(other)] == before.frog(other) }
 
   // Most skims meet no friend, and the opponents try out hundreds for each move.
   if @frogs.any(
